@@ -1,0 +1,23 @@
+// These tests find every route by themselves, including any that's added later.
+import server/access_test { Customer }
+import server/request_search
+import server/scenarios
+import ./scenes/helpers { hire, log_in, sign_up, with_server }
+
+// If a test below can't make a route work, send that route a good request here.
+fn set_up_team(name: Str) -> Customer {
+  admin = log_in("root")
+  developer = hire(admin, name, "developer")
+  stranger = sign_up("{name}-stranger")
+  Customer { people: [developer, stranger], staff: [admin], staff_only: ["/people/*"] }
+}
+
+// Everyone with a role shares one board, so this is only about who is refused.
+test "each route refuses those who may not use it" with scenarios {
+  set_time_limit(5m)
+  access_test.run(with_server, set_up_team, [:shared("/*")])
+}
+
+test "no sequence of requests breaks a rule" (seed: request_search.Seed) with scenarios {
+  request_search.run(with_server, seed, set_up_team)
+}
