@@ -2,14 +2,20 @@
 import server/access_test { Customer }
 import server/request_search
 import server/scenarios
-import ./scenes/helpers { hire, log_in, sign_up, with_server }
+import ./scenes/helpers { new_team, sign_up, with_server }
 
 // If a test below can't make a route work, send that route a good request here.
 fn set_up_team(name: Str) -> Customer {
-  admin = log_in("root")
-  developer = hire(admin, name, "developer")
+  team = new_team("{name}-")
+  team.register(name, [name], owner: "{name}-ann")
+
   stranger = sign_up("{name}-stranger")
-  Customer { people: [developer, stranger], staff: [admin], staff_only: ["/people/*"] }
+  Customer {
+    people: [team.lead, team.manager, team.ann, team.bo, stranger],
+    staff: [team.admin],
+    staff_only: ["/people/*"],
+    refused: [(stranger, "/* except /join /login /logout /healthz"), (team.bo, "PUT /tests/*")],
+  }
 }
 
 // Everyone with a role shares one board, so this is only about who is refused.

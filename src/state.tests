@@ -23,3 +23,10 @@ test "nobody promotes themselves" {
   expect broken_rule(staffed(), "ann", state => state.people.put("ann", promoted))
     == "only an admin gives out roles"
 }
+
+test "only a quality lead edits the catalog" {
+  mine = Test { owner_id: "ann", features: [] }
+  expect broken_rule(staffed(), "lead", state => state.tests.put("pay", mine)) is none
+  expect broken_rule(staffed(), "ann", state => state.tests.put("pay", mine))
+    == "only a quality lead edits the catalog"
+}

@@ -23,3 +23,32 @@ pub fn hire(admin: TestClient, name: Str, role: Str) -> TestClient {
   expect give_role(admin, name, role).status() == 200
   person
 }
+
+// Ann and Bo are developers.
+pub data Team {
+  admin: TestClient,
+  ann: TestClient,
+  bo: TestClient,
+  lead: TestClient,
+  manager: TestClient,
+}
+
+pub fn new_team(prefix: Str = "") -> Team {
+  admin = log_in("root")
+  Team {
+    admin,
+    ann: hire(admin, "{prefix}ann", "developer"),
+    bo: hire(admin, "{prefix}bo", "developer"),
+    lead: hire(admin, "{prefix}lead", "quality_lead"),
+    manager: hire(admin, "{prefix}manager", "release_manager"),
+  }
+}
+
+pub fn Team.dismiss(self, name: Str) {
+  expect @admin.put("/people/{name}", `{"role":null}`).status() == 200
+}
+
+pub fn Team.register(self, name: Str, features: List<Text> = [], owner: Str = "ann") {
+  entry = json.object().put("owner", owner).put("features", features).finish()
+  expect @lead.put("/tests/{name}", entry).status() == 200
+}

@@ -1,0 +1,15 @@
+// Who may do what. Everyone with a role sees the whole board.
+import error
+import ./state { Role, State }
+
+pub fn check_has_role(state: State, person_id: Str) {
+  if state.role_of(person_id) is none {
+    fail error.forbidden("Ask an admin to give you a role.", code: "no_role")
+  }
+}
+
+pub fn check_is(state: State, person_id: Str, role: Role) {
+  if state.role_of(person_id) != role {
+    fail error.forbidden("This takes the role {role}.", code: "not_allowed")
+  }
+}
