@@ -1,6 +1,11 @@
 // Who may do what. Everyone with a role sees the whole board.
 import error
-import ./state { Role, State }
+import server/http { SignedIn }
+import ./state { admin_role, Role, State }
+
+pub fn check_is_admin(caller: SignedIn<Text>) {
+  if caller.role < admin_role { fail error.forbidden() }
+}
 
 pub fn check_has_role(state: State, person_id: Str) {
   if state.role_of(person_id) is none {

@@ -7,7 +7,7 @@ import server/verbs { Verbs }
 import ./access
 import ./names { Features, TestName }
 import ./state { database, Test }
-import ./views { PageSize, TestView }
+import ./views { Paging, TestView }
 
 pub fn add_routes(edit router: http.Router<Text>) {
   router.read("GET /tests", list)
@@ -15,14 +15,13 @@ pub fn add_routes(edit router: http.Router<Text>) {
   router.write("PUT /tests/:name*", register)
 }
 
-data Wanted is http.Query { from: Text = "", limit: PageSize = 100 }
 data TestList is Json { tests: List<TestView>, next: Text? }
 
-fn list(caller: SignedIn<Text>, request: Request, wanted: Wanted) -> TestList {
+fn list(caller: SignedIn<Text>, request: Request, paging: Paging) -> TestList {
   database.read(request, state => {
     access.check_has_role(state, caller.id)
     page = state.tests.all()
-      .page(wanted.from, wanted.limit, (name, test) => { views.of_test(state, name, test) })
+      .page(paging.from, paging.limit, (name, test) => { views.of_test(state, name, test) })
 
     TestList { tests: page.items, next: page.next }
   })

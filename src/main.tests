@@ -8,13 +8,19 @@ import ./scenes/helpers { new_team, sign_up, with_server }
 fn set_up_team(name: Str) -> Customer {
   team = new_team("{name}-")
   team.register(name, [name], owner: "{name}-ann")
+  team.run(name, "{name}-r1", "PF")
 
   stranger = sign_up("{name}-stranger")
   Customer {
-    people: [team.lead, team.manager, team.ann, team.bo, stranger],
+    people: [team.lead, team.manager, team.ann, team.bo, team.farm, stranger],
     staff: [team.admin],
-    staff_only: ["/people/*"],
-    refused: [(stranger, "/* except /join /login /logout /healthz"), (team.bo, "PUT /tests/*")],
+    staff_only: ["/people/*", "/farm-keys/*"],
+    refused: [
+      (stranger, "/* except /join /login /logout /healthz"),
+      (team.farm, "/* except /builds /join /login /healthz"),
+      (team.bo, "PUT /tests/*"),
+      (team.lead, "/builds"),
+    ],
   }
 }
 

@@ -2,6 +2,7 @@
 import server/saved_state { Tx }
 import server/store
 import ./names { Features }
+import ./runs { Run }
 
 pub type Role = developer | quality_lead | release_manager
 
@@ -15,7 +16,11 @@ pub data Test { owner_id: Text, features: Features }
 
 pub type State {
   pub people: store.Table<Text, Person> = store.Table(),  // by account id
-  pub tests: store.Table<Text, Test> = store.Table(),     // by name
+  pub tests: store.Table<Text, Test> = store.Table(),  // by name
+  pub revisions: store.Table<Text, Size> = store.Table(),  // the number of each, by name
+  pub builds: store.Table<Text, Moment, store.OnDisk> = store.Table(),  // when each was uploaded
+  pub runs: store.Table<(Text, Int), Run, store.OnDisk> = store.Table(),  // by test and serial
+  last_serial: Int = 0,
 }
 
 pub State is store.Tables
@@ -24,12 +29,19 @@ pub const database = saved_state.Database<State>.new()
 
 pub fn State.role_of(self, person_id: Str) -> Role? { (try @people.get(person_id)).role }
 
+// Serial numbers keep a test's rows in the order that they were added.
+pub fn State.take_serial(edit self) -> Int {
+  @last_serial += 1
+  @last_serial
+}
+
 pub State is saved_state.Stored {
   keeps_members = true
 
   // This runs after every change, whichever route made it. If a rule is broken, nothing is saved.
   fn rules(before: State, after: State, edit tx: Tx) {
-    State { people, tests } = after  // A new table won't compile until it's listed here.
+    // A new table won't compile until it's listed here.
+    State { people, tests, revisions, builds, runs, last_serial: _ } = after
 
     roles_by_admin = people.all_changes(before.people, (_, _, _) => tx.role >= admin_role)
     tx.guard_rule("only an admin gives out roles", roles_by_admin)
@@ -40,5 +52,15 @@ pub State is saved_state.Stored {
     })
 
     tx.guard_rule("only a quality lead edits the catalog", catalog_by_lead)
+
+    // The library gives a key this kind of id, and the farm's are the only keys.
+    is_farm = tx.user_id.starts_with("key:")
+    runs_by_farm = runs.all_changes(before.runs, (_, _, _) => is_farm)
+    tx.guard_rule("only the build farm supplies results", runs_by_farm)
+
+    results_are_final = runs.all_old_rows(before.runs, _ => false)
+      and builds.all_old_rows(before.builds, _ => false)
+      and revisions.all_old_rows(before.revisions, _ => false)
+    tx.guard_rule("results are never changed or removed", results_are_final)
   }
 }

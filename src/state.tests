@@ -1,6 +1,8 @@
 // These tests break each rule in `State.rules` on purpose. The routes never do, so nothing else
 // would notice if a rule were weakened or removed.
 
+import ./runs { Outcome, Revision }
+
 fn staffed() -> State {
   var state = State {}
   state.people.put("ann", Person { name: "ann", role: :developer })
@@ -29,4 +31,19 @@ test "only a quality lead edits the catalog" {
   expect broken_rule(staffed(), "lead", state => state.tests.put("pay", mine)) is none
   expect broken_rule(staffed(), "ann", state => state.tests.put("pay", mine))
     == "only a quality lead edits the catalog"
+}
+
+fn run(outcome: Outcome) -> Run {
+  revision = Revision { name: "r1", number: 1 }
+  Run { build: "b", revision, setup: "linux", machine: "m1", outcome, uploaded_at: Moment.epoch() }
+}
+
+test "results come from the farm, and are final" {
+  var before = staffed()
+  before.runs.put(("pay", 1), run(:failed))
+  expect broken_rule(before, "key:1", state => state.runs.put(("pay", 2), run(:passed))) is none
+  expect broken_rule(before, "ann", state => state.runs.put(("pay", 2), run(:passed)))
+    == "only the build farm supplies results"
+  expect broken_rule(before, "key:1", state => state.runs.put(("pay", 1), run(:passed)))
+    == "results are never changed or removed"
 }

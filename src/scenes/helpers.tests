@@ -1,4 +1,5 @@
 // Helpers for the tests that run the real server on a simulated network, disk and clock.
+import codec
 import json
 import server/scenarios { Reply, TestClient, anonymous, as_user }
 import ../main
@@ -31,16 +32,19 @@ pub data Team {
   bo: TestClient,
   lead: TestClient,
   manager: TestClient,
+  farm: TestClient,
 }
 
 pub fn new_team(prefix: Str = "") -> Team {
   admin = log_in("root")
+  key = admin.post("/farm-keys", `{"label":"farm"}`).text_at("key")
   Team {
     admin,
     ann: hire(admin, "{prefix}ann", "developer"),
     bo: hire(admin, "{prefix}bo", "developer"),
     lead: hire(admin, "{prefix}lead", "quality_lead"),
     manager: hire(admin, "{prefix}manager", "release_manager"),
+    farm: as_user("{prefix}farm").with_header("authorization", "Bearer {key}"),
   }
 }
 
@@ -51,4 +55,41 @@ pub fn Team.dismiss(self, name: Str) {
 pub fn Team.register(self, name: Str, features: List<Text> = [], owner: Str = "ann") {
   entry = json.object().put("owner", owner).put("features", features).finish()
   expect @lead.put("/tests/{name}", entry).status() == 200
+}
+
+data Result is json.Json { test: Text, outcome: Text }
+
+// `outcomes` has a P for each pass and an F for each failure.
+pub fn build(
+  name: Str,
+  test: Str,
+  revision: Str,
+  outcomes: Str,
+  setup: Str = "linux",
+  machine: Str = "m1",
+) -> Text {
+  results = outcomes.bytes.map(letter => Result {
+    test,
+    outcome: if letter == 'P' { "passed" } else { "failed" },
+  })
+
+  json.object()
+    .put("name", name)
+    .put("revision", revision)
+    .put("setup", setup)
+    .put("machine", machine)
+    .put("results", results)
+    .finish()
+}
+
+pub fn Team.run(
+  self,
+  test: Str,
+  revision: Str,
+  outcomes: Str,
+  setup: Str = "linux",
+  machine: Str = "m1",
+) {
+  body = build(codec.hex(Random.bytes(8)), test, revision, outcomes, setup, machine)
+  expect @farm.post("/builds", body).status() == 201
 }

@@ -1,0 +1,94 @@
+// The results that the build farm uploads.
+import error
+import json { Json }
+import server/http { Request, Response, SignedIn, WithSlashes }
+import server/verbs { Verbs }
+import ./access
+import ./names { Label, TestName }
+import ./runs { Outcome, Revision, Run }
+import ./state { database, State }
+import ./views { Paging }
+
+pub fn add_routes(edit router: http.Router<Text>) {
+  router.read("GET /tests/:name*/runs", list_runs)
+
+  uploads = http.Options { caller_kinds: ["team_key"], max_body: 16 << 20, cpu: 2s }
+  router.with(uploads, group => group.write("POST /builds", upload))
+}
+
+data Result { test: TestName, outcome: Outcome }
+type Results = List<Result> where it.size <= 10_000, "can list at most 10,000 results"
+
+// A test that was retried is listed once for each attempt, in order.
+data Build is Json { name: Label, revision: Label, setup: Label, machine: Label, results: Results }
+data Receipt is Json { recorded: Int }
+
+fn upload(farm: SignedIn<Text>, request: Request, build: Build) -> Response {
+  database.write(request, farm, (state, tx) => {
+    record_build(edit state, build, tx.now)
+    http.json_of(201, Receipt { recorded: build.results.size })
+  })
+}
+
+// This keeps the results of tests that aren't in the catalog too, as evidence for when they are.
+fn record_build(edit state: State, build: Build, now: Moment) {
+  if state.builds.has(build.name) {
+    fail error.conflict("A build of this name is already recorded.", code: "already_uploaded")
+  }
+
+  state.builds.insert(build.name, now)
+  revision = number_revision(edit state, build.revision)
+  for attempt in build.results {
+    run = Run {
+      build: build.name,
+      revision,
+      setup: build.setup,
+      machine: build.machine,
+      outcome: attempt.outcome,
+      uploaded_at: now,
+    }
+
+    record_run(edit state, attempt.test, run)
+  }
+}
+
+fn number_revision(edit state: State, name: Str) -> Revision {
+  if state.revisions.get(name) is some(number) { return Revision { name, number } }
+
+  next = state.revisions.size()
+  state.revisions.insert(name, next)
+  Revision { name, number: next }
+}
+
+fn record_run(edit state: State, name: Str, run: Run) {
+  state.runs.insert((name, state.take_serial()), run)
+}
+
+data RunView is Json {
+  build: Text,
+  revision: Text,
+  setup: Text,
+  machine: Text,
+  outcome: Outcome,
+  uploaded_at: Moment,
+}
+
+data RunList is Json { runs: List<RunView>, next: Text? }
+
+fn list_runs(
+  caller: SignedIn<Text>,
+  request: Request,
+  name: WithSlashes,
+  paging: Paging,
+) -> RunList {
+  database.read(request, state => {
+    access.check_has_role(state, caller.id)
+    newest_first = state.runs.all().under(error.found(TestName.of(name.text))).reversed()
+    page = newest_first.page(paging.from, paging.limit, (_, run) => {
+      Run { build, revision, setup, machine, outcome, uploaded_at } = run
+      RunView { build, revision: revision.name, setup, machine, outcome, uploaded_at }
+    })
+
+    RunList { runs: page.items, next: page.next }
+  })
+}

@@ -1,0 +1,15 @@
+// One result of one test, as the build farm reported it.
+
+pub type Outcome = passed | failed
+
+// Revisions' names say nothing about their order, so they're numbered as they're first uploaded.
+pub data Revision { name: Text, number: Size }
+
+pub data Run {
+  build: Text,
+  revision: Revision,
+  setup: Text,
+  machine: Text,
+  outcome: Outcome,
+  uploaded_at: Moment,
+}

@@ -1,0 +1,61 @@
+import tasks
+import server/scenarios
+import ./helpers { build, new_team, with_server }
+
+test "only a live farm key can upload results, and it can't act as a person" with scenarios {
+  with_server(() => {
+    team = new_team()
+    for person in [team.ann, team.lead, team.admin] {
+      expect person.post("/builds", build("b1", "pay", "r1", "PF")).status() == 401
+    }
+
+    expect team.farm.post("/builds", build("b1", "pay", "r1", "PF")).int_at("recorded") == 2
+    expect team.farm.put("/tests/pay", `{"owner":"ann","features":[]}`).status() == 401
+    expect team.lead.post("/farm-keys", `{"label":"mine"}`).status() == 403
+
+    key_id = team.admin.get("/farm-keys").text_at("keys.0.id")
+    expect team.admin.delete("/farm-keys/{key_id}").status() == 204
+    expect team.farm.post("/builds", build("b2", "pay", "r1", "P")).status() == 401
+  })
+}
+
+test "a test's runs are listed newest first, apart from those of a longer name" with scenarios {
+  with_server(() => {
+    team = new_team()
+    team.run("pay", "r1", "PF")
+    team.run("payroll", "r1", "P")
+    team.run("pay", "r2", "P", setup: "mac", machine: "m2")
+
+    listed = team.ann.get("/tests/pay/runs")
+    expect listed.int_at("runs.size") == 3
+    expect listed.text_at("runs.0.revision") == "r2" and listed.text_at("runs.0.setup") == "mac"
+    expect listed.text_at("runs.0.machine") == "m2"
+    expect listed.text_at("runs.1.outcome") == "failed"
+    expect listed.text_at("runs.2.outcome") == "passed"
+  })
+}
+
+test "a build that's sent twice at once is counted once" with scenarios {
+  with_server(() => {
+    team = new_team()
+    body = build("b1", "pay", "r1", "PF")
+    statuses =
+      simulate(only: [], () => tasks.map_index(2, _ => team.farm.post("/builds", body).status()))
+    expect statuses.sorted() == [201, 409]
+    expect team.ann.get("/tests/pay/runs").int_at("runs.size") == 2
+  })
+}
+
+test "whatever fails, an acknowledged build is kept, and a retry counts nothing twice"
+    with scenarios {
+  with_server(() => {
+    team = new_team()
+    body = build("b1", "pay", "r1", "PFP")
+    first = simulate(() => team.farm.post("/builds", body))
+
+    kept = team.ann.get("/tests/pay/runs").int_at("runs.size")
+    expect kept == 3 or (kept == 0 and first.end is not :status(201))
+    expect team.farm.post("/builds", body).status() == if kept == 0 { 201 } else { 409 }
+    expect team.ann.get("/tests/pay/runs").int_at("runs.size") == 3
+  })
+}
