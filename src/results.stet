@@ -1,16 +1,18 @@
-// The results that the build farm uploads.
+// The results that the build farm uploads, and what they show.
 import error
 import json { Json }
 import server/http { Request, Response, SignedIn, WithSlashes }
 import server/verbs { Verbs }
 import ./access
+import ./diagnosis { diagnose }
 import ./names { Label, TestName }
 import ./runs { Outcome, Revision, Run }
 import ./state { database, State }
-import ./views { Paging }
+import ./views { DiagnosisView, Paging, RunView }
 
 pub fn add_routes(edit router: http.Router<Text>) {
   router.read("GET /tests/:name*/runs", list_runs)
+  router.read("GET /tests/:name*/diagnosis", show_diagnosis)
 
   uploads = http.Options { caller_kinds: ["team_key"], max_body: 16 << 20, cpu: 2s }
   router.with(uploads, group => group.write("POST /builds", upload))
@@ -64,15 +66,6 @@ fn record_run(edit state: State, name: Str, run: Run) {
   state.runs.insert((name, state.take_serial()), run)
 }
 
-data RunView is Json {
-  build: Text,
-  revision: Text,
-  setup: Text,
-  machine: Text,
-  outcome: Outcome,
-  uploaded_at: Moment,
-}
-
 data RunList is Json { runs: List<RunView>, next: Text? }
 
 fn list_runs(
@@ -84,11 +77,15 @@ fn list_runs(
   database.read(request, state => {
     access.check_has_role(state, caller.id)
     newest_first = state.runs.all().under(error.found(TestName.of(name.text))).reversed()
-    page = newest_first.page(paging.from, paging.limit, (_, run) => {
-      Run { build, revision, setup, machine, outcome, uploaded_at } = run
-      RunView { build, revision: revision.name, setup, machine, outcome, uploaded_at }
-    })
-
+    page = newest_first.page(paging.from, paging.limit, (_, run) => views.of_run(run))
     RunList { runs: page.items, next: page.next }
+  })
+}
+
+fn show_diagnosis(caller: SignedIn<Text>, request: Request, name: WithSlashes) -> DiagnosisView {
+  now = Clock.now()
+  database.read(request, state => {
+    access.check_has_role(state, caller.id)
+    views.of_diagnosis(diagnose(state.recent_runs(error.found(TestName.of(name.text)), now)))
   })
 }

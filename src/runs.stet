@@ -13,3 +13,6 @@ pub data Run {
   outcome: Outcome,
   uploaded_at: Moment,
 }
+
+// Two runs under the same conditions ought to end the same way.
+pub fn Run.conditions(self) -> (Text, Text) { (@revision.name, @setup) }

@@ -35,6 +35,16 @@ pub fn State.take_serial(edit self) -> Int {
   @last_serial
 }
 
+// Evidence has to be recent, and this also bounds the work of one diagnosis.
+const evidence_period = 24h * 30
+const max_evidence_runs = 10_000
+
+// Returns the runs that count as evidence about a test, oldest first.
+pub fn State.recent_runs(self, name: Str, now: Moment) -> List<Run> {
+  latest = @runs.all().under(name).reversed().limit(max_evidence_runs).values()
+  latest.filter(run => now - run.uploaded_at <= evidence_period).reversed()
+}
+
 pub State is saved_state.Stored {
   keeps_members = true
 

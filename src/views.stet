@@ -1,6 +1,8 @@
 // What callers are shown. These are apart from the stored rows, which know people by account id.
 import json { Json }
 import server/http
+import ./diagnosis { Diagnosis, Evidence, Rate }
+import ./runs { Outcome, Run }
 import ./state { State, Test }
 
 pub type PageSize = Int where 1 <= it <= 1_000
@@ -14,4 +16,52 @@ pub fn of_test(state: State, name: Str, test: Test) -> TestView {
 
 fn name_of(state: State, person_id: Str) -> Text {
   (state.people.get(person_id) else panic("a person's row is never removed")).name
+}
+
+pub data RunView is Json {
+  build: Text,
+  revision: Text,
+  setup: Text,
+  machine: Text,
+  outcome: Outcome,
+  uploaded_at: Moment,
+}
+
+pub fn of_run(run: Run) -> RunView {
+  Run { build, revision, setup, machine, outcome, uploaded_at } = run
+  RunView { build, revision: revision.name, setup, machine, outcome, uploaded_at }
+}
+
+pub data EvidenceView { pass: RunView, failure: RunView, rates: List<Rate> }
+
+fn of_evidence(evidence: Evidence) -> EvidenceView {
+  EvidenceView {
+    pass: of_run(evidence.pass),
+    failure: of_run(evidence.failure),
+    rates: evidence.rates,
+  }
+}
+
+pub data Failing { failure: RunView }
+pub data Blamed { machines: List<Text> }
+
+pub type DiagnosisView =
+  | flaky(EvidenceView)
+  | broken(Failing)
+  | needs_rerun(Failing)
+  | bad_machine(Blamed)
+  | passing
+  | no_results
+
+pub DiagnosisView is Json { tag = :member("verdict") }
+
+pub fn of_diagnosis(found: Diagnosis) -> DiagnosisView {
+  match found {
+    :flaky(evidence) => :flaky(of_evidence(evidence))
+    :broken(run) => :broken(Failing { failure: of_run(run) })
+    :needs_rerun(run) => :needs_rerun(Failing { failure: of_run(run) })
+    :bad_machine(machines) => :bad_machine(Blamed { machines })
+    :passing => :passing
+    :no_results => :no_results
+  }
 }

@@ -1,6 +1,6 @@
 import tasks
-import server/scenarios
-import ./helpers { build, new_team, with_server }
+import server/scenarios { day, move_clock }
+import ./helpers { build, log_in, new_team, with_server }
 
 test "only a live farm key can upload results, and it can't act as a person" with scenarios {
   with_server(() => {
@@ -57,5 +57,27 @@ test "whatever fails, an acknowledged build is kept, and a retry counts nothing 
     expect kept == 3 or (kept == 0 and first.end is not :status(201))
     expect team.farm.post("/builds", body).status() == if kept == 0 { 201 } else { 409 }
     expect team.ann.get("/tests/pay/runs").int_at("runs.size") == 3
+  })
+}
+
+test "a diagnosis says what it rests on, and only looks at the last 30 days" with scenarios {
+  with_server(() => {
+    team = new_team()
+    team.run("pay", "r1", "FF")
+    broken = team.ann.get("/tests/pay/diagnosis")
+    expect broken.text_at("verdict") == "broken" and broken.text_at("failure.revision") == "r1"
+
+    team.run("pay", "r1", "P", machine: "m2")
+    expect team.ann.get("/tests/pay/diagnosis").body
+      == `{"verdict":"bad_machine","machines":["m1"]}`
+
+    team.run("pay", "r1", "F", machine: "m3")
+    move_clock(day * 29)
+    flaky = team.ann.get("/tests/pay/diagnosis")
+    expect flaky.text_at("pass.machine") == "m2" and flaky.text_at("failure.machine") == "m3"
+    expect flaky.json_at("rates") == `[{"setup":"linux","failures":3,"runs":4}]`
+
+    move_clock(day * 2)
+    expect log_in("ann").get("/tests/pay/diagnosis").text_at("verdict") == "no_results"
   })
 }

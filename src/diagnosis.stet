@@ -1,0 +1,130 @@
+// Tells a test that fails at random from one that's broken by a change, or by one bad machine.
+import ./runs { Run }
+
+// How often a test failed on one setup, at the revisions where it was able to pass.
+pub data Rate { setup: Text, failures: Size, runs: Size } where 1 <= failures <= runs
+
+// `rates` has an entry for each setup on which the test failed at random.
+pub data Evidence { pass: Run, failure: Run, rates: List<Rate> }
+  where pass.outcome is :passed
+    and failure.outcome is :failed
+    and pass.revision.name == failure.revision.name
+    and pass.setup == failure.setup
+    and rates.size > 0
+
+pub type Diagnosis =
+  | flaky(Evidence)
+  | broken(first_failure: Run)
+  | needs_rerun(failure: Run)  // One failure on a new revision could have any cause.
+  | bad_machine(machines: List<Text>)
+  | passing
+  | no_results
+
+pub fn diagnose(runs: [Run]) -> Diagnosis {
+  if runs.is_empty() { return :no_results }
+
+  bad = bad_machines(where_able_to_pass(runs))
+  trusted = runs.filter(run => run.outcome is :passed or not bad.has((run.setup, run.machine)))
+
+  // This comes first, or a history of flakiness would be an excuse to silence a real breakage.
+  unfixed = failures_since_last_good_revision(trusted)
+  if unfixed.min_by(run => run.revision.number) is some(first) {
+    return if unfixed.size == 1 { :needs_rerun(first) } else { :broken(first) }
+  }
+
+  sample = where_able_to_pass(trusted)
+  var blamed = Set.of(bad.map(((_, machine)) => machine))
+  if sample.last_where(run => run.outcome is :failed) is some(failure) {
+    if not explains_every_failure(failure.machine, sample) {
+      return :flaky(evidence_for(failure, sample))
+    }
+
+    blamed.add(failure.machine)
+  }
+
+  if blamed.is_empty() { :passing } else { :bad_machine(blamed.keys().sorted()) }
+}
+
+// Keeps the runs of each revision and setup on which the test passed at least once. Those where it
+// only passed stay too, or a rare failure with one retry would look like a failure in every two.
+fn where_able_to_pass(runs: [Run]) -> List<Run> {
+  passed = Set.of(runs.filter(run => run.outcome is :passed).map(run => run.conditions()))
+  runs.filter(run => passed.has(run.conditions()))
+}
+
+// Returns the failures at revisions that are newer than any which passed on the same setup.
+fn failures_since_last_good_revision(runs: [Run]) -> List<Run> {
+  var last_good = Map<Text, Size>()
+  for run in runs {
+    if run.outcome is :passed and is_newer(run, last_good) {
+      last_good[run.setup] = run.revision.number
+    }
+  }
+
+  runs.filter(run => is_newer(run, last_good))
+}
+
+fn is_newer(run: Run, revision_by_setup: Map<Text, Size>) -> Bool {
+  run.revision.number > (revision_by_setup.get(run.setup) else return true)
+}
+
+data Tally { failures: Size = 0, runs: Size = 0 }
+
+fn Tally.count(edit self, run: Run) {
+  @runs += 1
+  if run.outcome is :failed { @failures += 1 }
+}
+
+fn tally_by_setup(runs: [Run]) -> Map<Text, Tally> {
+  var tallies = Map<Text, Tally>()
+  for run in runs { tallies.get_or_insert(run.setup, Tally {}).count(run) }
+  tallies
+}
+
+// Returns pairs of a setup and a machine. Machines are only compared within a setup, so that the
+// farm's only Mac isn't blamed for a test that's flaky on any Mac.
+fn bad_machines(sample: [Run]) -> Set<(Text, Text)> {
+  var by_machine = Map<(Text, Text), Tally>()
+  for run in sample {
+    by_machine.get_or_insert((run.setup, run.machine), Tally {}).count(run)
+  }
+
+  by_setup = tally_by_setup(sample)
+  by_machine.retain(((setup, _), own) => {
+    whole = by_setup.get(setup) else panic("both tallies count the same runs")
+    stands_out(own, Tally { failures: whole.failures - own.failures, runs: whole.runs - own.runs })
+  })
+
+  Set.of(by_machine.keys())
+}
+
+const outlier_factor = 3
+
+fn stands_out(own: Tally, others: Tally) -> Bool {
+  // The others are given one more failure, so that a few lucky passes can't condemn a machine.
+  threshold = outlier_factor * (others.failures + 1)
+  fails_far_more = own.failures >= threshold and own.failures * others.runs >= threshold * own.runs
+  never_passes = own.failures >= outlier_factor and own.failures == own.runs
+  fails_far_more or never_passes
+}
+
+// Returns whether only this machine failed, and it never passed under the same conditions. Nothing
+// then shows that chance had a part, however few the failures are.
+fn explains_every_failure(machine: Str, sample: [Run]) -> Bool {
+  own = sample.filter(run => run.machine == machine)
+  sample.all(run => run.outcome is :passed or run.machine == machine)
+    and where_able_to_pass(own).all(run => run.outcome is :passed)
+}
+
+fn evidence_for(failure: Run, sample: [Run]) -> Evidence {
+  pass = sample.last_where(
+    run => run.outcome is :passed and run.conditions() == failure.conditions()
+  ) else panic("the sample has a pass under each of its conditions")
+
+  rates = tally_by_setup(sample).filter_map((setup, tally) => {
+    if tally.failures == 0 { return none }
+    some(Rate { setup, failures: tally.failures, runs: tally.runs })
+  })
+
+  Evidence { pass, failure, rates }
+}

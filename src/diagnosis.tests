@@ -1,0 +1,132 @@
+import ./runs { Outcome, Revision }
+
+fn new_run(revision: Size, setup: Str, machine: Str, outcome: Outcome) -> Run {
+  Run {
+    build: "b",
+    revision: Revision { name: "r{revision}", number: revision },
+    setup,
+    machine,
+    outcome,
+    uploaded_at: Moment.epoch(),
+  }
+}
+
+fn describe(diagnosis: Diagnosis) -> Text {
+  match diagnosis {
+    :flaky(evidence) => {
+      rates = evidence.rates.map(rate => "{rate.setup} {rate.failures}/{rate.runs}")
+      "flaky {rates.sorted().join(" ")}"
+    }
+    :broken(run) => "broken {run.revision.name}"
+    :needs_rerun(run) => "rerun {run.revision.name}"
+    :bad_machine(machines) => "bad {machines.join(" ")}"
+    :passing => "passing"
+    :no_results => "no results"
+  }
+}
+
+// Each build is a revision's number, a setup, a machine, and a P or an F for each attempt.
+fn verdict(builds: [Str]) -> Text {
+  var history = List<Run>()
+  for build in builds {
+    [revision, setup, machine, outcomes] = build.words().list() else panic("four words")
+    number = revision.to_int() else panic("a number")
+    for letter in outcomes.bytes {
+      history.push(new_run(number, setup, machine, if letter == 'P' { :passed } else { :failed }))
+    }
+  }
+
+  describe(diagnose(history))
+}
+
+test "flaky takes a pass and a failure on the same revision and setup" {
+  expect verdict([]) == "no results"
+  expect verdict(["1 linux a PPP"]) == "passing"
+  expect verdict(["1 linux a FP"]) == "flaky linux 1/2"
+  expect verdict(["1 linux a F", "1 linux b P", "1 linux c F"]) == "flaky linux 2/3"
+  expect verdict(["1 linux a F", "2 linux a P"]) == "passing"
+  expect verdict(["1 linux a P", "1 mac a FF"]) == "broken r1"
+}
+
+test "a breakage outweighs earlier flakiness, until it's mended" {
+  expect verdict(["1 linux a FP", "2 linux a F"]) == "rerun r2"
+  expect verdict(["1 linux a FP", "3 linux a F", "2 linux b F"]) == "broken r2"
+  expect verdict(["1 linux a FP", "2 linux a FF", "1 linux a P"]) == "broken r2"
+  expect verdict(["1 linux a FP", "2 linux a FF", "3 linux a PP"]) == "flaky linux 1/4"
+}
+
+test "one bad machine doesn't make a test flaky" {
+  expect verdict(["1 linux a F", "1 linux b P"]) == "bad a"
+  expect verdict(["1 linux a PPPP", "2 linux a FFF", "2 linux b P"]) == "bad a"
+  expect verdict(["1 linux a FFF", "1 linux b P", "2 linux a FF"]) == "bad a"
+
+  // This one passes each retry, but fails far too often for the others' passes to be luck.
+  expect verdict(["1 linux a FPFPFP", "2 linux b PPPPPP"]) == "bad a"
+  expect verdict(["1 linux a FPFPFP", "2 linux b PPPPP"]) == "flaky linux 3/11"
+  expect verdict(["1 mac a FPFPFP", "1 linux b PPPPPPPP"]) == "flaky mac 3/6"
+}
+
+test "a bad machine neither hides flakiness nor makes it look more frequent" {
+  expect verdict(["1 linux a FFFFF", "1 linux b PPPF"]) == "flaky linux 1/4"
+}
+
+type Few = Int where 0 <= it <= 2
+data Batch { revision: Few, is_mac: Bool, machine: Few, outcome: Outcome, repeats: Few }
+
+fn has_pass_like(history: [Run], run: Run) -> Bool {
+  history.any(it => it.outcome is :passed and it.revision == run.revision and it.setup == run.setup)
+}
+
+fn is_machines_fault(history: [Run], run: Run) -> Bool {
+  peers = history.filter(it => it.setup == run.setup and has_pass_like(history, it))
+  (own, others) =
+    (peers.filter(it => it.machine == run.machine), peers.filter(it => it.machine != run.machine))
+  (mine, theirs) =
+    (own.count(it => it.outcome is :failed), others.count(it => it.outcome is :failed) + 1)
+  run.outcome is :failed
+    and mine >= 3
+    and (mine == own.size or (mine >= 3 * theirs and mine * others.size >= 3 * theirs * own.size))
+}
+
+// The verdicts as README.md words them, worked out the slow way.
+fn model(history: [Run]) -> Text {
+  if history.is_empty() { return "no results" }
+
+  rest = history.filter(run => not is_machines_fault(history, run))
+  unfixed = rest.filter(run => not rest.any(it => {
+    it.outcome is :passed and it.setup == run.setup and it.revision.number >= run.revision.number
+  }))
+
+  if unfixed.map(run => run.revision.number).min() is some(first) {
+    return if unfixed.size == 1 { "rerun r{first}" } else { "broken r{first}" }
+  }
+
+  odd = rest.filter(run => run.outcome is :failed and has_pass_like(rest, run))
+  is_spread = odd.any(run => run.machine != odd[0].machine)
+  if is_spread or odd.any(run => has_pass_like(rest.filter(it => it.machine == run.machine), run)) {
+    var text = "flaky"
+    for setup in ["linux", "mac"] {
+      failures = odd.count(run => run.setup == setup)
+      total = rest.count(run => run.setup == setup and has_pass_like(rest, run))
+      if failures > 0 { text.add(" {setup} {failures}/{total}") }
+    }
+
+    return text
+  }
+
+  blamed =
+    Set.of((history.filter(run => is_machines_fault(history, run)) + odd).map(run => run.machine))
+  if blamed.is_empty() { "passing" } else { "bad {blamed.keys().sorted().join(" ")}" }
+}
+
+test "diagnose agrees with a slow model" (batches: List<Batch>) {
+  history = batches.flat_map(batch => {
+    setup = if batch.is_mac { "mac" } else { "linux" }
+    List.filled(
+      batch.repeats + 1,
+      new_run(batch.revision, setup, "m{batch.machine}", batch.outcome),
+    )
+  })
+
+  expect describe(diagnose(history)) == model(history)
+}
