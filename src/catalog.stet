@@ -6,6 +6,7 @@ import server/http { Request, Response, SignedIn, WithSlashes }
 import server/verbs { Verbs }
 import ./access
 import ./names { Features, TestName }
+import ./stages { Status }
 import ./state { database, Test }
 import ./views { Paging, TestView }
 
@@ -15,13 +16,20 @@ pub fn add_routes(edit router: http.Router<Text>) {
   router.write("PUT /tests/:name*", register)
 }
 
+data Filter is http.Query { status: Status? }
 data TestList is Json { tests: List<TestView>, next: Text? }
 
-fn list(caller: SignedIn<Text>, request: Request, paging: Paging) -> TestList {
+fn list(caller: SignedIn<Text>, request: Request, filter: Filter, paging: Paging) -> TestList {
   database.read(request, state => {
     access.check_has_role(state, caller.id)
-    page = state.tests.all()
-      .page(paging.from, paging.limit, (name, test) => { views.of_test(state, name, test) })
+    Paging { from, limit } = paging
+    page = if filter.status is some(status) {
+      state.tests
+        .all_with_key(it => it.status, status.name)
+        .page(from, limit, (name, test) => views.of_test(state, name, test))
+    } else {
+      state.tests.all().page(from, limit, (name, test) => views.of_test(state, name, test))
+    }
 
     TestList { tests: page.items, next: page.next }
   })
@@ -43,7 +51,8 @@ fn register(caller: SignedIn<Text>, request: Request, name: WithSlashes, entry: 
     owner = tx.members.by_name(entry.owner) else fail unknown_owner()
     if state.role_of(owner.id) is none { fail unknown_owner() }
 
-    test = Test { owner_id: owner.id, features: entry.features }
+    stage = state.tests.get(test_name)?.stage else :active
+    test = Test { owner_id: owner.id, features: entry.features, stage }
     state.tests.put(test_name, test)
     http.json_of(200, views.of_test(state, test_name, test))
   })

@@ -2,13 +2,14 @@
 import server/access_test { Customer }
 import server/request_search
 import server/scenarios
-import ./scenes/helpers { new_team, sign_up, with_server }
+import ./scenes/helpers { approve, new_team, reject, sign_up, with_server }
 
 // If a test below can't make a route work, send that route a good request here.
 fn set_up_team(name: Str) -> Customer {
   team = new_team("{name}-")
-  team.register(name, [name], owner: "{name}-ann")
-  team.run(name, "{name}-r1", "PF")
+  for stage in ["waiting", "rejected", "silenced"] { team.add_request("{name}-{stage}", [name]) }
+  expect reject(team.lead, "{name}-rejected").status() == 200
+  expect approve(team.ann, "{name}-silenced").status() == 200
 
   stranger = sign_up("{name}-stranger")
   Customer {
@@ -17,7 +18,7 @@ fn set_up_team(name: Str) -> Customer {
     staff_only: ["/people/*", "/farm-keys/*"],
     refused: [
       (stranger, "/* except /join /login /logout /healthz"),
-      (team.farm, "/* except /builds /join /login /healthz"),
+      (team.farm, "/* except /builds /quarantine /join /login /healthz"),
       (team.bo, "PUT /tests/*"),
       (team.lead, "/builds"),
     ],

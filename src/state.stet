@@ -3,6 +3,7 @@ import server/saved_state { Tx }
 import server/store
 import ./names { Features }
 import ./runs { Run }
+import ./stages { Approvals, Stage }
 
 pub type Role = developer | quality_lead | release_manager
 
@@ -12,11 +13,23 @@ pub const admin_role = 1
 // Someone whose role is taken away keeps their row, so that what they did still has a name on it.
 pub data Person { name: Text, role: Role? }
 
-pub data Test { owner_id: Text, features: Features }
+pub data Test { owner_id: Text, features: Features, stage: Stage = :active }
+
+pub data TestIndexes {
+  status: store.Index<Text>,
+  silenced: store.Index<Text>,  // the tests that don't block builds, by name
+}
+
+pub TestIndexes is store.Indexes<Text, Test> {
+  fn add_keys(edit self, name: Text, test: Test) {
+    @status.add(test.stage.status().name)
+    if not test.stage.blocks_builds() { @silenced.add(name) }
+  }
+}
 
 pub type State {
   pub people: store.Table<Text, Person> = store.Table(),  // by account id
-  pub tests: store.Table<Text, Test> = store.Table(),  // by name
+  pub tests: store.Table<Text, Test, store.InMemory, TestIndexes> = store.Table(),  // by name
   pub revisions: store.Table<Text, Size> = store.Table(),  // the number of each, by name
   pub builds: store.Table<Text, Moment, store.OnDisk> = store.Table(),  // when each was uploaded
   pub runs: store.Table<(Text, Int), Run, store.OnDisk> = store.Table(),  // by test and serial
@@ -72,5 +85,31 @@ pub State is saved_state.Stored {
       and builds.all_old_rows(before.builds, _ => false)
       and revisions.all_old_rows(before.revisions, _ => false)
     tx.guard_rule("results are never changed or removed", results_are_final)
+
+    own_approvals = tests.all_changes(before.tests, (_, was, now) => {
+      adds_only_approvals_by(tx.user_id, approvals_of(was), approvals_of(now))
+    })
+
+    tx.guard_rule("nobody approves in another's name", own_approvals)
+
+    owner_agreed = tests.all_changes(before.tests, (_, was, now) => {
+      test = newly_silenced(was, now) else return true
+      approvals_of(now).owner_id == test.owner_id and before.role_of(test.owner_id) is not none
+    })
+
+    tx.guard_rule("quarantine needs the owner's approval", owner_agreed)
   }
+}
+
+// Returns the test if this edit stops it from blocking builds.
+fn newly_silenced(was: Test?, now: Test?) -> Test? {
+  test = try now
+  was_blocking = was?.stage.blocks_builds() else true
+  if was_blocking and not test.stage.blocks_builds() { test } else { none }
+}
+
+fn approvals_of(test: Test?) -> Approvals { test?.stage.case()?.approvals else Approvals {} }
+
+fn adds_only_approvals_by(person_id: Str, was: Approvals, now: Approvals) -> Bool {
+  now.owner_id is none or now.owner_id == was.owner_id or now.owner_id == person_id
 }

@@ -1,7 +1,9 @@
 // These tests break each rule in `State.rules` on purpose. The routes never do, so nothing else
 // would notice if a rule were weakened or removed.
 
+import ./diagnosis { Evidence, Rate }
 import ./runs { Outcome, Revision }
+import ./stages { Case }
 
 fn staffed() -> State {
   var state = State {}
@@ -46,4 +48,29 @@ test "results come from the farm, and are final" {
     == "only the build farm supplies results"
   expect broken_rule(before, "key:1", state => state.runs.put(("pay", 1), run(:passed)))
     == "results are never changed or removed"
+}
+
+fn case(approvals: Approvals) -> Case {
+  rates: List<Rate> = [Rate { setup: "linux", failures: 1, runs: 2 }]
+  evidence = Evidence { pass: run(:passed), failure: run(:failed), rates }
+  Case { requester_id: "bo", reason: "flaky", evidence, approvals }
+}
+
+// Returns the rule that `user_id` would break by moving a test of Ann's from one stage to another.
+fn rule_against(user_id: Str, from: Stage, to: Stage, features: Features = []) -> Text? {
+  var before = staffed()
+  before.tests.put("pay", Test { owner_id: "ann", features, stage: from })
+  broken_rule(before, user_id, state => state.tests.put("pay", Test {
+    owner_id: "ann",
+    features,
+    stage: to,
+  }))
+}
+
+test "quarantine needs an approval that the owner gave" {
+  waiting: Stage = :requested(case(Approvals {}))
+  (by_ann, by_bo) = (case(Approvals { owner_id: "ann" }), case(Approvals { owner_id: "bo" }))
+  expect rule_against("ann", waiting, :quarantined(by_ann)) is none
+  expect rule_against("bo", waiting, :quarantined(by_bo)) == "quarantine needs the owner's approval"
+  expect rule_against("bo", waiting, :quarantined(by_ann)) == "nobody approves in another's name"
 }

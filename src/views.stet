@@ -2,16 +2,53 @@
 import json { Json }
 import server/http
 import ./diagnosis { Diagnosis, Evidence, Rate }
+import ./review { Approver }
 import ./runs { Outcome, Run }
+import ./stages { Case, Status }
 import ./state { State, Test }
 
 pub type PageSize = Int where 1 <= it <= 1_000
 pub data Paging is http.Query { from: Text = "", limit: PageSize = 100 }
 
-pub data TestView is Json { name: Text, owner: Text, features: List<Text> }
+pub data TestView is Json {
+  name: Text,
+  owner: Text,
+  features: List<Text>,
+  status: Status,
+  blocks_builds: Bool,
+  request: RequestView?,
+}
 
 pub fn of_test(state: State, name: Str, test: Test) -> TestView {
-  TestView { name, owner: name_of(state, test.owner_id), features: test.features }
+  TestView {
+    name,
+    owner: name_of(state, test.owner_id),
+    features: test.features,
+    status: test.stage.status(),
+    blocks_builds: test.stage.blocks_builds(),
+    request: test.stage.case().map(case => of_case(state, test, case)),
+  }
+}
+
+pub data ApprovedBy { owner: Text? }
+
+pub data RequestView {
+  by: Text,
+  reason: Text,
+  evidence: EvidenceView,
+  approved_by: ApprovedBy,
+  waiting_for: List<Approver>,
+}
+
+fn of_case(state: State, test: Test, case: Case) -> RequestView {
+  is_open = test.stage is :requested(_)
+  RequestView {
+    by: name_of(state, case.requester_id),
+    reason: case.reason,
+    evidence: of_evidence(case.evidence),
+    approved_by: ApprovedBy { owner: case.approvals.owner_id.map(id => name_of(state, id)) },
+    waiting_for: if is_open { review.waiting_for(state, test, case.approvals) } else { [] },
+  }
 }
 
 fn name_of(state: State, person_id: Str) -> Text {

@@ -93,3 +93,20 @@ pub fn Team.run(
   body = build(codec.hex(Random.bytes(8)), test, revision, outcomes, setup, machine)
   expect @farm.post("/builds", body).status() == 201
 }
+
+pub fn ask(person: TestClient, test: Str) -> Reply {
+  person.post("/tests/{test}/request", `{"reason":"It keeps failing my builds."}`)
+}
+
+pub fn approve(person: TestClient, test: Str) -> Reply { person.post("/tests/{test}/approve", "") }
+pub fn reject(person: TestClient, test: Str) -> Reply { person.post("/tests/{test}/reject", "") }
+
+// Adds a test of Ann's that has failed one run in two at r1, and has Bo ask to quarantine it.
+pub fn Team.add_request(self, test: Str, features: List<Text> = []) {
+  @register(test, features, owner: @ann.name)
+  @run(test, "r1", "PF")
+  expect ask(@bo, test).status() == 201
+}
+
+// The names that the farm is given, as JSON.
+pub fn Team.quarantine(self) -> Text { @farm.get("/quarantine").json_at("tests") }

@@ -1,0 +1,66 @@
+// The routes that take a test into quarantine, and the list that builds go by.
+import error
+import json { Json }
+import server/api_keys
+import server/http { Request, Response, SignedIn, WithSlashes }
+import server/verbs { Verbs }
+import ./access
+import ./names { Reason }
+import ./review
+import ./state { database, State }
+import ./views
+
+pub fn add_routes(edit router: http.Router<Text>) {
+  router.write("POST /tests/:name*/request", request_quarantine)
+  router.write("POST /tests/:name*/approve", approve)
+  router.write("POST /tests/:name*/reject", reject)
+
+  people_and_farm = http.Options { caller_kinds: ["_", "team_key"] }
+  router.with(people_and_farm, group => group.read("GET /quarantine", list))
+}
+
+data Quarantine is Json { tests: List<Text> }
+
+// This isn't in pages, since a build needs the whole list as it was at one moment.
+fn list(caller: SignedIn<Text>, request: Request) -> Quarantine {
+  is_farm = api_keys.team_of(database.members(), caller) is not none
+  database.read(request, state => {
+    if not is_farm { access.check_has_role(state, caller.id) }
+    Quarantine { tests: state.tests.all_by(it => it.silenced).keys() }
+  })
+}
+
+data Explanation is Json { reason: Reason }
+
+fn request_quarantine(
+  caller: SignedIn<Text>,
+  request: Request,
+  name: WithSlashes,
+  body: Explanation,
+) -> Response {
+  database.write(request, caller, (state, tx) => {
+    access.check_has_role(state, tx.user_id)
+    review.request_quarantine(edit state, name.text, tx.user_id, body.reason, tx.now)
+    http.json_of(201, show(state, name.text))
+  })
+}
+
+fn approve(caller: SignedIn<Text>, request: Request, name: WithSlashes) -> Response {
+  database.write(request, caller, (state, tx) => {
+    access.check_has_role(state, tx.user_id)
+    review.approve(edit state, name.text, tx.user_id, tx.now)
+    http.json_of(200, show(state, name.text))
+  })
+}
+
+fn reject(caller: SignedIn<Text>, request: Request, name: WithSlashes) -> Response {
+  database.write(request, caller, (state, tx) => {
+    access.check_has_role(state, tx.user_id)
+    review.reject(edit state, name.text, tx.user_id)
+    http.json_of(200, show(state, name.text))
+  })
+}
+
+fn show(state: State, name: Str) -> views.TestView {
+  views.of_test(state, name, error.found(state.tests.get(name)))
+}

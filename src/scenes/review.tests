@@ -1,0 +1,90 @@
+import tasks
+import server/scenarios { kill, start }
+import ./helpers { approve, ask, new_team, reject, with_server }
+
+test "a flaky test stops blocking builds once its owner approves" with scenarios {
+  with_server(() => {
+    team = new_team()
+    team.register("pay")
+    team.run("pay", "r1", "PF")
+    asked = ask(team.bo, "pay")
+    expect asked.status() == 201 and asked.json_at("request.waiting_for") == `["owner"]`
+    expect ask(team.ann, "pay").text_at("error") == "not_active"
+
+    for other in [team.bo, team.lead, team.manager, team.admin] {
+      expect approve(other, "pay").status() == 403
+    }
+
+    expect team.quarantine() == `[]`
+
+    expect approve(team.ann, "pay").text_at("status") == "quarantined"
+    kill()
+    start([])
+    expect team.quarantine() == `["pay"]`
+    expect team.bo.get("/tests?status=quarantined").text_at("tests.0.request.approved_by.owner")
+      == "ann"
+    expect team.bo.get("/tests?status=active").int_at("tests.size") == 0
+    expect reject(team.ann, "pay").text_at("error") == "not_requested"
+
+    team.register("pay", owner: "bo")
+    expect team.quarantine() == `["pay"]`
+  })
+}
+
+test "a request without evidence is refused, with the reason" with scenarios {
+  with_server(() => {
+    team = new_team()
+    expect ask(team.ann, "pay").status() == 404
+    team.register("pay")
+    team.run("payroll", "r1", "PF")
+    expect ask(team.ann, "pay").text_at("error") == "no_evidence"
+    team.run("pay", "r1", "P")
+    expect ask(team.ann, "pay").text_at("error") == "no_evidence"
+    team.run("pay", "r2", "F")
+    expect ask(team.ann, "pay").text_at("error") == "needs_rerun"
+    team.run("pay", "r2", "F")
+    expect ask(team.ann, "pay").text_at("error") == "broken"
+    team.run("pay", "r2", "P", machine: "m2")
+    expect ask(team.ann, "pay").text_at("error") == "bad_machine"
+  })
+}
+
+test "a test that breaks while its request waits can't be approved" with scenarios {
+  with_server(() => {
+    team = new_team()
+    team.add_request("pay")
+    team.run("pay", "r2", "FF")
+    expect approve(team.ann, "pay").text_at("error") == "broken"
+    team.run("pay", "r3", "PP")
+    expect approve(team.ann, "pay").int_at("request.evidence.rates.0.runs") == 4
+  })
+}
+
+test "a request can be rejected by an approver or its maker, but not by a bystander"
+    with scenarios {
+  with_server(() => {
+    team = new_team()
+    team.add_request("pay")
+    for person in [team.bo, team.ann, team.lead, team.manager] {
+      expect reject(person, "pay").text_at("status") == "active"
+      expect approve(team.ann, "pay").text_at("error") == "not_requested"
+      expect ask(team.bo, "pay").status() == 201
+    }
+
+    expect reject(team.bo, "pay").status() == 200 and ask(team.ann, "pay").status() == 201
+    expect reject(team.bo, "pay").status() == 403
+  })
+}
+
+test "of an approval and a rejection at the same time, just one takes effect" with scenarios {
+  with_server(() => {
+    team = new_team()
+    team.add_request("pay")
+    (approval, rejection) = simulate(only: [], () => {
+      tasks.all(() => approve(team.ann, "pay").status(), () => reject(team.lead, "pay").status())
+    })
+
+    expect [approval, rejection].sorted() == [200, 409]
+    expect team.quarantine() == if approval == 200 { `["pay"]` } else { `[]` }
+  })
+}

@@ -1,0 +1,40 @@
+// Where a test is on its way into quarantine and back.
+import ./diagnosis { Evidence }
+
+// Who has approved a request. An approval only counts while its giver still has the right to it.
+pub data Approvals { owner_id: Text? = none }
+
+// One request for quarantine, which stays with the test until it's rejected or the test returns.
+pub data Case {
+  requester_id: Text,
+  reason: Text,
+  evidence: Evidence,
+  approvals: Approvals = Approvals {},
+}
+
+pub type Stage = active | requested(Case) | quarantined(Case)
+
+pub fn Stage.case(self) -> Case? {
+  match self {
+    :active => none
+    :requested(case) | :quarantined(case) => case
+  }
+}
+
+pub fn Stage.blocks_builds(self) -> Bool {
+  match self {
+    :active | :requested(_) => true
+    :quarantined(_) => false
+  }
+}
+
+// A stage as callers name it.
+pub type Status = active | requested | quarantined
+
+pub fn Stage.status(self) -> Status {
+  match self {
+    :active => :active
+    :requested(_) => :requested
+    :quarantined(_) => :quarantined
+  }
+}
