@@ -2,7 +2,7 @@
 import error
 import ./diagnosis { diagnose, Evidence }
 import ./runs { Run }
-import ./stages { Approvals, Case }
+import ./stages { Approvals, Case, Waiver }
 import ./state { State, Test }
 
 pub fn request_quarantine(edit state: State, name: Str, person_id: Str, reason: Str, now: Moment) {
@@ -31,12 +31,13 @@ fn demand_evidence(runs: [Run]) -> Evidence {
   }
 }
 
-pub type Approver = owner
+pub type Approver = owner | quality_lead
 
 // Returns whose approval a request still needs, going by the board as it is now.
 pub fn waiting_for(state: State, test: Test, approvals: Approvals) -> List<Approver> {
   var waiting = List<Approver>()
   if not has_owners_approval(state, test, approvals) { waiting.push(:owner) }
+  if needs_lead(state, test, approvals) { waiting.push(:quality_lead) }
   waiting
 }
 
@@ -44,19 +45,43 @@ fn has_owners_approval(state: State, test: Test, approvals: Approvals) -> Bool {
   approvals.owner_id == test.owner_id and state.role_of(test.owner_id) is not none
 }
 
+// Returns the features whose last check is this test, which has to be one that blocks builds.
+pub fn features_at_risk(state: State, test: Test) -> List<Text> {
+  test.features.filter(feature => state.check_count(feature) <= 1)
+}
+
+// The lead is a second opinion, so a lead who owns the test needs another one.
+fn can_join_as_lead(state: State, test: Test, person_id: Str) -> Bool {
+  state.role_of(person_id) == :quality_lead and person_id != test.owner_id
+}
+
+fn needs_lead(state: State, test: Test, approvals: Approvals) -> Bool {
+  features_at_risk(state, test).any(feature => {
+    waiver = approvals.waiver else return true
+    not waiver.features.has(feature) or not can_join_as_lead(state, test, waiver.lead_id)
+  })
+}
+
+fn add_approval(state: State, test: Test, edit approvals: Approvals, person_id: Str) {
+  at_risk = features_at_risk(state, test)
+  if person_id == test.owner_id {
+    approvals.owner_id = person_id
+  } else if can_join_as_lead(state, test, person_id) and not at_risk.is_empty() {
+    approvals.waiver = Waiver { lead_id: person_id, features: at_risk }
+  } else {
+    fail error.forbidden("This request isn't yours to approve.", code: "not_approver")
+  }
+}
+
 // Records this person's approval, and starts the quarantine if it was the last one needed.
 pub fn approve(edit state: State, name: Str, person_id: Str, now: Moment) {
   test = error.found(state.tests.get(name))
   var case = open_request(test)
-  if person_id != test.owner_id {
-    fail error.forbidden("This request isn't yours to approve.", code: "not_approver")
-  }
-
-  case.approvals.owner_id = person_id
+  add_approval(state, test, edit case.approvals, person_id)
 
   // A change may have broken the test since the request was made.
   case.evidence = demand_evidence(state.recent_runs(name, now))
-  is_granted = has_owners_approval(state, test, case.approvals)
+  is_granted = waiting_for(state, test, case.approvals).is_empty()
   state.tests.put(name, Test {
     ..test,
     stage: if is_granted { :quarantined(case) } else { :requested(case) },

@@ -1,8 +1,11 @@
 // Where a test is on its way into quarantine and back.
 import ./diagnosis { Evidence }
 
+// A quality lead's agreement to leave these features with no check.
+pub data Waiver { lead_id: Text, features: List<Text> }
+
 // Who has approved a request. An approval only counts while its giver still has the right to it.
-pub data Approvals { owner_id: Text? = none }
+pub data Approvals { owner_id: Text? = none, waiver: Waiver? = none }
 
 // One request for quarantine, which stays with the test until it's rejected or the test returns.
 pub data Case {

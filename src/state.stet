@@ -18,12 +18,17 @@ pub data Test { owner_id: Text, features: Features, stage: Stage = :active }
 pub data TestIndexes {
   status: store.Index<Text>,
   silenced: store.Index<Text>,  // the tests that don't block builds, by name
+  checks: store.Index<Text>,    // the tests that do, by each of their features
 }
 
 pub TestIndexes is store.Indexes<Text, Test> {
   fn add_keys(edit self, name: Text, test: Test) {
     @status.add(test.stage.status().name)
-    if not test.stage.blocks_builds() { @silenced.add(name) }
+    if test.stage.blocks_builds() {
+      for feature in test.features { @checks.add(feature) }
+    } else {
+      @silenced.add(name)
+    }
   }
 }
 
@@ -41,6 +46,9 @@ pub State is store.Tables
 pub const database = saved_state.Database<State>.new()
 
 pub fn State.role_of(self, person_id: Str) -> Role? { (try @people.get(person_id)).role }
+
+// Returns how many of a feature's tests block builds.
+pub fn State.check_count(self, feature: Str) -> Int { @tests.count_by(it => it.checks, feature) }
 
 // Serial numbers keep a test's rows in the order that they were added.
 pub fn State.take_serial(edit self) -> Int {
@@ -98,6 +106,15 @@ pub State is saved_state.Stored {
     })
 
     tx.guard_rule("quarantine needs the owner's approval", owner_agreed)
+
+    lead_agreed = tests.all_changes(before.tests, (_, was, now) => {
+      test = newly_silenced(was, now) else return true
+      test.features.all(
+        feature => after.check_count(feature) > 0 or is_waived(before, test, feature)
+      )
+    })
+
+    tx.guard_rule("taking a feature's last check needs a quality lead", lead_agreed)
   }
 }
 
@@ -111,5 +128,13 @@ fn newly_silenced(was: Test?, now: Test?) -> Test? {
 fn approvals_of(test: Test?) -> Approvals { test?.stage.case()?.approvals else Approvals {} }
 
 fn adds_only_approvals_by(person_id: Str, was: Approvals, now: Approvals) -> Bool {
-  now.owner_id is none or now.owner_id == was.owner_id or now.owner_id == person_id
+  (now.owner_id is none or now.owner_id == was.owner_id or now.owner_id == person_id)
+    and (now.waiver is none or now.waiver == was.waiver or now.waiver?.lead_id == person_id)
+}
+
+fn is_waived(state: State, test: Test, feature: Str) -> Bool {
+  waiver = approvals_of(test).waiver else return false
+  waiver.features.has(feature)
+    and state.role_of(waiver.lead_id) == :quality_lead
+    and waiver.lead_id != test.owner_id
 }

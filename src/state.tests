@@ -3,7 +3,7 @@
 
 import ./diagnosis { Evidence, Rate }
 import ./runs { Outcome, Revision }
-import ./stages { Case }
+import ./stages { Case, Waiver }
 
 fn staffed() -> State {
   var state = State {}
@@ -73,4 +73,19 @@ test "quarantine needs an approval that the owner gave" {
   expect rule_against("ann", waiting, :quarantined(by_ann)) is none
   expect rule_against("bo", waiting, :quarantined(by_bo)) == "quarantine needs the owner's approval"
   expect rule_against("bo", waiting, :quarantined(by_ann)) == "nobody approves in another's name"
+}
+
+test "a feature's last check needs a waiver of that feature, which a lead gave" {
+  user_id = each("lead", "bo")
+  waiver = Waiver { lead_id: each("lead", "bo"), features: [each("checkout", "search")] }
+  from: Stage = :requested(case(Approvals { owner_id: "ann" }))
+  to: Stage = :quarantined(case(Approvals { owner_id: "ann", waiver }))
+  broken = rule_against(user_id, from, to, ["checkout"])
+  if waiver.lead_id != user_id {
+    expect broken == "nobody approves in another's name"
+  } else if user_id == "lead" and waiver.features == ["checkout"] {
+    expect broken is none
+  } else {
+    expect broken == "taking a feature's last check needs a quality lead"
+  }
 }

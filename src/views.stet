@@ -30,7 +30,7 @@ pub fn of_test(state: State, name: Str, test: Test) -> TestView {
   }
 }
 
-pub data ApprovedBy { owner: Text? }
+pub data ApprovedBy { owner: Text?, quality_lead: Text? }
 
 pub data RequestView {
   by: Text,
@@ -38,6 +38,7 @@ pub data RequestView {
   evidence: EvidenceView,
   approved_by: ApprovedBy,
   waiting_for: List<Approver>,
+  features_at_risk: List<Text>,
 }
 
 fn of_case(state: State, test: Test, case: Case) -> RequestView {
@@ -46,8 +47,12 @@ fn of_case(state: State, test: Test, case: Case) -> RequestView {
     by: name_of(state, case.requester_id),
     reason: case.reason,
     evidence: of_evidence(case.evidence),
-    approved_by: ApprovedBy { owner: case.approvals.owner_id.map(id => name_of(state, id)) },
+    approved_by: ApprovedBy {
+      owner: case.approvals.owner_id.map(id => name_of(state, id)),
+      quality_lead: case.approvals.waiver.map(waiver => name_of(state, waiver.lead_id)),
+    },
     waiting_for: if is_open { review.waiting_for(state, test, case.approvals) } else { [] },
+    features_at_risk: if is_open { review.features_at_risk(state, test) } else { [] },
   }
 }
 
