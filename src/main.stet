@@ -13,6 +13,7 @@ import server/saved_state_disk
 import ./accounts
 import ./catalog
 import ./farm_keys
+import ./freeze
 import ./quarantine
 import ./results
 import ./state { admin_role, database }
@@ -21,6 +22,7 @@ fn add_routes(edit router: http.Router<Text>) {
   accounts.add_routes(edit router)
   catalog.add_routes(edit router)
   farm_keys.add_routes(edit router)
+  freeze.add_routes(edit router)
   quarantine.add_routes(edit router)
   results.add_routes(edit router)
   router.health("/healthz", () => true)

@@ -21,6 +21,7 @@ fn set_up_team(name: Str) -> Customer {
       (team.farm, "/* except /builds /quarantine /join /login /healthz"),
       (team.bo, "PUT /tests/*"),
       (team.lead, "/builds"),
+      (team.lead, "PUT DELETE /freeze"),
     ],
   }
 }

@@ -31,14 +31,27 @@ fn demand_evidence(runs: [Run]) -> Evidence {
   }
 }
 
-pub type Approver = owner | quality_lead
+pub type Approver = owner | quality_lead | release_manager
 
 // Returns whose approval a request still needs, going by the board as it is now.
 pub fn waiting_for(state: State, test: Test, approvals: Approvals) -> List<Approver> {
   var waiting = List<Approver>()
   if not has_owners_approval(state, test, approvals) { waiting.push(:owner) }
   if needs_lead(state, test, approvals) { waiting.push(:quality_lead) }
+  if state.is_frozen() { waiting.push(:release_manager) }
+
+  // The freeze has ended, or the feature has another check. Neither silences a test by itself.
+  if waiting.is_empty() { waiting.push(:owner) }
   waiting
+}
+
+// Returns whether a request has all the approvals that it would need outside a freeze.
+fn is_agreed(state: State, test: Test, approvals: Approvals) -> Bool {
+  has_owners_approval(state, test, approvals) and not needs_lead(state, test, approvals)
+}
+
+fn manages_freeze(state: State, person_id: Str) -> Bool {
+  state.is_frozen() and state.role_of(person_id) == :release_manager
 }
 
 fn has_owners_approval(state: State, test: Test, approvals: Approvals) -> Bool {
@@ -68,6 +81,11 @@ fn add_approval(state: State, test: Test, edit approvals: Approvals, person_id: 
     approvals.owner_id = person_id
   } else if can_join_as_lead(state, test, person_id) and not at_risk.is_empty() {
     approvals.waiver = Waiver { lead_id: person_id, features: at_risk }
+  } else if manages_freeze(state, person_id) {
+    // An early approval isn't kept, so that none can be left over for a later freeze.
+    if not is_agreed(state, test, approvals) {
+      fail error.conflict("The release manager approves last.", code: "too_early")
+    }
   } else {
     fail error.forbidden("This request isn't yours to approve.", code: "not_approver")
   }
@@ -81,7 +99,10 @@ pub fn approve(edit state: State, name: Str, person_id: Str, now: Moment) {
 
   // A change may have broken the test since the request was made.
   case.evidence = demand_evidence(state.recent_runs(name, now))
-  is_granted = waiting_for(state, test, case.approvals).is_empty()
+  is_granted = is_agreed(state, test, case.approvals)
+    and (not state.is_frozen() or manages_freeze(state, person_id))
+  if is_granted and state.is_frozen() { case.approvals.manager_id = person_id }
+
   state.tests.put(name, Test {
     ..test,
     stage: if is_granted { :quarantined(case) } else { :requested(case) },

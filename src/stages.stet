@@ -5,7 +5,7 @@ import ./diagnosis { Evidence }
 pub data Waiver { lead_id: Text, features: List<Text> }
 
 // Who has approved a request. An approval only counts while its giver still has the right to it.
-pub data Approvals { owner_id: Text? = none, waiver: Waiver? = none }
+pub data Approvals { owner_id: Text? = none, waiver: Waiver? = none, manager_id: Text? = none }
 
 // One request for quarantine, which stays with the test until it's rejected or the test returns.
 pub data Case {

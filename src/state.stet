@@ -38,6 +38,7 @@ pub type State {
   pub revisions: store.Table<Text, Size> = store.Table(),  // the number of each, by name
   pub builds: store.Table<Text, Moment, store.OnDisk> = store.Table(),  // when each was uploaded
   pub runs: store.Table<(Text, Int), Run, store.OnDisk> = store.Table(),  // by test and serial
+  pub frozen_release: Text? = none,
   last_serial: Int = 0,
 }
 
@@ -46,6 +47,8 @@ pub State is store.Tables
 pub const database = saved_state.Database<State>.new()
 
 pub fn State.role_of(self, person_id: Str) -> Role? { (try @people.get(person_id)).role }
+
+pub fn State.is_frozen(self) -> Bool { @frozen_release is not none }
 
 // Returns how many of a feature's tests block builds.
 pub fn State.check_count(self, feature: Str) -> Int { @tests.count_by(it => it.checks, feature) }
@@ -72,7 +75,7 @@ pub State is saved_state.Stored {
   // This runs after every change, whichever route made it. If a rule is broken, nothing is saved.
   fn rules(before: State, after: State, edit tx: Tx) {
     // A new table won't compile until it's listed here.
-    State { people, tests, revisions, builds, runs, last_serial: _ } = after
+    State { people, tests, revisions, builds, runs, frozen_release, last_serial: _ } = after
 
     roles_by_admin = people.all_changes(before.people, (_, _, _) => tx.role >= admin_role)
     tx.guard_rule("only an admin gives out roles", roles_by_admin)
@@ -115,6 +118,16 @@ pub State is saved_state.Stored {
     })
 
     tx.guard_rule("taking a feature's last check needs a quality lead", lead_agreed)
+
+    is_manager = before.role_of(tx.user_id) == :release_manager
+    manager_agreed = tests.all_changes(before.tests, (_, was, now) => {
+      newly_silenced(was, now) is none or not before.is_frozen() or is_manager
+    })
+
+    tx.guard_rule("in a freeze, only a release manager starts a quarantine", manager_agreed)
+
+    freeze_by_manager = frozen_release == before.frozen_release or is_manager
+    tx.guard_rule("only a release manager starts or ends a freeze", freeze_by_manager)
   }
 }
 
@@ -130,6 +143,7 @@ fn approvals_of(test: Test?) -> Approvals { test?.stage.case()?.approvals else A
 fn adds_only_approvals_by(person_id: Str, was: Approvals, now: Approvals) -> Bool {
   (now.owner_id is none or now.owner_id == was.owner_id or now.owner_id == person_id)
     and (now.waiver is none or now.waiver == was.waiver or now.waiver?.lead_id == person_id)
+    and (now.manager_id is none or now.manager_id == was.manager_id or now.manager_id == person_id)
 }
 
 fn is_waived(state: State, test: Test, feature: Str) -> Bool {

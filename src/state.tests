@@ -89,3 +89,17 @@ test "a feature's last check needs a waiver of that feature, which a lead gave" 
     expect broken == "taking a feature's last check needs a quality lead"
   }
 }
+
+test "a freeze, and quarantine during one, are the release manager's alone" {
+  agreed = case(Approvals { owner_id: "ann" })
+  silenced = Test { owner_id: "ann", features: [], stage: :quarantined(agreed) }
+  var frozen = staffed()
+  frozen.frozen_release = "2.0"
+  frozen.tests.put("pay", Test { ..silenced, stage: :requested(agreed) })
+
+  expect broken_rule(frozen, "manager", state => state.tests.put("pay", silenced)) is none
+  expect broken_rule(frozen, "ann", state => state.tests.put("pay", silenced))
+    == "in a freeze, only a release manager starts a quarantine"
+  expect broken_rule(frozen, "lead", state => state.frozen_release = none)
+    == "only a release manager starts or ends a freeze"
+}

@@ -30,7 +30,7 @@ pub fn of_test(state: State, name: Str, test: Test) -> TestView {
   }
 }
 
-pub data ApprovedBy { owner: Text?, quality_lead: Text? }
+pub data ApprovedBy { owner: Text?, quality_lead: Text?, release_manager: Text? }
 
 pub data RequestView {
   by: Text,
@@ -50,6 +50,7 @@ fn of_case(state: State, test: Test, case: Case) -> RequestView {
     approved_by: ApprovedBy {
       owner: case.approvals.owner_id.map(id => name_of(state, id)),
       quality_lead: case.approvals.waiver.map(waiver => name_of(state, waiver.lead_id)),
+      release_manager: case.approvals.manager_id.map(id => name_of(state, id)),
     },
     waiting_for: if is_open { review.waiting_for(state, test, case.approvals) } else { [] },
     features_at_risk: if is_open { review.features_at_risk(state, test) } else { [] },

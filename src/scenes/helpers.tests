@@ -110,3 +110,9 @@ pub fn Team.add_request(self, test: Str, features: List<Text> = []) {
 
 // The names that the farm is given, as JSON.
 pub fn Team.quarantine(self) -> Text { @farm.get("/quarantine").json_at("tests") }
+
+pub fn Team.freeze(self) {
+  expect @manager.put("/freeze", `{"release":"2.0"}`).status() == 200
+}
+
+pub fn Team.thaw(self) { expect @manager.delete("/freeze").status() == 204 }
