@@ -18,3 +18,11 @@ pub fn check_is(state: State, person_id: Str, role: Role) {
     fail error.forbidden("This takes the role {role}.", code: "not_allowed")
   }
 }
+
+pub fn check_is_owner_or_lead(state: State, person_id: Str, test_name: Str) {
+  check_has_role(state, person_id)
+  test = error.found(state.tests.get(test_name))
+  if person_id != test.owner_id and state.role_of(person_id) != :quality_lead {
+    fail error.forbidden("This takes the test's owner or a quality lead.", code: "not_allowed")
+  }
+}

@@ -10,6 +10,7 @@ fn set_up_team(name: Str) -> Customer {
   for stage in ["waiting", "rejected", "silenced"] { team.add_request("{name}-{stage}", [name]) }
   expect reject(team.lead, "{name}-rejected").status() == 200
   expect approve(team.ann, "{name}-silenced").status() == 200
+  team.add_probation("{name}-fixed")
 
   stranger = sign_up("{name}-stranger")
   Customer {

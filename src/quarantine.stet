@@ -1,19 +1,21 @@
-// The routes that take a test into quarantine, and the list that builds go by.
+// The routes that take a test into quarantine and back, and the list that builds go by.
 import error
 import json { Json }
 import server/api_keys
 import server/http { Request, Response, SignedIn, WithSlashes }
 import server/verbs { Verbs }
 import ./access
-import ./names { Reason }
+import ./names { Label, Reason }
 import ./review
 import ./state { database, State }
+import ./supervision
 import ./views
 
 pub fn add_routes(edit router: http.Router<Text>) {
   router.write("POST /tests/:name*/request", request_quarantine)
   router.write("POST /tests/:name*/approve", approve)
   router.write("POST /tests/:name*/reject", reject)
+  router.write("POST /tests/:name*/fix", report_fix)
 
   people_and_farm = http.Options { caller_kinds: ["_", "team_key"] }
   router.with(people_and_farm, group => group.read("GET /quarantine", list))
@@ -57,6 +59,16 @@ fn reject(caller: SignedIn<Text>, request: Request, name: WithSlashes) -> Respon
   database.write(request, caller, (state, tx) => {
     access.check_has_role(state, tx.user_id)
     review.reject(edit state, name.text, tx.user_id)
+    http.json_of(200, show(state, name.text))
+  })
+}
+
+data Fix is Json { revision: Label }
+
+fn report_fix(caller: SignedIn<Text>, request: Request, name: WithSlashes, fix: Fix) -> Response {
+  database.write(request, caller, (state, tx) => {
+    access.check_is_owner_or_lead(state, tx.user_id, name.text)
+    supervision.report_fix(edit state, name.text, fix.revision)
     http.json_of(200, show(state, name.text))
   })
 }

@@ -8,6 +8,7 @@ import ./diagnosis { diagnose }
 import ./names { Label, TestName }
 import ./runs { Outcome, Revision, Run }
 import ./state { database, State }
+import ./supervision
 import ./views { DiagnosisView, Paging, RunView }
 
 pub fn add_routes(edit router: http.Router<Text>) {
@@ -64,6 +65,7 @@ fn number_revision(edit state: State, name: Str) -> Revision {
 
 fn record_run(edit state: State, name: Str, run: Run) {
   state.runs.insert((name, state.take_serial()), run)
+  supervision.observe(edit state, name, run)
 }
 
 data RunList is Json { runs: List<RunView>, next: Text? }

@@ -1,5 +1,6 @@
 // Where a test is on its way into quarantine and back.
 import ./diagnosis { Evidence }
+import ./probation { Probation }
 
 // A quality lead's agreement to leave these features with no check.
 pub data Waiver { lead_id: Text, features: List<Text> }
@@ -15,29 +16,36 @@ pub data Case {
   approvals: Approvals = Approvals {},
 }
 
-pub type Stage = active | requested(Case) | quarantined(Case)
+pub type Stage = active | requested(Case) | quarantined(Case) | on_probation(Case, Probation)
 
 pub fn Stage.case(self) -> Case? {
   match self {
     :active => none
-    :requested(case) | :quarantined(case) => case
+    :requested(case) | :quarantined(case) | :on_probation(case, _) => case
   }
+}
+
+pub fn Stage.probation(self) -> Probation? {
+  if self is :on_probation(_, probation) { probation } else { none }
 }
 
 pub fn Stage.blocks_builds(self) -> Bool {
   match self {
     :active | :requested(_) => true
-    :quarantined(_) => false
+    :quarantined(_) | :on_probation(_, _) => false
   }
 }
 
-// A stage as callers name it.
-pub type Status = active | requested | quarantined
+// A stage as callers name it. A test is `recommended` for reinstatement once its probation is
+// complete.
+pub type Status = active | requested | quarantined | on_probation | recommended
 
 pub fn Stage.status(self) -> Status {
   match self {
     :active => :active
     :requested(_) => :requested
     :quarantined(_) => :quarantined
+    :on_probation(case, probation) if probation.is_complete(case.evidence.rates) => :recommended
+    :on_probation(_, _) => :on_probation
   }
 }

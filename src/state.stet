@@ -38,6 +38,8 @@ pub type State {
   pub revisions: store.Table<Text, Size> = store.Table(),  // the number of each, by name
   pub builds: store.Table<Text, Moment, store.OnDisk> = store.Table(),  // when each was uploaded
   pub runs: store.Table<(Text, Int), Run, store.OnDisk> = store.Table(),  // by test and serial
+  // For each test, the number of the newest revision at which it has failed.
+  pub newest_failures: store.Table<Text, Size> = store.Table(),
   pub frozen_release: Text? = none,
   last_serial: Int = 0,
 }
@@ -52,6 +54,11 @@ pub fn State.is_frozen(self) -> Bool { @frozen_release is not none }
 
 // Returns how many of a feature's tests block builds.
 pub fn State.check_count(self, feature: Str) -> Int { @tests.count_by(it => it.checks, feature) }
+
+// Returns whether the test has failed at the revision with this number, or at a newer one.
+pub fn State.has_failed_since(self, name: Str, revision_number: Size) -> Bool {
+  @newest_failures.get(name) is some(newest) and newest >= revision_number
+}
 
 // Serial numbers keep a test's rows in the order that they were added.
 pub fn State.take_serial(edit self) -> Int {
@@ -75,7 +82,16 @@ pub State is saved_state.Stored {
   // This runs after every change, whichever route made it. If a rule is broken, nothing is saved.
   fn rules(before: State, after: State, edit tx: Tx) {
     // A new table won't compile until it's listed here.
-    State { people, tests, revisions, builds, runs, frozen_release, last_serial: _ } = after
+    State {
+      people,
+      tests,
+      revisions,
+      builds,
+      runs,
+      newest_failures,
+      frozen_release,
+      last_serial: _,
+    } = after
 
     roles_by_admin = people.all_changes(before.people, (_, _, _) => tx.role >= admin_role)
     tx.guard_rule("only an admin gives out roles", roles_by_admin)
@@ -128,6 +144,27 @@ pub State is saved_state.Stored {
 
     freeze_by_manager = frozen_release == before.frozen_release or is_manager
     tx.guard_rule("only a release manager starts or ends a freeze", freeze_by_manager)
+
+    failures_noted = runs.all_changes(before.runs, ((name, _), _, now) => {
+      run = now else return true
+      run.outcome is :passed or after.has_failed_since(name, run.revision.number)
+    })
+      and newest_failures.all_changes(before.newest_failures, (name, was, _) => {
+        after.has_failed_since(name, was else return true)
+      })
+
+    tx.guard_rule("a failure is never forgotten", failures_noted)
+
+    probations_clean = tests.all_changes(before.tests, (name, _, _) => is_clean(after, name))
+      and newest_failures.all_changes(before.newest_failures, (name, _, _) => is_clean(after, name))
+    tx.guard_rule("a test on probation hasn't failed since its fix", probations_clean)
+
+    passes_by_farm = tests.all_changes(before.tests, (_, was, now) => {
+      probation = now?.stage.probation() else return true
+      is_farm or probation.passes.is_empty() or was?.stage.probation() == probation
+    })
+
+    tx.guard_rule("only the build farm advances a probation", passes_by_farm)
   }
 }
 
@@ -151,4 +188,9 @@ fn is_waived(state: State, test: Test, feature: Str) -> Bool {
   waiver.features.has(feature)
     and state.role_of(waiver.lead_id) == :quality_lead
     and waiver.lead_id != test.owner_id
+}
+
+fn is_clean(state: State, name: Str) -> Bool {
+  probation = state.tests.get(name)?.stage.probation() else return true
+  not state.has_failed_since(name, probation.fix.number)
 }

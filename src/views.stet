@@ -2,9 +2,10 @@
 import json { Json }
 import server/http
 import ./diagnosis { Diagnosis, Evidence, Rate }
+import ./probation { passes_needed }
 import ./review { Approver }
 import ./runs { Outcome, Run }
-import ./stages { Case, Status }
+import ./stages { Case, Stage, Status }
 import ./state { State, Test }
 
 pub type PageSize = Int where 1 <= it <= 1_000
@@ -17,6 +18,7 @@ pub data TestView is Json {
   status: Status,
   blocks_builds: Bool,
   request: RequestView?,
+  probation: ProbationView?,
 }
 
 pub fn of_test(state: State, name: Str, test: Test) -> TestView {
@@ -27,6 +29,7 @@ pub fn of_test(state: State, name: Str, test: Test) -> TestView {
     status: test.stage.status(),
     blocks_builds: test.stage.blocks_builds(),
     request: test.stage.case().map(case => of_case(state, test, case)),
+    probation: of_probation(test.stage),
   }
 }
 
@@ -55,6 +58,22 @@ fn of_case(state: State, test: Test, case: Case) -> RequestView {
     waiting_for: if is_open { review.waiting_for(state, test, case.approvals) } else { [] },
     features_at_risk: if is_open { review.features_at_risk(state, test) } else { [] },
   }
+}
+
+pub data Progress { setup: Text, passes: Int, needed: Int }
+pub data ProbationView { fix: Text, setups: List<Progress> }
+
+fn of_probation(stage: Stage) -> ProbationView? {
+  :on_probation(case, probation) = stage else return none
+  setups = case.evidence.rates.map(rate => {
+    Progress {
+      setup: rate.setup,
+      passes: probation.passes_on(rate.setup),
+      needed: passes_needed(rate),
+    }
+  })
+
+  ProbationView { fix: probation.fix.name, setups }
 }
 
 fn name_of(state: State, person_id: Str) -> Text {

@@ -101,10 +101,10 @@ pub fn ask(person: TestClient, test: Str) -> Reply {
 pub fn approve(person: TestClient, test: Str) -> Reply { person.post("/tests/{test}/approve", "") }
 pub fn reject(person: TestClient, test: Str) -> Reply { person.post("/tests/{test}/reject", "") }
 
-// Adds a test of Ann's that has failed one run in two at r1, and has Bo ask to quarantine it.
-pub fn Team.add_request(self, test: Str, features: List<Text> = []) {
+// Adds a test of Ann's with these outcomes at r1, and has Bo ask to quarantine it.
+pub fn Team.add_request(self, test: Str, features: List<Text> = [], outcomes: Str = "PF") {
   @register(test, features, owner: @ann.name)
-  @run(test, "r1", "PF")
+  @run(test, "r1", outcomes)
   expect ask(@bo, test).status() == 201
 }
 
@@ -116,3 +116,17 @@ pub fn Team.freeze(self) {
 }
 
 pub fn Team.thaw(self) { expect @manager.delete("/freeze").status() == 204 }
+
+pub fn report_fix(person: TestClient, test: Str, revision: Str) -> Reply {
+  person.post("/tests/{test}/fix", json.object().put("revision", revision).finish())
+}
+
+// Adds a test of Ann's that was quarantined for these outcomes at r1, and fixed at r2.
+pub fn Team.add_probation(self, test: Str, outcomes: Str = "PF") {
+  @add_request(test, outcomes: outcomes)
+  expect approve(@ann, test).status() == 200
+  @run(test, "r2", "")
+  expect report_fix(@ann, test, "r2").text_at("status") == "on_probation"
+}
+
+pub fn Team.status_of(self, test: Str) -> Text { @bo.get("/tests/{test}").text_at("status") }

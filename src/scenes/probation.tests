@@ -1,0 +1,93 @@
+import tasks
+import server/scenarios
+import ./helpers { approve, ask, new_team, report_fix, with_server }
+
+test "a fix has to be a built revision that's newer than the test's failures" with scenarios {
+  with_server(() => {
+    team = new_team()
+    team.run("pay", "r0", "P")
+    team.add_request("pay")
+    expect report_fix(team.ann, "pay", "r1").text_at("error") == "not_quarantined"
+    expect approve(team.ann, "pay").status() == 200
+    for old_revision in ["r0", "r1"] {
+      expect report_fix(team.ann, "pay", old_revision).text_at("error") == "not_fixed"
+    }
+
+    expect report_fix(team.ann, "pay", "r2").text_at("error") == "unknown_revision"
+
+    team.run("pay", "r2", "PPP")
+    expect report_fix(team.bo, "pay", "r2").status() == 403
+    expect report_fix(team.ann, "pay", "r2").json_at("probation")
+      == `{"fix":"r2","setups":[{"setup":"linux","passes":0,"needed":15}]}`
+    expect report_fix(team.lead, "pay", "r2").text_at("error") == "already_reported"
+  })
+}
+
+test "a rarer failure takes a longer probation" with scenarios {
+  (history, needed) = each(("PF", 10), ("PPPPPFF", 18), ("PPPPPPPPPF", 50))
+  with_server(() => {
+    team = new_team()
+    team.add_probation("pay", history)
+    team.run("pay", "r2", "P".repeat(needed - 1))
+    expect team.status_of("pay") == "on_probation"
+    team.run("pay", "r3", "P", machine: "m2")
+    expect team.ann.get("/tests?status=recommended").text_at("tests.0.name") == "pay"
+    expect team.quarantine() == `["pay"]`
+  })
+}
+
+test "a failure anywhere ends probation, even a complete one, and the next starts at 0"
+    with scenarios {
+  setup = each("linux", "mac")
+  with_server(() => {
+    team = new_team()
+    team.add_probation("pay")
+    team.run("pay", "r2", "P".repeat(10))
+    team.run("pay", "r3", "F" + "P".repeat(10), setup: setup)
+    expect team.status_of("pay") == "quarantined"
+    team.run("pay", "r1", "F")
+    expect report_fix(team.ann, "pay", "r2").text_at("error") == "not_fixed"
+
+    team.run("pay", "r4", "P")
+    expect report_fix(team.ann, "pay", "r4").int_at("probation.setups.0.passes") == 0
+  })
+}
+
+test "old revisions, other tests and passes on another setup don't count" with scenarios {
+  with_server(() => {
+    team = new_team()
+    team.add_probation("pay")
+    team.run("pay", "r2", "PPP")
+    team.run("pay", "r1", "PFP")
+    team.run("payroll", "r2", "PFP")
+    team.run("pay", "r2", "P".repeat(10), setup: "mac")
+    expect team.status_of("pay") == "on_probation"
+    expect team.ann.get("/tests/pay").json_at("probation.setups")
+      == `[{"setup":"linux","passes":3,"needed":10}]`
+  })
+}
+
+test "each setup where the test was flaky needs its own run of passes" with scenarios {
+  with_server(() => {
+    team = new_team()
+    team.run("pay", "r1", "PPF", setup: "mac")
+    team.add_probation("pay")
+    team.run("pay", "r2", "P".repeat(30))
+    team.run("pay", "r2", "P".repeat(14), setup: "mac")
+    expect team.status_of("pay") == "on_probation"
+    team.run("pay", "r2", "P", setup: "mac")
+    expect team.status_of("pay") == "recommended"
+  })
+}
+
+test "a failure ends probation whichever of several builds arrives first" with scenarios {
+  with_server(() => {
+    team = new_team()
+    team.add_probation("pay")
+    _ = simulate(
+      only: [],
+      () => tasks.map_index(3, i => team.run("pay", "r2", if i == 1 { "F" } else { "PPPPPPPPPP" })),
+    )
+    expect team.status_of("pay") == "quarantined"
+  })
+}

@@ -1,0 +1,41 @@
+// Takes a quarantined test through probation, and back into the builds.
+import error
+import ./probation { Probation }
+import ./runs { Revision, Run }
+import ./state { State, Test }
+
+// Starts a probation. Reporting another fix during one starts it again.
+pub fn report_fix(edit state: State, name: Str, revision: Str) {
+  test = error.found(state.tests.get(name))
+  case = match test.stage {
+    :on_probation(_, current) if current.fix.name == revision =>
+      fail error.conflict("That fix is already on probation.", code: "already_reported")
+    :quarantined(granted) | :on_probation(granted, _) => granted
+    :active | :requested(_) =>
+      fail error.conflict("This test isn't in quarantine.", code: "not_quarantined")
+  }
+
+  number = state.revisions.get(revision)
+    else fail error.conflict("The farm hasn't built that revision yet.", code: "unknown_revision")
+  if state.has_failed_since(name, number) {
+    fail error.conflict("The test has failed at that revision or a newer one.", code: "not_fixed")
+  }
+
+  probation = Probation { fix: Revision { name: revision, number } }
+  state.tests.put(name, Test { ..test, stage: :on_probation(case, probation) })
+}
+
+// Every run comes through here, in the change that records it.
+pub fn observe(edit state: State, name: Str, run: Run) {
+  if run.outcome is :failed and not state.has_failed_since(name, run.revision.number) {
+    state.newest_failures.put(name, run.revision.number)
+  }
+
+  test = state.tests.get(name) else return
+  :on_probation(case, probation) = test.stage else return
+  if probation.after(run) is some(next) {
+    state.tests.put(name, Test { ..test, stage: :on_probation(case, next) })
+  } else {
+    state.tests.put(name, Test { ..test, stage: :quarantined(case) })
+  }
+}
