@@ -51,8 +51,11 @@ fn register(caller: SignedIn<Text>, request: Request, name: WithSlashes, entry: 
     owner = tx.members.by_name(entry.owner) else fail unknown_owner()
     if state.role_of(owner.id) is none { fail unknown_owner() }
 
-    stage = state.tests.get(test_name)?.stage else :active
-    test = Test { owner_id: owner.id, features: entry.features, stage }
+    test = match state.tests.get(test_name) {
+      some(known) => Test { ..known, owner_id: owner.id, features: entry.features }
+      none => Test { owner_id: owner.id, features: entry.features }
+    }
+
     state.tests.put(test_name, test)
     http.json_of(200, views.of_test(state, test_name, test))
   })

@@ -2,7 +2,7 @@
 import server/access_test { Customer }
 import server/request_search
 import server/scenarios
-import ./scenes/helpers { approve, new_team, reject, sign_up, with_server }
+import ./scenes/helpers { approve, new_team, reinstate, reject, sign_up, with_server }
 
 // If a test below can't make a route work, send that route a good request here.
 fn set_up_team(name: Str) -> Customer {
@@ -10,7 +10,9 @@ fn set_up_team(name: Str) -> Customer {
   for stage in ["waiting", "rejected", "silenced"] { team.add_request("{name}-{stage}", [name]) }
   expect reject(team.lead, "{name}-rejected").status() == 200
   expect approve(team.ann, "{name}-silenced").status() == 200
-  team.add_probation("{name}-fixed")
+  for stage in ["fixed", "returned"] { team.add_probation("{name}-{stage}") }
+  team.run("{name}-returned", "r2", "P".repeat(10))
+  expect reinstate(team.ann, "{name}-returned").status() == 200
 
   stranger = sign_up("{name}-stranger")
   Customer {

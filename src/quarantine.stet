@@ -16,6 +16,7 @@ pub fn add_routes(edit router: http.Router<Text>) {
   router.write("POST /tests/:name*/approve", approve)
   router.write("POST /tests/:name*/reject", reject)
   router.write("POST /tests/:name*/fix", report_fix)
+  router.write("POST /tests/:name*/reinstate", reinstate)
 
   people_and_farm = http.Options { caller_kinds: ["_", "team_key"] }
   router.with(people_and_farm, group => group.read("GET /quarantine", list))
@@ -69,6 +70,14 @@ fn report_fix(caller: SignedIn<Text>, request: Request, name: WithSlashes, fix: 
   database.write(request, caller, (state, tx) => {
     access.check_is_owner_or_lead(state, tx.user_id, name.text)
     supervision.report_fix(edit state, name.text, fix.revision)
+    http.json_of(200, show(state, name.text))
+  })
+}
+
+fn reinstate(caller: SignedIn<Text>, request: Request, name: WithSlashes) -> Response {
+  database.write(request, caller, (state, tx) => {
+    access.check_is_owner_or_lead(state, tx.user_id, name.text)
+    supervision.reinstate(edit state, name.text)
     http.json_of(200, show(state, name.text))
   })
 }

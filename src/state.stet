@@ -13,7 +13,12 @@ pub const admin_role = 1
 // Someone whose role is taken away keeps their row, so that what they did still has a name on it.
 pub data Person { name: Text, role: Role? }
 
-pub data Test { owner_id: Text, features: Features, stage: Stage = :active }
+pub data Test {
+  owner_id: Text,
+  features: Features,
+  stage: Stage = :active,
+  last_fix: Size = 0,  // the number of the revision whose fix last got it reinstated
+}
 
 pub data TestIndexes {
   status: store.Index<Text>,
@@ -70,10 +75,14 @@ pub fn State.take_serial(edit self) -> Int {
 const evidence_period = 24h * 30
 const max_evidence_runs = 10_000
 
-// Returns the runs that count as evidence about a test, oldest first.
+// Returns the runs that count as evidence about a test, oldest first. Flakiness that has since been
+// fixed is no reason for another quarantine.
 pub fn State.recent_runs(self, name: Str, now: Moment) -> List<Run> {
   latest = @runs.all().under(name).reversed().limit(max_evidence_runs).values()
-  latest.filter(run => now - run.uploaded_at <= evidence_period).reversed()
+  last_fix = @tests.get(name)?.last_fix else 0
+  latest
+    .filter(run => run.revision.number >= last_fix and now - run.uploaded_at <= evidence_period)
+    .reversed()
 }
 
 pub State is saved_state.Stored {
@@ -165,6 +174,14 @@ pub State is saved_state.Stored {
     })
 
     tx.guard_rule("only the build farm advances a probation", passes_by_farm)
+
+    return_earned = tests.all_changes(before.tests, (_, was, now) => {
+      stage = was?.stage else return true
+      stays_out = now?.stage.blocks_builds() == false
+      stage.blocks_builds() or stays_out or stage.status() is :recommended
+    })
+
+    tx.guard_rule("a test only returns after a complete probation", return_earned)
   }
 }
 

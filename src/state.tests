@@ -2,6 +2,7 @@
 // would notice if a rule were weakened or removed.
 
 import ./diagnosis { Evidence, Rate }
+import ./probation { Probation }
 import ./runs { Outcome, Revision }
 import ./stages { Case, Waiver }
 
@@ -102,4 +103,35 @@ test "a freeze, and quarantine during one, are the release manager's alone" {
     == "in a freeze, only a release manager starts a quarantine"
   expect broken_rule(frozen, "lead", state => state.frozen_release = none)
     == "only a release manager starts or ends a freeze"
+}
+
+fn on_probation(passes: Int) -> Stage {
+  probation = Probation {
+    fix: Revision { name: "r1", number: 1 },
+    passes: Map.of_pairs([("linux", passes)]),
+  }
+
+  :on_probation(case(Approvals { owner_id: "ann" }), probation)
+}
+
+test "a test returns only on passes that the farm supplied" {
+  too_soon = "a test only returns after a complete probation"
+  expect rule_against("ann", on_probation(10), :active) is none
+  expect rule_against("ann", on_probation(9), :active) == too_soon
+  expect rule_against("lead", :quarantined(case(Approvals {})), :active) == too_soon
+  expect rule_against("key:1", on_probation(9), on_probation(10)) is none
+  expect rule_against("ann", on_probation(9), on_probation(10))
+    == "only the build farm advances a probation"
+}
+
+test "a failure can't be overlooked by a probation" {
+  var before = staffed()
+  before.tests.put("pay", Test { owner_id: "ann", features: [], stage: on_probation(9) })
+  before.newest_failures.put("pay", 0)
+  expect broken_rule(before, "key:1", state => state.runs.put(("pay", 1), run(:failed)))
+    == "a failure is never forgotten"
+  expect broken_rule(before, "ann", state => state.newest_failures.remove("pay"))
+    == "a failure is never forgotten"
+  expect broken_rule(before, "key:1", state => state.newest_failures.put("pay", 1))
+    == "a test on probation hasn't failed since its fix"
 }

@@ -39,3 +39,14 @@ pub fn observe(edit state: State, name: Str, run: Run) {
     state.tests.put(name, Test { ..test, stage: :quarantined(case) })
   }
 }
+
+pub fn reinstate(edit state: State, name: Str) {
+  test = error.found(state.tests.get(name))
+  :on_probation(case, probation) =
+    test.stage else fail error.conflict("This test isn't on probation.", code: "not_on_probation")
+  if not probation.is_complete(case.evidence.rates) {
+    fail error.conflict("This test needs more passes.", code: "probation_incomplete")
+  }
+
+  state.tests.put(name, Test { ..test, stage: :active, last_fix: probation.fix.number })
+}

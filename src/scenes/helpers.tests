@@ -121,6 +121,10 @@ pub fn report_fix(person: TestClient, test: Str, revision: Str) -> Reply {
   person.post("/tests/{test}/fix", json.object().put("revision", revision).finish())
 }
 
+pub fn reinstate(person: TestClient, test: Str) -> Reply {
+  person.post("/tests/{test}/reinstate", "")
+}
+
 // Adds a test of Ann's that was quarantined for these outcomes at r1, and fixed at r2.
 pub fn Team.add_probation(self, test: Str, outcomes: Str = "PF") {
   @add_request(test, outcomes: outcomes)

@@ -1,6 +1,6 @@
 import tasks
 import server/scenarios
-import ./helpers { approve, ask, new_team, report_fix, with_server }
+import ./helpers { approve, ask, new_team, reinstate, report_fix, with_server }
 
 test "a fix has to be a built revision that's newer than the test's failures" with scenarios {
   with_server(() => {
@@ -89,5 +89,43 @@ test "a failure ends probation whichever of several builds arrives first" with s
       () => tasks.map_index(3, i => team.run("pay", "r2", if i == 1 { "F" } else { "PPPPPPPPPP" })),
     )
     expect team.status_of("pay") == "quarantined"
+  })
+}
+
+test "a test returns when it's recommended and its owner or a lead says so" with scenarios {
+  by_lead = each(false, true)
+  with_server(() => {
+    team = new_team()
+    person = if by_lead { team.lead } else { team.ann }
+    team.add_probation("pay")
+    team.run("pay", "r2", "P".repeat(9))
+    expect reinstate(person, "pay").text_at("error") == "probation_incomplete"
+    team.run("pay", "r2", "P")
+    expect reinstate(team.bo, "pay").status() == 403
+    expect reinstate(person, "pay").text_at("status") == "active"
+    expect team.quarantine() == `[]`
+  })
+}
+
+test "a failure after the recommendation keeps the test out" with scenarios {
+  with_server(() => {
+    team = new_team()
+    team.add_probation("pay")
+    team.run("pay", "r2", "P".repeat(10) + "F")
+    expect reinstate(team.ann, "pay").text_at("error") == "not_on_probation"
+  })
+}
+
+test "a second quarantine needs evidence from after the fix, and new approvals" with scenarios {
+  with_server(() => {
+    team = new_team()
+    team.add_probation("pay")
+    team.run("pay", "r2", "P".repeat(10))
+    expect reinstate(team.ann, "pay").status() == 200
+    team.register("pay")
+    team.run("pay", "r1", "PF")
+    expect ask(team.bo, "pay").text_at("error") == "no_evidence"
+    team.run("pay", "r2", "F")
+    expect ask(team.bo, "pay").json_at("request.waiting_for") == `["owner"]`
   })
 }
