@@ -2,17 +2,28 @@
 import server/access_test { Customer }
 import server/request_search
 import server/scenarios
-import ./scenes/helpers { approve, new_team, reinstate, reject, sign_up, with_server }
+import ./scenes/helpers {
+  approve, ask, new_team, reinstate, reject, report_fix, sign_up, with_server,
+}
 
 // If a test below can't make a route work, send that route a good request here.
 fn set_up_team(name: Str) -> Customer {
   team = new_team("{name}-")
-  for stage in ["waiting", "rejected", "silenced"] { team.add_request("{name}-{stage}", [name]) }
-  expect reject(team.lead, "{name}-rejected").status() == 200
-  expect approve(team.ann, "{name}-silenced").status() == 200
-  for stage in ["fixed", "returned"] { team.add_probation("{name}-{stage}") }
-  team.run("{name}-returned", "r2", "P".repeat(10))
-  expect reinstate(team.ann, "{name}-returned").status() == 200
+
+  // Each of these goes round once, and is left ready for its last step to be sent again.
+  (waiting, fixed) = ("{name}-waiting", "{name}-fixed")
+  team.add_request(waiting, [name])
+  expect approve(team.ann, waiting).status() == 200 and reject(team.lead, waiting).status() == 200
+  expect ask(team.bo, waiting).status() == 201 and approve(team.lead, waiting).status() == 200
+
+  team.add_probation(fixed)
+  team.run(fixed, "r2", "P".repeat(10))
+  expect reinstate(team.ann, fixed).status() == 200
+  team.run(fixed, "r2", "PF", setup: "mac")
+  expect ask(team.bo, fixed).status() == 201 and approve(team.ann, fixed).status() == 200
+  team.run(fixed, "r3", "")
+  expect report_fix(team.ann, fixed, "r3").status() == 200
+  team.run(fixed, "r3", "P".repeat(10), setup: "mac")
 
   stranger = sign_up("{name}-stranger")
   Customer {
