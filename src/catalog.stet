@@ -57,6 +57,8 @@ fn register(caller: SignedIn<Text>, request: Request, name: WithSlashes, entry: 
     }
 
     state.tests.put(test_name, test)
+    detail = "owner: {owner.name}; features: {entry.features.join(", ")}"
+    state.note(tx, test_name, :cataloged, detail)
     http.json_of(200, views.of_test(state, test_name, test))
   })
 }

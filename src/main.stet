@@ -14,6 +14,7 @@ import ./accounts
 import ./catalog
 import ./farm_keys
 import ./freeze
+import ./history
 import ./quarantine
 import ./results
 import ./state { admin_role, database }
@@ -23,6 +24,7 @@ fn add_routes(edit router: http.Router<Text>) {
   catalog.add_routes(edit router)
   farm_keys.add_routes(edit router)
   freeze.add_routes(edit router)
+  history.add_routes(edit router)
   quarantine.add_routes(edit router)
   results.add_routes(edit router)
   router.health("/healthz", () => true)

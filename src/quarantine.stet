@@ -44,6 +44,7 @@ fn request_quarantine(
   database.write(request, caller, (state, tx) => {
     access.check_has_role(state, tx.user_id)
     review.request_quarantine(edit state, name.text, tx.user_id, body.reason, tx.now)
+    state.note(tx, name.text, :requested, body.reason)
     http.json_of(201, show(state, name.text))
   })
 }
@@ -52,7 +53,10 @@ fn approve(caller: SignedIn<Text>, request: Request, name: WithSlashes) -> Respo
   database.write(request, caller, (state, tx) => {
     access.check_has_role(state, tx.user_id)
     review.approve(edit state, name.text, tx.user_id, tx.now)
-    http.json_of(200, show(state, name.text))
+    state.note(tx, name.text, :approved)
+    shown = show(state, name.text)
+    if not shown.blocks_builds { state.note(tx, name.text, :quarantined) }
+    http.json_of(200, shown)
   })
 }
 
@@ -60,6 +64,7 @@ fn reject(caller: SignedIn<Text>, request: Request, name: WithSlashes) -> Respon
   database.write(request, caller, (state, tx) => {
     access.check_has_role(state, tx.user_id)
     review.reject(edit state, name.text, tx.user_id)
+    state.note(tx, name.text, :rejected)
     http.json_of(200, show(state, name.text))
   })
 }
@@ -70,6 +75,7 @@ fn report_fix(caller: SignedIn<Text>, request: Request, name: WithSlashes, fix: 
   database.write(request, caller, (state, tx) => {
     access.check_is_owner_or_lead(state, tx.user_id, name.text)
     supervision.report_fix(edit state, name.text, fix.revision)
+    state.note(tx, name.text, :fix_reported, fix.revision)
     http.json_of(200, show(state, name.text))
   })
 }
@@ -78,6 +84,7 @@ fn reinstate(caller: SignedIn<Text>, request: Request, name: WithSlashes) -> Res
   database.write(request, caller, (state, tx) => {
     access.check_is_owner_or_lead(state, tx.user_id, name.text)
     supervision.reinstate(edit state, name.text)
+    state.note(tx, name.text, :reinstated)
     http.json_of(200, show(state, name.text))
   })
 }

@@ -1,6 +1,7 @@
 // The stored data, and the rules that every change to it has to follow.
 import server/saved_state { Tx }
 import server/store
+import ./events { Action, Event }
 import ./names { Features }
 import ./runs { Run }
 import ./stages { Approvals, Stage }
@@ -43,6 +44,7 @@ pub type State {
   pub revisions: store.Table<Text, Size> = store.Table(),  // the number of each, by name
   pub builds: store.Table<Text, Moment, store.OnDisk> = store.Table(),  // when each was uploaded
   pub runs: store.Table<(Text, Int), Run, store.OnDisk> = store.Table(),  // by test and serial
+  pub history: store.Table<(Text, Int), Event, store.OnDisk> = store.Table(),  // likewise
   // For each test, the number of the newest revision at which it has failed.
   pub newest_failures: store.Table<Text, Size> = store.Table(),
   pub frozen_release: Text? = none,
@@ -71,6 +73,16 @@ pub fn State.take_serial(edit self) -> Int {
   @last_serial
 }
 
+pub fn State.add_event(edit self, name: Str, take event: Event) {
+  serial = @take_serial()
+  @history.insert((name, serial), event)
+}
+
+// Adds something that the change's caller did to a test's history.
+pub fn State.note(edit self, tx: Tx, name: Str, action: Action, detail: Text? = none) {
+  @add_event(name, Event { at: tx.now, action, person_id: tx.user_id, detail })
+}
+
 // Evidence has to be recent, and this also bounds the work of one diagnosis.
 const evidence_period = 24h * 30
 const max_evidence_runs = 10_000
@@ -97,6 +109,7 @@ pub State is saved_state.Stored {
       revisions,
       builds,
       runs,
+      history,
       newest_failures,
       frozen_release,
       last_serial: _,
@@ -121,6 +134,9 @@ pub State is saved_state.Stored {
       and builds.all_old_rows(before.builds, _ => false)
       and revisions.all_old_rows(before.revisions, _ => false)
     tx.guard_rule("results are never changed or removed", results_are_final)
+
+    history_is_final = history.all_old_rows(before.history, _ => false)
+    tx.guard_rule("history is never rewritten", history_is_final)
 
     own_approvals = tests.all_changes(before.tests, (_, was, now) => {
       adds_only_approvals_by(tx.user_id, approvals_of(was), approvals_of(now))

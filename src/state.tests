@@ -135,3 +135,10 @@ test "a failure can't be overlooked by a probation" {
   expect broken_rule(before, "key:1", state => state.newest_failures.put("pay", 1))
     == "a test on probation hasn't failed since its fix"
 }
+
+test "history is never rewritten" {
+  var before = staffed()
+  before.history.put(("pay", 1), Event { at: Moment.epoch(), action: :approved })
+  expect broken_rule(before, "lead", state => state.history.remove(("pay", 1)))
+    == "history is never rewritten"
+}

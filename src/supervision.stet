@@ -1,5 +1,6 @@
 // Takes a quarantined test through probation, and back into the builds.
 import error
+import ./events { Event }
 import ./probation { Probation }
 import ./runs { Revision, Run }
 import ./state { State, Test }
@@ -35,8 +36,16 @@ pub fn observe(edit state: State, name: Str, run: Run) {
   :on_probation(case, probation) = test.stage else return
   if probation.after(run) is some(next) {
     state.tests.put(name, Test { ..test, stage: :on_probation(case, next) })
+    if next.is_complete(case.evidence.rates) and not probation.is_complete(case.evidence.rates) {
+      state.add_event(name, Event { at: run.uploaded_at, action: :recommended, detail: run.build })
+    }
   } else {
     state.tests.put(name, Test { ..test, stage: :quarantined(case) })
+    state.add_event(name, Event {
+      at: run.uploaded_at,
+      action: :probation_failed,
+      detail: run.build,
+    })
   }
 }
 

@@ -76,7 +76,7 @@ fn of_probation(stage: Stage) -> ProbationView? {
   ProbationView { fix: probation.fix.name, setups }
 }
 
-fn name_of(state: State, person_id: Str) -> Text {
+pub fn name_of(state: State, person_id: Str) -> Text {
   (state.people.get(person_id) else panic("a person's row is never removed")).name
 }
 

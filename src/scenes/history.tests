@@ -1,0 +1,39 @@
+import json
+import server/scenarios
+import ./helpers { approve, ask, new_team, reinstate, reject, report_fix, with_server }
+
+data Line { action: Text, by: Text = "the service", detail: Text = "-" }
+data Lines is json.Json { events: List<Line> }
+
+test "a test's history has each step, and who took it" with scenarios {
+  with_server(() => {
+    team = new_team()
+    team.add_request("pay", ["cart", "checkout"])
+    expect reject(team.lead, "pay").status() == 200 and ask(team.ann, "pay").status() == 201
+    expect approve(team.bo, "pay").status() == 403
+    for person in [team.ann, team.lead] { expect approve(person, "pay").status() == 200 }
+    for (revision, outcomes) in [("r2", "PFF"), ("r3", "PPPPPPPPPPPP")] {
+      team.run("pay", revision, "")
+      expect report_fix(team.ann, "pay", revision).status() == 200
+      build = helpers.build("nightly {revision}", "pay", revision, outcomes)
+      expect team.farm.post("/builds", build).status() == 201
+    }
+
+    expect reinstate(team.lead, "pay").status() == 200
+    lines = json.decode<Lines>(team.bo.get("/tests/pay/history").body).events
+    expect lines.map(line => "{line.action} by {line.by}: {line.detail}").join("\n") == """
+      cataloged by lead: owner: ann; features: cart, checkout
+      requested by bo: It keeps failing my builds.
+      rejected by lead: -
+      requested by ann: It keeps failing my builds.
+      approved by ann: -
+      approved by lead: -
+      quarantined by lead: -
+      fix_reported by ann: r2
+      probation_failed by the service: nightly r2
+      fix_reported by ann: r3
+      recommended by the service: nightly r3
+      reinstated by lead: -
+      """
+  })
+}
