@@ -44,15 +44,62 @@ fn enter(path: Url, name: Str) -> web.Client {
   client(send(client(none), "POST", path, login).at("token").text())
 }
 
+fn longest_label(start_with: Str) -> Text { start_with.pad_end(200, 'x') }
+fn longest_name(number: Int) -> Text { "{number}".pad_end(1_000, 'x') }
+
+data Result is json.Json { test: Text, outcome: Text }
+
+fn upload_largest(farm: web.Client, name: Str, revision: Str, result_at: fn(Int) -> Result) {
+  build = json.object()
+    .put("name", longest_label(name))
+    .put("revision", longest_label(revision))
+    .put("setup", longest_label("linux"))
+    .put("machine", longest_label("m1"))
+    .put("results", List.filled_by(10_000, i => result_at(i)))
+  _ = send(farm, "POST", "/builds", build.finish())
+}
+
 fn main() {
   var server = start()
-  admin = enter("/login", "root")
-  _ = enter("/join", "ann")
+  (admin, ann, lead) = (enter("/login", "root"), enter("/join", "ann"), enter("/join", "lead"))
+  _ = send(admin, "PUT", "/people/ann", `{"role":"developer"}`)
+  _ = send(admin, "PUT", "/people/lead", `{"role":"quality_lead"}`)
+  farm = client(send(admin, "POST", "/farm-keys", `{"label":"farm"}`).at("key").text())
+
+  name = longest_name(0)
+  features = List.filled_by(100, i => longest_label("{i}"))
+  entry = json.object().put("owner", "ann").put("features", features).finish()
+  _ = send(lead, "PUT", "/tests/{name}", entry)
+  upload_largest(farm, "wide", "r0", i => Result { test: longest_name(i), outcome: "failed" })
+  upload_largest(farm, "deep", "r1", i => Result {
+    test: name,
+    outcome: if i < 5 { "failed" } else { "passed" },
+  })
+
+  reason = json.object().put("reason", "x".repeat(4_000)).finish()
+  _ = send(ann, "POST", "/tests/{name}/request", reason)
+  _ = send(ann, "POST", "/tests/{name}/approve", "")
+  _ = send(lead, "POST", "/tests/{name}/approve", "")
 
   // What was saved is really on the disk.
   _ = exec.stop(server, :kill, 0s)
   server = start()
-  _ = send(admin, "PUT", "/people/ann", `{"role":"developer"}`)
+  listed = json.parse(farm.get("/quarantine").body)
+  if listed.at("tests").item(0).text() != name { panic("the quarantine is lost") }
+
+  // One failure in 2,000 takes exactly one more full build.
+  upload_largest(farm, "fixed", "r2", _ => Result { test: name, outcome: "passed" })
+  fix = json.object().put("revision", longest_label("r2")).finish()
+  fixed = send(ann, "POST", "/tests/{name}/fix", fix)
+  if fixed.at("probation").at("setups").item(0).at("needed").int() != 10_000 {
+    panic("the probation has the wrong length")
+  }
+
+  upload_largest(farm, "probation", "r2", _ => Result { test: name, outcome: "passed" })
+  _ = send(ann, "POST", "/tests/{name}/reinstate", "")
+  diagnosis = json.parse(ann.get("/tests/{name}/diagnosis").body)
+  if diagnosis.at("verdict").text() != "passing" { panic("the test still looks flaky") }
+  _ = ann.get("/tests/{name}/runs?limit=1000")
 
   // On Windows, :term is a kill.
   stopped = exec.stop(server, :term, 10s)
