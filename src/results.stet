@@ -20,7 +20,9 @@ pub fn add_routes(edit router: http.Router<Text>) {
 }
 
 data Result { test: TestName, outcome: Outcome }
-type Results = List<Result> where it.size <= 10_000, "can list at most 10,000 results"
+
+// A build is saved in one change, which has to fit in the store's limits on size and time.
+type Results = List<Result> where it.size <= 5_000, "can list at most 5,000 results"
 
 // A test that was retried is listed once for each attempt, in order.
 data Build is Json { name: Label, revision: Label, setup: Label, machine: Label, results: Results }

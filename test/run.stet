@@ -55,7 +55,7 @@ fn upload_largest(farm: web.Client, name: Str, revision: Str, result_at: fn(Int)
     .put("revision", longest_label(revision))
     .put("setup", longest_label("linux"))
     .put("machine", longest_label("m1"))
-    .put("results", List.filled_by(10_000, i => result_at(i)))
+    .put("results", List.filled_by(5_000, i => result_at(i)))
   _ = send(farm, "POST", "/builds", build.finish())
 }
 
@@ -71,6 +71,7 @@ fn main() {
   entry = json.object().put("owner", "ann").put("features", features).finish()
   _ = send(lead, "PUT", "/tests/{name}", entry)
   upload_largest(farm, "wide", "r0", i => Result { test: longest_name(i), outcome: "failed" })
+  upload_largest(farm, "steady", "r1", _ => Result { test: name, outcome: "passed" })
   upload_largest(farm, "deep", "r1", i => Result {
     test: name,
     outcome: if i < 5 { "failed" } else { "passed" },
@@ -87,7 +88,7 @@ fn main() {
   listed = json.parse(farm.get("/quarantine").body)
   if listed.at("tests").item(0).text() != name { panic("the quarantine is lost") }
 
-  // One failure in 2,000 takes exactly one more full build.
+  // One failure in 2,000 takes exactly two more full builds.
   upload_largest(farm, "fixed", "r2", _ => Result { test: name, outcome: "passed" })
   fix = json.object().put("revision", longest_label("r2")).finish()
   fixed = send(ann, "POST", "/tests/{name}/fix", fix)
@@ -95,7 +96,10 @@ fn main() {
     panic("the probation has the wrong length")
   }
 
-  upload_largest(farm, "probation", "r2", _ => Result { test: name, outcome: "passed" })
+  for round in 0..2 {
+    upload_largest(farm, "probation {round}", "r2", _ => Result { test: name, outcome: "passed" })
+  }
+
   _ = send(ann, "POST", "/tests/{name}/reinstate", "")
   diagnosis = json.parse(ann.get("/tests/{name}/diagnosis").body)
   if diagnosis.at("verdict").text() != "passing" { panic("the test still looks flaky") }

@@ -81,3 +81,11 @@ test "a diagnosis says what it rests on, and only looks at the last 30 days" wit
     expect log_in("ann").get("/tests/pay/diagnosis").text_at("verdict") == "no_results"
   })
 }
+
+test "a build that's too large is refused whole" with scenarios {
+  with_server(() => {
+    team = new_team()
+    expect team.farm.post("/builds", build("b1", "pay", "r1", "P".repeat(5_001))).status() == 400
+    expect team.ann.get("/tests/pay/runs").int_at("runs.size") == 0
+  })
+}
