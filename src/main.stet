@@ -1,5 +1,5 @@
 // The flaky test quarantine board. NOTES.md lists what must always hold, and `State.rules` in
-// state.stet holds every change to it, whichever route makes the change.
+// rules.stet holds every change to it, whichever route makes the change.
 
 import cores
 import settings

@@ -1,0 +1,134 @@
+// The rules on every change. They're worded apart from the code in review.stet and
+// supervision.stet, so that one slip can't change both.
+part of state
+
+pub State is saved_state.Stored {
+  keeps_members = true
+
+  // This runs after every change, whichever route made it. If a rule is broken, nothing is saved.
+  fn rules(before: State, after: State, edit tx: Tx) {
+    // A new table won't compile until it's listed here.
+    State {
+      people,
+      tests,
+      revisions,
+      builds,
+      runs,
+      history,
+      newest_failures,
+      frozen_release,
+      last_serial: _,
+    } = after
+
+    roles_by_admin = people.all_changes(before.people, (_, _, _) => tx.role >= admin_role)
+    tx.guard_rule("only an admin gives out roles", roles_by_admin)
+
+    catalog_by_lead = tests.all_changes(before.tests, (_, was, now) => {
+      before.role_of(tx.user_id) == :quality_lead
+        or (was?.owner_id == now?.owner_id and was?.features == now?.features)
+    })
+
+    tx.guard_rule("only a quality lead edits the catalog", catalog_by_lead)
+
+    // The library gives a key this kind of id, and the farm's are the only keys.
+    is_farm = tx.user_id.starts_with("key:")
+    runs_by_farm = runs.all_changes(before.runs, (_, _, _) => is_farm)
+    tx.guard_rule("only the build farm supplies results", runs_by_farm)
+
+    results_are_final = runs.all_old_rows(before.runs, _ => false)
+      and builds.all_old_rows(before.builds, _ => false)
+      and revisions.all_old_rows(before.revisions, _ => false)
+    tx.guard_rule("results are never changed or removed", results_are_final)
+
+    history_is_final = history.all_old_rows(before.history, _ => false)
+    tx.guard_rule("history is never rewritten", history_is_final)
+
+    own_approvals = tests.all_changes(before.tests, (_, was, now) => {
+      adds_only_approvals_by(tx.user_id, approvals_of(was), approvals_of(now))
+    })
+
+    tx.guard_rule("nobody approves in another's name", own_approvals)
+
+    owner_agreed = tests.all_changes(before.tests, (_, was, now) => {
+      test = newly_silenced(was, now) else return true
+      approvals_of(now).owner_id == test.owner_id and before.role_of(test.owner_id) is not none
+    })
+
+    tx.guard_rule("quarantine needs the owner's approval", owner_agreed)
+
+    lead_agreed = tests.all_changes(before.tests, (_, was, now) => {
+      test = newly_silenced(was, now) else return true
+      test.features.all(
+        feature => after.check_count(feature) > 0 or is_waived(before, test, feature)
+      )
+    })
+
+    tx.guard_rule("taking a feature's last check needs a quality lead", lead_agreed)
+
+    is_manager = before.role_of(tx.user_id) == :release_manager
+    manager_agreed = tests.all_changes(before.tests, (_, was, now) => {
+      newly_silenced(was, now) is none or not before.is_frozen() or is_manager
+    })
+
+    tx.guard_rule("in a freeze, only a release manager starts a quarantine", manager_agreed)
+
+    freeze_by_manager = frozen_release == before.frozen_release or is_manager
+    tx.guard_rule("only a release manager starts or ends a freeze", freeze_by_manager)
+
+    failures_noted = runs.all_changes(before.runs, ((name, _), _, now) => {
+      run = now else return true
+      run.outcome is :passed or after.has_failed_since(name, run.revision.number)
+    })
+      and newest_failures.all_changes(before.newest_failures, (name, was, _) => {
+        after.has_failed_since(name, was else return true)
+      })
+
+    tx.guard_rule("a failure is never forgotten", failures_noted)
+
+    probations_clean = tests.all_changes(before.tests, (name, _, _) => is_clean(after, name))
+      and newest_failures.all_changes(before.newest_failures, (name, _, _) => is_clean(after, name))
+    tx.guard_rule("a test on probation hasn't failed since its fix", probations_clean)
+
+    passes_by_farm = tests.all_changes(before.tests, (_, was, now) => {
+      probation = now?.stage.probation() else return true
+      is_farm or probation.passes.is_empty() or was?.stage.probation() == probation
+    })
+
+    tx.guard_rule("only the build farm advances a probation", passes_by_farm)
+
+    return_earned = tests.all_changes(before.tests, (_, was, now) => {
+      stage = was?.stage else return true
+      stays_out = now?.stage.blocks_builds() == false
+      stage.blocks_builds() or stays_out or stage.status() is :recommended
+    })
+
+    tx.guard_rule("a test only returns after a complete probation", return_earned)
+  }
+}
+
+// Returns the test if this edit stops it from blocking builds.
+fn newly_silenced(was: Test?, now: Test?) -> Test? {
+  test = try now
+  was_blocking = was?.stage.blocks_builds() else true
+  if was_blocking and not test.stage.blocks_builds() { test } else { none }
+}
+
+fn approvals_of(test: Test?) -> Approvals { test?.stage.case()?.approvals else Approvals {} }
+
+fn adds_only_approvals_by(person_id: Str, was: Approvals, now: Approvals) -> Bool {
+  (now.owner_id is none or now.owner_id == was.owner_id or now.owner_id == person_id)
+    and (now.waiver is none or now.waiver == was.waiver or now.waiver?.lead_id == person_id)
+    and (now.manager_id is none or now.manager_id == was.manager_id or now.manager_id == person_id)
+}
+
+fn is_waived(state: State, test: Test, feature: Str) -> Bool {
+  waiver = approvals_of(test).waiver else return false
+  waiver.features.has(feature)
+    and state.role_of(waiver.lead_id) == :quality_lead
+    and waiver.lead_id != test.owner_id
+}
+
+fn is_clean(state: State, name: Str) -> Bool {
+  probation = state.tests.get(name)?.stage.probation() else return true
+  not state.has_failed_since(name, probation.fix.number)
+}
