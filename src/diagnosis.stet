@@ -21,6 +21,12 @@ pub type Diagnosis =
   | no_results
 
 pub fn diagnose(runs: [Run]) -> Diagnosis {
+  // Flaky takes a real pass and a real failure, on the same revision and setup.
+  claim if result is :flaky(evidence) { is_shown_by(runs, evidence) }
+
+  // Nor is a test flaky if all of its failures are on one machine that has never passed it.
+  claim if result is :flaky(evidence) { runs.any(run => clears(run, evidence.failure.machine)) }
+
   if runs.is_empty() { return :no_results }
 
   bad = bad_machines(where_able_to_pass(runs))
@@ -45,6 +51,21 @@ pub fn diagnose(runs: [Run]) -> Diagnosis {
   if blamed.is_empty() { :passing } else { :bad_machine(blamed.keys().sorted()) }
 }
 
+pub spec fn is_shown_by(runs: [Run], evidence: Evidence) -> Bool {
+  Evidence { pass, failure, .. } = evidence
+  runs.has(pass)
+    and pass.outcome is :passed
+    and runs.has(failure)
+    and failure.outcome is :failed
+    and pass.revision.name == failure.revision.name
+    and pass.setup == failure.setup
+}
+
+// A pass on a machine, or a failure on another, shows that it isn't simply that machine's fault.
+spec fn clears(run: Run, machine: Str) -> Bool {
+  (run.machine == machine) == (run.outcome is :passed)
+}
+
 // Keeps the runs of each revision and setup on which the test passed at least once. Those where it
 // only passed stay too, or a rare failure with one retry would look like a failure in every two.
 fn where_able_to_pass(runs: [Run]) -> List<Run> {
@@ -54,8 +75,24 @@ fn where_able_to_pass(runs: [Run]) -> List<Run> {
 
 // Returns the failures at revisions that are newer than any which passed on the same setup.
 fn failures_since_last_good_revision(runs: [Run]) -> List<Run> {
+  claim if result.is_empty() {
+    every run in runs {
+      runs.any(
+        good => good.outcome is :passed
+          and good.setup == run.setup
+          and good.revision.number >= run.revision.number
+      )
+    }
+  }
+
   var last_good = Map<Text, Size>()
   for run in runs {
+    invariant every setup, number in last_good {
+      runs.any(
+        good => good.outcome is :passed and good.setup == setup and good.revision.number == number
+      )
+    }
+
     if run.outcome is :passed and is_newer(run, last_good) {
       last_good[run.setup] = run.revision.number
     }
@@ -111,12 +148,16 @@ fn stands_out(own: Tally, others: Tally) -> Bool {
 // Returns whether only this machine failed, and it never passed under the same conditions. Nothing
 // then shows that chance had a part, however few the failures are.
 fn explains_every_failure(machine: Str, sample: [Run]) -> Bool {
+  claim result or sample.any(run => clears(run, machine))
+
   own = sample.filter(run => run.machine == machine)
   sample.all(run => run.outcome is :passed or run.machine == machine)
     and where_able_to_pass(own).all(run => run.outcome is :passed)
 }
 
 fn evidence_for(failure: Run, sample: [Run]) -> Evidence {
+  claim result.failure == failure and sample.has(result.pass)
+
   pass = sample.last_where(
     run => run.outcome is :passed and run.conditions() == failure.conditions()
   ) else panic("the sample has a pass under each of its conditions")

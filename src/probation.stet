@@ -6,7 +6,24 @@ import ./runs { Revision, Run }
 // chance of getting through is under e^-5, which is less than 1%.
 const expected_failures = 5
 
-pub fn passes_needed(rate: Rate) -> Int { (expected_failures * rate.runs).ceil_div(rate.failures) }
+pub fn passes_needed(rate: Rate) -> Int {
+  // It's the fewest runs in which the old rate would give five failures.
+  claim (result - 1) * rate.failures < 5 * rate.runs <= result * rate.failures
+
+  (expected_failures * rate.runs).ceil_div(rate.failures)
+}
+
+pub proof fn rarer_failures_take_longer(rare: Rate, common: Rate) {
+  require rare.failures * common.runs <= common.failures * rare.runs
+  claim passes_needed(rare) >= passes_needed(common)
+}
+
+// Whatever the rates were, reporting a fix is never enough.
+pub proof fn no_return_without_passes(probation: Probation, rates: [Rate]) {
+  claim if probation.is_complete(rates) {
+    every rate in rates { probation.passes_on(rate.setup) >= 5 }
+  }
+}
 
 // `passes` counts those on each setup since the fix was reported.
 pub data Probation { fix: Revision, passes: Map<Text, Int> = Map() }
@@ -15,11 +32,21 @@ pub fn Probation.passes_on(self, setup: Str) -> Int { @passes.get(setup) else 0 
 
 // Passes on one setup say nothing about failures on another, so each has its own count to reach.
 pub fn Probation.is_complete(self, rates: [Rate]) -> Bool {
+  claim result == every rate in rates { @passes_on(rate.setup) * rate.failures >= 5 * rate.runs }
+
   rates.all(rate => @passes_on(rate.setup) >= passes_needed(rate))
 }
 
 // Returns none if the run ends the probation. A revision from before the fix counts neither way.
 pub fn Probation.after(self, run: Run) -> Probation? {
+  claim (result is none) == (run.outcome is :failed and run.revision.number >= @fix.number)
+  claim if result is some(later) {
+    later.fix == @fix and every setup: Text {
+      counts = setup == run.setup and run.revision.number >= @fix.number
+      later.passes_on(setup) == @passes_on(setup) + if counts { 1 } else { 0 }
+    }
+  }
+
   if run.revision.number < @fix.number { return self }
   if run.outcome is :failed { return none }
 

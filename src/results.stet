@@ -44,6 +44,11 @@ fn record_build(edit state: State, build: Build, now: Moment) {
   state.builds.insert(build.name, now)
   revision = number_revision(edit state, build.revision)
   for attempt in build.results {
+    invariant every name: Text {
+      state.tests.row(name)?.stage.blocks_builds()
+        == (old state).tests.row(name)?.stage.blocks_builds()
+    }
+
     run = Run {
       build: build.name,
       revision,

@@ -17,6 +17,8 @@ pub fn request_quarantine(edit state: State, name: Str, person_id: Str, reason: 
 }
 
 fn demand_evidence(runs: [Run]) -> Evidence {
+  claim if succeeds { diagnosis.is_shown_by(runs, result) }
+
   match diagnose(runs) {
     :flaky(evidence) => evidence
     :broken(_) => fail error.conflict("It keeps failing at its newest revision.", code: "broken")

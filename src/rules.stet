@@ -28,7 +28,8 @@ pub State is saved_state.Stored {
         or (was?.owner_id == now?.owner_id and was?.features == now?.features)
     })
 
-    tx.guard_rule("only a quality lead edits the catalog", catalog_by_lead)
+    kept_catalog_by_lead = tx.keeps_rule("only a quality lead edits the catalog", catalog_by_lead)
+    proved require kept_catalog_by_lead
 
     // The library gives a key this kind of id, and the farm's are the only keys.
     is_farm = tx.user_id.starts_with("key:")
@@ -38,23 +39,28 @@ pub State is saved_state.Stored {
     results_are_final = runs.all_old_rows(before.runs, _ => false)
       and builds.all_old_rows(before.builds, _ => false)
       and revisions.all_old_rows(before.revisions, _ => false)
-    tx.guard_rule("results are never changed or removed", results_are_final)
+    kept_results_are_final =
+      tx.keeps_rule("results are never changed or removed", results_are_final)
+    proved require kept_results_are_final
 
     history_is_final = history.all_old_rows(before.history, _ => false)
-    tx.guard_rule("history is never rewritten", history_is_final)
+    kept_history_is_final = tx.keeps_rule("history is never rewritten", history_is_final)
+    proved require kept_history_is_final
 
     own_approvals = tests.all_changes(before.tests, (_, was, now) => {
       adds_only_approvals_by(tx.user_id, approvals_of(was), approvals_of(now))
     })
 
-    tx.guard_rule("nobody approves in another's name", own_approvals)
+    kept_own_approvals = tx.keeps_rule("nobody approves in another's name", own_approvals)
+    proved require kept_own_approvals
 
     owner_agreed = tests.all_changes(before.tests, (_, was, now) => {
       test = newly_silenced(was, now) else return true
       approvals_of(now).owner_id == test.owner_id and before.role_of(test.owner_id) is not none
     })
 
-    tx.guard_rule("quarantine needs the owner's approval", owner_agreed)
+    kept_owner_agreed = tx.keeps_rule("quarantine needs the owner's approval", owner_agreed)
+    proved require kept_owner_agreed
 
     lead_agreed = tests.all_changes(before.tests, (_, was, now) => {
       test = newly_silenced(was, now) else return true
@@ -63,31 +69,42 @@ pub State is saved_state.Stored {
       )
     })
 
-    tx.guard_rule("taking a feature's last check needs a quality lead", lead_agreed)
+    kept_lead_agreed =
+      tx.keeps_rule("taking a feature's last check needs a quality lead", lead_agreed)
+    proved require kept_lead_agreed
 
     is_manager = before.role_of(tx.user_id) == :release_manager
     manager_agreed = tests.all_changes(before.tests, (_, was, now) => {
-      newly_silenced(was, now) is none or not before.is_frozen() or is_manager
+      newly_silenced(was, now) is none or before.frozen_release is none or is_manager
     })
 
-    tx.guard_rule("in a freeze, only a release manager starts a quarantine", manager_agreed)
+    kept_manager_agreed =
+      tx.keeps_rule("in a freeze, only a release manager starts a quarantine", manager_agreed)
+    proved require kept_manager_agreed
 
     freeze_by_manager = frozen_release == before.frozen_release or is_manager
-    tx.guard_rule("only a release manager starts or ends a freeze", freeze_by_manager)
+    kept_freeze_by_manager =
+      tx.keeps_rule("only a release manager starts or ends a freeze", freeze_by_manager)
+    proved require kept_freeze_by_manager
 
     failures_noted = runs.all_changes(before.runs, ((name, _), _, now) => {
       run = now else return true
-      run.outcome is :passed or after.has_failed_since(name, run.revision.number)
+      run.outcome is :passed
+        or (newest_failures.get(name) is some(newest) and newest >= run.revision.number)
     })
-      and newest_failures.all_changes(before.newest_failures, (name, was, _) => {
-        after.has_failed_since(name, was else return true)
+      and newest_failures.all_changes(before.newest_failures, (_, was, now) => {
+        (was else return true) <= (now else return false)
       })
 
-    tx.guard_rule("a failure is never forgotten", failures_noted)
+    kept_failures_noted = tx.keeps_rule("a failure is never forgotten", failures_noted)
+    proved require kept_failures_noted
 
     probations_clean = tests.all_changes(before.tests, (name, _, _) => is_clean(after, name))
       and newest_failures.all_changes(before.newest_failures, (name, _, _) => is_clean(after, name))
     tx.guard_rule("a test on probation hasn't failed since its fix", probations_clean)
+    if not tx.skips_proof {
+      proved require if before.has_clean_probations() { after.has_clean_probations() }
+    }
 
     passes_by_farm = tests.all_changes(before.tests, (_, was, now) => {
       probation = now?.stage.probation() else return true
@@ -102,7 +119,9 @@ pub State is saved_state.Stored {
       stage.blocks_builds() or stays_out or stage.status() is :recommended
     })
 
-    tx.guard_rule("a test only returns after a complete probation", return_earned)
+    kept_return_earned =
+      tx.keeps_rule("a test only returns after a complete probation", return_earned)
+    proved require kept_return_earned
   }
 }
 
@@ -130,5 +149,11 @@ fn is_waived(state: State, test: Test, feature: Str) -> Bool {
 
 fn is_clean(state: State, name: Str) -> Bool {
   probation = state.tests.get(name)?.stage.probation() else return true
-  not state.has_failed_since(name, probation.fix.number)
+  (state.newest_failures.get(name) else return true) < probation.fix.number
 }
+
+spec fn State.has_clean_probations(self) -> Bool {
+  every name: Text { is_clean(self, name) }
+}
+
+pub proof fn new_state_has_clean_probations() { claim State {}.has_clean_probations() }

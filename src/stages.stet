@@ -30,6 +30,9 @@ pub fn Stage.probation(self) -> Probation? {
 }
 
 pub fn Stage.blocks_builds(self) -> Bool {
+  // The rules and the routes both call this, so only this claim would notice a mistake in it.
+  claim result == (self is :active or self is :requested(_))
+
   match self {
     :active | :requested(_) => true
     :quarantined(_) | :on_probation(_, _) => false
@@ -41,6 +44,9 @@ pub fn Stage.blocks_builds(self) -> Bool {
 pub type Status = active | requested | quarantined | on_probation | recommended
 
 pub fn Stage.status(self) -> Status {
+  claim (result is :recommended)
+    == (self is :on_probation(granted, served) and served.is_complete(granted.evidence.rates))
+
   match self {
     :active => :active
     :requested(_) => :requested

@@ -57,7 +57,12 @@ pub State is store.Tables
 
 pub const database = saved_state.Database<State>.new()
 
-pub fn State.role_of(self, person_id: Str) -> Role? { (try @people.get(person_id)).role }
+pub fn State.role_of(self, person_id: Str) -> Role? {
+  // The rules and the routes both call this, so only a claim would notice a mistake in it.
+  claim if @people.get(person_id) is some(person) { result == person.role } else { result is none }
+
+  (try @people.get(person_id)).role
+}
 
 pub fn State.is_frozen(self) -> Bool { @frozen_release is not none }
 
