@@ -6,6 +6,12 @@
 - **May one person approve as both owner and quality lead?** No. "Join" is read as a second person.
 - **Does a failure on probation restart the count, or end the probation?** It ends it, and another
   fix has to be reported. Otherwise a test that's still flaky would get out on a lucky streak.
+- **Which revisions have a fix in them?** The service can't see version control, so it takes revisions
+  to be one line of history, in the order that they're first uploaded. The farm should upload only
+  the shared branch, or a broken side branch could end a probation or hold up a request.
+- **What if a test or its setup is retired during quarantine?** It stays in quarantine, since the
+  spec gives no way back but probation.
+- **How long are results kept?** For good, on disk. Nothing removes them yet.
 
 ## Rules that must always hold
 1. My test is never called flaky, or quarantined, unless it both passed and failed on the same
@@ -15,3 +21,23 @@
 4. During a release freeze, only the release manager can put a test in quarantine.
 5. A test returns only after a fix and an unbroken run of passes, which is longer for rarer failures.
 6. Only the build farm supplies results. None is changed, lost or counted twice.
+
+## Other rules
+- An approval counts only while its giver has their role, and for an owner, the test.
+- A lead's approval covers just the features that were at risk when they gave it.
+- A lead's or a manager's approval is refused while it isn't needed.
+- If a request stops needing its last approver, as when a freeze ends, the owner approves it again.
+- A freeze doesn't hold up fixes or reinstatement, or end a quarantine.
+- A feature's checks are the cataloged tests that list it and block builds, whether or not they've
+  run lately. When a test is deleted, a lead should empty its features.
+- Leads are trusted with the catalog, even for their own tests. Each edit is in the test's history.
+- Results are kept for tests that aren't in the catalog, but only a cataloged test can be quarantined.
+- A fix has to be a revision that the farm has uploaded, and newer than every one where the test failed.
+- Only passes uploaded after the fix is reported count. Reporting another fix starts again from 0.
+- A failure ends probation on any setup and any machine, even a bad one, and even once it's recommended.
+- Probation's length comes from the evidence at the last approval.
+- After reinstatement, runs of revisions older than the fix are no longer evidence.
+- A test's name may have 1,000 bytes, other names 200 and a reason 4,000. A test may have 100 features.
+- A test whose name has `.` or `..` as a path segment, as `./pay` does, can't be named in a route.
+- An upload is saved whole or not at all. One that would rewrite over 64 MiB gets 413, and should be
+  sent as smaller builds.

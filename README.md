@@ -1,3 +1,114 @@
 # Flaky Test Quarantine Board
 
-An HTTP service that reviews requests to stop unreliable tests from blocking builds.
+An HTTP service that reviews requests to stop unreliable tests from blocking builds. The build farm
+uploads its results, and asks which tests are in quarantine. It should go on running those, without
+letting them fail a build, since their passes are their only way back.
+
+    active -> requested -> quarantined -> on_probation -> recommended -> active
+
+## Running it
+
+    stet build
+    ADMIN_NAME=root ADMIN_PASSWORD='a long password' tmp/main
+
+It listens on `HOST` (127.0.0.1) and `PORT` (8080), and keeps its data in `DATA` (data/). When you
+deploy it, set `HOSTS` to its host names. This takes one test through quarantine and back:
+
+```sh
+field() { sed -E "s/.*\"$1\":\"([^\"]*)\".*/\1/"; }
+enter() { curl -s 127.0.0.1:8080/$1 -d "name=$2&password=a+long+password" | field token; }
+call() { curl -s -w '\n' -H "Authorization: Bearer $1" -X $2 127.0.0.1:8080$3 --json "$4"; }
+
+root=$(enter login root) ann=$(enter join ann) lee=$(enter join lee)
+call $root PUT /people/ann '{"role":"developer"}'
+call $root PUT /people/lee '{"role":"quality_lead"}'
+farm=$(call $root POST /farm-keys '{"label":"ci"}' | field key)
+upload() {
+  call $farm POST /builds '{"name":"'$1'","revision":"'$2'","setup":"linux","machine":"m1",
+    "results":[{"test":"pay","outcome":"'$3'"}]}'
+}
+
+call $lee PUT /tests/pay '{"owner":"ann","features":["checkout"]}'
+upload b1 r1 failed; upload b2 r1 passed
+call $ann GET /tests/pay/diagnosis                          # flaky
+call $ann POST /tests/pay/request '{"reason":"Times out."}'
+call $ann POST /tests/pay/approve                           # It's checkout's last check,
+call $lee POST /tests/pay/approve                           # so a lead has to join.
+call $farm GET /quarantine                                  # {"tests":["pay"]}
+
+upload b3 r2 passed
+call $ann POST /tests/pay/fix '{"revision":"r2"}'           # It needs 10 passes.
+for n in $(seq 10); do upload probation-$n r2 passed; done
+call $ann POST /tests/pay/reinstate
+```
+
+## Routes
+
+The roles are `developer`, `quality_lead` and `release_manager`. Anyone with a role sees the whole
+board and can own a test. Percent-encode a test's name in a path, including any slash.
+
+| Route | Who | What |
+|-|-|-|
+| `POST /join`, `/login`, `/logout` | anyone | The first two take `name` and `password`, and give a `token` |
+| `PUT /people/:name` | admin | Sets their `role`. Null takes it away |
+| `POST`, `GET /farm-keys`, `DELETE /farm-keys/:id` | admin | A new key takes a `label`, and ten minutes after logging in, the `password` |
+| `POST /builds` | farm | Up to 5,000 results. List each retry, and leave out skipped tests. A repeated `name` gets 409 `already_uploaded` |
+| `GET /quarantine` | farm, any role | The names of the tests that don't block builds |
+| `PUT /tests/:name` | lead | Sets its `owner` and `features` |
+| `GET /tests`, `/tests/:name` | any role | Its status, whom it's `waiting_for`, and its probation. Filter as in `?status=recommended` |
+| `GET /tests/:name/diagnosis`, `/runs`, `/history` | any role | The verdict, the results, and who did what |
+| `POST /tests/:name/request` | any role | Takes a `reason`. The verdict has to be `flaky` |
+| `POST /tests/:name/approve` | owner, and lead or manager if needed | Checks the verdict again. The last approval starts the quarantine |
+| `POST /tests/:name/reject` | requester, owner, lead, manager | Closes an open request |
+| `POST /tests/:name/fix` | owner, lead | Takes the `revision`, and starts probation |
+| `POST /tests/:name/reinstate` | owner, lead | The test has to be `recommended` |
+| `PUT`, `DELETE /freeze` | manager | Starts a freeze for a `release`, or ends it. Any role can `GET` it |
+
+The lists of tests, runs and history take `limit`, and `from`, which is the last page's `next`. A
+refusal has an `error` code and a `message`. `GET /healthz` says whether the server is ready.
+
+## Verdicts
+
+A verdict rests on the test's latest 10,000 runs of the last 30 days. A bad machine's failures are
+set aside first. Machines are compared within a setup, on the revisions where the test has passed.
+One is bad if it failed three times and never passed, or if it has three times the others' failures
+and three times their rate, even had they failed once more. Then the first of these applies:
+
+| Verdict | When |
+|-|-|
+| `no_results` | There are no runs |
+| `broken` | It failed at revisions newer than any that passed on that setup. If just once, it's `needs_rerun` |
+| `flaky` | It passed and failed on the same revision and setup. Either one machine did both, or such failures came from two machines |
+| `bad_machine` | A machine was set aside, or only one machine failed where others passed |
+| `passing` | Otherwise |
+
+## Probation
+
+On each setup where the test was flaky, it needs 5 × runs ÷ failures passes, rounded up: 10 if it
+failed one run in two, and 500 if one in a hundred. If the fix did nothing and that rate was right,
+it has under a 1% chance. Any failure at the fix or a newer revision sends it back to `quarantined`.
+
+## How it's checked
+
+Proved, for every route, given that sign-in and the store work:
+- A quarantine starts only with the owner's approval, and nobody approves in another's name.
+- If it leaves a feature's count of checks at 0, a quality lead other than the owner has agreed to
+  that feature. The counting itself is only tested.
+- In a freeze, only a release manager starts a quarantine. Only they start or end a freeze, and only
+  a quality lead changes a test's owner or features.
+- A test returns only from a complete probation, and one that's on probation has no recorded failure
+  at its fix or a newer revision.
+- Results and history are never changed or removed.
+
+Proved of the functions that decide:
+- A `flaky` verdict has a pass and a failure on the same revision and setup, both among the runs that
+  it was given. It's never given if all the failures are on one machine that has never passed.
+- Probation has the length above, so it's never shorter for a rarer failure. A run adds one to the
+  count only if it's a pass on that setup, at the fix or a newer revision.
+
+Checked on every change: only an admin gives out roles, and only the farm supplies results or
+advances a probation.
+
+Only tested: the rest of the verdicts (against a slow model), the failure rates, that requests and
+approvals look up the right runs and go by the verdict, that a build counts once, that good requests
+succeed, who may read, reject, report a fix and reinstate, and what happens in races and crashes.
