@@ -1,6 +1,8 @@
 # Notes
 
 ## Open questions
+- **Can a test be quarantined when only a bad machine has run its newest revision, and failed?** No,
+  since a change may have broken it too. It has to pass there or at a newer revision first.
 - **In a freeze, does the release manager replace the other approvers, or join them?** They join
   them. The owner, and a quality lead if one is needed, approve first. The manager has the last word.
 - **May one person approve as both owner and quality lead?** No. "Join" is read as a second person.

@@ -78,7 +78,7 @@ and three times their rate, even had they failed once more. Then the first of th
 |-|-|
 | `no_results` | There are no runs |
 | `broken` | It failed at revisions newer than any that passed on that setup. If just once, it's `needs_rerun` |
-| `flaky` | It passed and failed on the same revision and setup. Either one machine did both, or such failures came from two machines |
+| `flaky` | It passed and failed on the same revision and setup. Either one machine did both, or such failures came from two machines. But while a bad machine has failed at a revision newer than any that passed on its setup, it's `needs_rerun` |
 | `bad_machine` | A machine was set aside, or only one machine failed where others passed |
 | `passing` | Otherwise |
 

@@ -15,7 +15,7 @@ pub data Evidence { pass: Run, failure: Run, rates: List<Rate> }
 pub type Diagnosis =
   | flaky(Evidence)
   | broken(first_failure: Run)
-  | needs_rerun(failure: Run)  // One failure on a new revision could have any cause.
+  | needs_rerun(failure: Run)  // One failure, or a bad machine's, could have any cause.
   | bad_machine(machines: List<Text>)
   | passing
   | no_results
@@ -26,6 +26,12 @@ pub fn diagnose(runs: [Run]) -> Diagnosis {
 
   // Nor is a test flaky if all of its failures are on one machine that has never passed it.
   claim if result is :flaky(evidence) { runs.any(run => clears(run, evidence.failure.machine)) }
+
+  // Nor while it has only failed at its newest revisions on some setup, whichever machines ran
+  // them.
+  claim if result is :flaky(_) {
+    every run in runs { has_passed_since(runs, run) }
+  }
 
   if runs.is_empty() { return :no_results }
 
@@ -42,6 +48,10 @@ pub fn diagnose(runs: [Run]) -> Diagnosis {
   var blamed = Set.of(bad.map(((_, machine)) => machine))
   if sample.last_where(run => run.outcome is :failed) is some(failure) {
     if not explains_every_failure(failure.machine, sample) {
+      // A bad machine's failures don't show a breakage, but they could be hiding one.
+      doubted = failures_since_last_good_revision(runs)
+      if doubted.min_by(run => run.revision.number) is some(first) { return :needs_rerun(first) }
+
       return :flaky(evidence_for(failure, sample))
     }
 
@@ -61,6 +71,15 @@ pub spec fn is_shown_by(runs: [Run], evidence: Evidence) -> Bool {
     and pass.setup == failure.setup
 }
 
+// Whether the test has passed on this run's setup, at its revision or a newer one.
+pub spec fn has_passed_since(runs: [Run], run: Run) -> Bool {
+  runs.any(
+    good => good.outcome is :passed
+      and good.setup == run.setup
+      and good.revision.number >= run.revision.number
+  )
+}
+
 // A pass on a machine, or a failure on another, shows that it isn't simply that machine's fault.
 spec fn clears(run: Run, machine: Str) -> Bool {
   (run.machine == machine) == (run.outcome is :passed)
@@ -76,13 +95,7 @@ fn where_able_to_pass(runs: [Run]) -> List<Run> {
 // Returns the failures at revisions that are newer than any which passed on the same setup.
 fn failures_since_last_good_revision(runs: [Run]) -> List<Run> {
   claim if result.is_empty() {
-    every run in runs {
-      runs.any(
-        good => good.outcome is :passed
-          and good.setup == run.setup
-          and good.revision.number >= run.revision.number
-      )
-    }
+    every run in runs { has_passed_since(runs, run) }
   }
 
   var last_good = Map<Text, Size>()

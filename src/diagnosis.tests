@@ -70,6 +70,17 @@ test "a bad machine neither hides flakiness nor makes it look more frequent" {
   expect verdict(["1 linux a FFFFF", "1 linux b PPPF"]) == "flaky linux 1/4"
 }
 
+test "a breakage that only a bad machine has seen isn't taken for flakiness" {
+  // Machine a used to pass every other run, and hasn't passed since r2.
+  flaky_at_r1: List<Str> = ["1 linux a FPFPFPFPFPFP", "1 linux b PPPPPPPPPPPF"]
+  expect verdict(flaky_at_r1) == "flaky linux 1/18"
+
+  failing = flaky_at_r1 + ["2 linux a FFFFFFFFFF", "3 linux a FFFFFFFFFF"]
+  expect verdict(failing) == "rerun r2"
+  expect verdict(failing + ["3 linux b FF"]) == "broken r3"
+  expect verdict(failing + ["3 linux b P"]) == "flaky linux 1/19"
+}
+
 type Few = Int where 0 <= it <= 2
 data Batch { revision: Few, is_mac: Bool, machine: Few, outcome: Outcome, repeats: Few }
 
@@ -88,15 +99,18 @@ fn is_machines_fault(history: [Run], run: Run) -> Bool {
     and (mine == own.size or (mine >= 3 * theirs and mine * others.size >= 3 * theirs * own.size))
 }
 
+fn is_unfixed(history: [Run], run: Run) -> Bool {
+  not history.any(it => {
+    it.outcome is :passed and it.setup == run.setup and it.revision.number >= run.revision.number
+  })
+}
+
 // The verdicts as README.md words them, worked out the slow way.
 fn model(history: [Run]) -> Text {
   if history.is_empty() { return "no results" }
 
   rest = history.filter(run => not is_machines_fault(history, run))
-  unfixed = rest.filter(run => not rest.any(it => {
-    it.outcome is :passed and it.setup == run.setup and it.revision.number >= run.revision.number
-  }))
-
+  unfixed = rest.filter(run => is_unfixed(rest, run))
   if unfixed.map(run => run.revision.number).min() is some(first) {
     return if unfixed.size == 1 { "rerun r{first}" } else { "broken r{first}" }
   }
@@ -104,6 +118,9 @@ fn model(history: [Run]) -> Text {
   odd = rest.filter(run => run.outcome is :failed and has_pass_like(rest, run))
   is_spread = odd.any(run => run.machine != odd[0].machine)
   if is_spread or odd.any(run => has_pass_like(rest.filter(it => it.machine == run.machine), run)) {
+    doubted = history.filter(run => is_unfixed(history, run))
+    if doubted.map(run => run.revision.number).min() is some(first) { return "rerun r{first}" }
+
     var text = "flaky"
     for setup in ["linux", "mac"] {
       failures = odd.count(run => run.setup == setup)

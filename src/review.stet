@@ -22,8 +22,10 @@ fn demand_evidence(runs: [Run]) -> Evidence {
   match diagnose(runs) {
     :flaky(evidence) => evidence
     :broken(_) => fail error.conflict("It keeps failing at its newest revision.", code: "broken")
-    :needs_rerun(_) =>
-      fail error.conflict("Run it again where it last failed.", code: "needs_rerun")
+    :needs_rerun(_) => fail error.conflict(
+      "Run it again at the revision where it last failed, on a good machine.",
+      code: "needs_rerun",
+    )
     :bad_machine(_) =>
       fail error.conflict("A bad machine explains its failures.", code: "bad_machine")
     :passing | :no_results => fail error.conflict(
