@@ -1,5 +1,5 @@
 // Tells a test that fails at random from one that's broken by a change, or by one bad machine.
-import ./runs { Run }
+import ./runs { Outcome, Run }
 
 // How often a test failed on one setup, at the revisions where it was able to pass.
 pub data Rate { setup: Text, failures: Size, runs: Size } where 1 <= failures <= runs
@@ -27,16 +27,25 @@ pub fn diagnose(runs: [Run]) -> Diagnosis {
   // Nor is a test flaky if all of its failures are on one machine that has never passed it.
   claim if result is :flaky(evidence) { runs.any(run => clears(run, evidence.failure.machine)) }
 
-  // Nor while it has only failed at its newest revisions on some setup, whichever machines ran
-  // them.
+  // Nor while it has only failed at its newest revisions on some setup, even on a bad machine.
   claim if result is :flaky(_) {
     every run in runs { has_passed_since(runs, run) }
+  }
+
+  // No rate makes failures look more frequent than they were, which would shorten a probation.
+  claim if result is :flaky(evidence) {
+    every rate in evidence.rates { is_not_overstated(runs, rate) }
+  }
+
+  // The setup where it was seen to be flaky is one of those that it has to pass on.
+  claim if result is :flaky(evidence) {
+    evidence.rates.any(rate => rate.setup == evidence.failure.setup)
   }
 
   if runs.is_empty() { return :no_results }
 
   bad = bad_machines(where_able_to_pass(runs))
-  trusted = runs.filter(run => run.outcome is :passed or not bad.has((run.setup, run.machine)))
+  trusted = without_failures_on(bad, runs)
 
   // This comes first, or a history of flakiness would be an excuse to silence a real breakage.
   unfixed = failures_since_last_good_revision(trusted)
@@ -45,6 +54,7 @@ pub fn diagnose(runs: [Run]) -> Diagnosis {
   }
 
   sample = where_able_to_pass(trusted)
+  prove every run in sample { runs.has(run) }  // This saves the claims above a long search.
   var blamed = Set.of(bad.map(((_, machine)) => machine))
   if sample.last_where(run => run.outcome is :failed) is some(failure) {
     if not explains_every_failure(failure.machine, sample) {
@@ -80,14 +90,39 @@ pub spec fn has_passed_since(runs: [Run], run: Run) -> Bool {
   )
 }
 
+// A rate counts every pass on its setup, and no failure that didn't happen there.
+pub spec fn is_not_overstated(runs: [Run], rate: Rate) -> Bool {
+  rate.runs - rate.failures == count_on(runs, rate.setup, :passed)
+    and rate.failures <= count_on(runs, rate.setup, :failed)
+}
+
+spec fn count_on(runs: [Run], setup: Str, outcome: Outcome) -> Int {
+  runs.count(run => run.setup == setup and run.outcome == outcome)
+}
+
 // A pass on a machine, or a failure on another, shows that it isn't simply that machine's fault.
 spec fn clears(run: Run, machine: Str) -> Bool {
   (run.machine == machine) == (run.outcome is :passed)
 }
 
+spec fn drops_only_failures(runs: [Run], kept: [Run]) -> Bool {
+  every setup: Text {
+    count_on(kept, setup, :passed) == count_on(runs, setup, :passed)
+      and count_on(kept, setup, :failed) <= count_on(runs, setup, :failed)
+  }
+}
+
+fn without_failures_on(bad: Set<(Text, Text)>, runs: [Run]) -> List<Run> {
+  claim drops_only_failures(runs, result)
+
+  runs.filter(run => run.outcome is :passed or not bad.has((run.setup, run.machine)))
+}
+
 // Keeps the runs of each revision and setup on which the test passed at least once. Those where it
 // only passed stay too, or a rare failure with one retry would look like a failure in every two.
 fn where_able_to_pass(runs: [Run]) -> List<Run> {
+  claim drops_only_failures(runs, result)
+
   passed = Set.of(runs.filter(run => run.outcome is :passed).map(run => run.conditions()))
   runs.filter(run => passed.has(run.conditions()))
 }
@@ -125,9 +160,23 @@ fn Tally.count(edit self, run: Run) {
   if run.outcome is :failed { @failures += 1 }
 }
 
+spec fn is_tally_of(runs: [Run], setup: Str, tally: Tally) -> Bool {
+  tally.failures == count_on(runs, setup, :failed)
+    and tally.runs - tally.failures == count_on(runs, setup, :passed)
+}
+
 fn tally_by_setup(runs: [Run]) -> Map<Text, Tally> {
+  claim every setup: Text { is_tally_of(runs, setup, result.get(setup) else Tally {}) }
+
   var tallies = Map<Text, Tally>()
-  for run in runs { tallies.get_or_insert(run.setup, Tally {}).count(run) }
+  for done, run in runs {
+    invariant every setup: Text {
+      is_tally_of(runs[..done], setup, tallies.get(setup) else Tally {})
+    }
+
+    tallies.get_or_insert(run.setup, Tally {}).count(run)
+  }
+
   tallies
 }
 
@@ -170,15 +219,36 @@ fn explains_every_failure(machine: Str, sample: [Run]) -> Bool {
 
 fn evidence_for(failure: Run, sample: [Run]) -> Evidence {
   claim result.failure == failure and sample.has(result.pass)
+  claim if sample.has(failure) { result.rates.any(rate => rate.setup == failure.setup) }
 
   pass = sample.last_where(
     run => run.outcome is :passed and run.conditions() == failure.conditions()
   ) else panic("the sample has a pass under each of its conditions")
 
-  rates = tally_by_setup(sample).filter_map((setup, tally) => {
-    if tally.failures == 0 { return none }
-    some(Rate { setup, failures: tally.failures, runs: tally.runs })
-  })
+  prove if sample.has(failure) and failure.outcome is :failed {
+    count_on(sample, failure.setup, :failed) > 0
+  }
 
-  Evidence { pass, failure, rates }
+  Evidence { pass, failure, rates: rates_in(sample) }
+}
+
+fn rates_in(sample: [Run]) -> List<Rate> {
+  claim every rate in result { is_not_overstated(sample, rate) }
+  claim every setup: Text {
+    if count_on(sample, setup, :failed) > 0 { result.any(rate => rate.setup == setup) }
+  }
+
+  var rates = List<Rate>()
+  tallies = tally_by_setup(sample)
+  for setup, tally in tallies {
+    invariant every done, counted in tallies {
+      _rest.has(done) or counted.failures == 0 or rates.any(rate => rate.setup == done)
+    }
+
+    if tally.failures > 0 {
+      rates.push(Rate { setup, failures: tally.failures, runs: tally.runs })
+    }
+  }
+
+  rates
 }
