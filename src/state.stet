@@ -1,5 +1,5 @@
 // The stored data. rules.stet has the rules that every change to it has to follow.
-part rules
+part recent_runs, rules
 
 import server/saved_state { Tx }
 import server/store
@@ -88,18 +88,4 @@ pub fn State.add_event(edit self, name: Str, take event: Event) {
 // Adds something that the change's caller did to a test's history.
 pub fn State.note(edit self, tx: Tx, name: Str, action: Action, detail: Text? = none) {
   @add_event(name, Event { at: tx.now, action, person_id: tx.user_id, detail })
-}
-
-// Evidence has to be recent, and this also bounds the work of one diagnosis.
-const evidence_period = 24h * 30
-const max_evidence_runs = 10_000
-
-// Returns the runs that count as evidence about a test, oldest first. Flakiness that has since been
-// fixed is no reason for another quarantine.
-pub fn State.recent_runs(self, name: Str, now: Moment) -> List<Run> {
-  latest = @runs.all().under(name).reversed().limit(max_evidence_runs).values()
-  last_fix = @tests.get(name)?.last_fix else 0
-  latest
-    .filter(run => run.revision.number >= last_fix and now - run.uploaded_at <= evidence_period)
-    .reversed()
 }

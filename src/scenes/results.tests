@@ -1,6 +1,6 @@
 import tasks
 import server/scenarios { day, move_clock }
-import ./helpers { build, log_in, new_team, with_server }
+import ./helpers { approve, ask, build, log_in, new_team, with_server }
 
 test "only a live farm key can upload results, and it can't act as a person" with scenarios {
   with_server(() => {
@@ -79,6 +79,24 @@ test "a diagnosis says what it rests on, and only looks at the last 30 days" wit
 
     move_clock(day * 2)
     expect log_in("ann").get("/tests/pay/diagnosis").text_at("verdict") == "no_results"
+  })
+}
+
+test "a verdict rests on just the latest 10,000 runs" with scenarios {
+  set_time_limit(120s)
+  with_server(() => {
+    team = new_team()
+    team.register("pay")
+    team.run("pay", "r1", "F" + "P".repeat(4_999))
+    team.run("pay", "r1", "P".repeat(5_000))
+    team.run("payroll", "r1", "PP")
+    expect ask(team.bo, "pay").json_at("request.evidence.rates")
+      == `[{"setup":"linux","failures":1,"runs":10000}]`
+
+    // The only failure is now the 10,001st.
+    team.run("pay", "r1", "P")
+    expect team.ann.get("/tests/pay/diagnosis").text_at("verdict") == "passing"
+    expect approve(team.ann, "pay").text_at("error") == "no_evidence"
   })
 }
 
