@@ -18,6 +18,9 @@ pub fn request_quarantine(edit state: State, name: Str, person_id: Str, reason: 
 
 fn demand_evidence(runs: [Run]) -> Evidence {
   claim if succeeds { diagnosis.is_shown_by(runs, result) }
+  claim if diagnose(runs) returns verdict {
+    if verdict is :flaky(found) { succeeds and identical(result, found) } else { fails }
+  }
 
   match diagnose(runs) {
     :flaky(evidence) => evidence

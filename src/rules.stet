@@ -47,6 +47,20 @@ pub State is saved_state.Stored {
     kept_history_is_final = tx.keeps_rule("history is never rewritten", history_is_final)
     proved require kept_history_is_final
 
+    evidence_recorded = tests.all_changes(before.tests, (name, was, now) => {
+      evidence = evidence_relied_on(was, now) else return true
+      has_run(before, name, evidence.pass) and has_run(before, name, evidence.failure)
+    })
+
+    kept_evidence_recorded =
+      tx.keeps_rule("evidence is made of the test's own recorded runs", evidence_recorded)
+    proved require kept_evidence_recorded
+
+    // This is only proved, since testing it would repeat the diagnosis.
+    if not tx.skips_proof {
+      proved require every name: Text { follows_verdict(before, after, name, tx.now) }
+    }
+
     own_approvals = tests.all_changes(before.tests, (_, was, now) => {
       adds_only_approvals_by(tx.user_id, approvals_of(was), approvals_of(now))
     })
@@ -130,6 +144,32 @@ fn newly_silenced(was: Test?, now: Test?) -> Test? {
   test = try now
   was_blocking = was?.stage.blocks_builds() else true
   if was_blocking and not test.stage.blocks_builds() { test } else { none }
+}
+
+// Returns the evidence if this edit opens a request, starts a quarantine or replaces the evidence.
+fn evidence_relied_on(was: Test?, now: Test?) -> Evidence? {
+  evidence = (try now?.stage.case()).evidence
+  is_carried_over = was?.stage.case()?.evidence == evidence
+    and was?.stage.blocks_builds() == now?.stage.blocks_builds()
+  if is_carried_over { none } else { evidence }
+}
+
+// This starts from the newest run, so it seldom reads many.
+fn has_run(state: State, name: Str, run: Run) -> Bool {
+  claim result == state.rows_of(name).any(row => row.1 == run)
+
+  for row in state.runs.all().under(name).reversed() {
+    if row.value() == run { return true }
+  }
+
+  false
+}
+
+// Evidence is just what the test's verdict gives at that moment, rates and all.
+spec fn follows_verdict(before: State, after: State, name: Str, now: Moment) -> Bool {
+  evidence = evidence_relied_on(before.tests.row(name), after.tests.row(name)) else return true
+  runs = before.runs_in_evidence(name, now)
+  diagnose(runs) returns _ and diagnose(runs) is :flaky(found) and found == evidence
 }
 
 fn approvals_of(test: Test?) -> Approvals { test?.stage.case()?.approvals else Approvals {} }

@@ -3,6 +3,7 @@ part recent_runs, rules
 
 import server/saved_state { Tx }
 import server/store
+import ./diagnosis { diagnose, Evidence }
 import ./events { Action, Event }
 import ./names { Features }
 import ./runs { Run }

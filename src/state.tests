@@ -1,7 +1,7 @@
 // These tests break each rule in `State.rules` on purpose. The routes never do, so nothing else
 // would notice if a rule were weakened or removed.
 
-import ./diagnosis { Evidence, Rate }
+import ./diagnosis { Rate }
 import ./probation { Probation }
 import ./runs { Outcome, Revision }
 import ./stages { Case, Waiver }
@@ -57,15 +57,47 @@ fn case(approvals: Approvals) -> Case {
   Case { requester_id: "bo", reason: "flaky", evidence, approvals }
 }
 
+// Ann's test is at this stage, and has the runs that `case` cites.
+fn with_test(stage: Stage, features: Features = []) -> State {
+  var state = staffed()
+  for outcome in Outcome.all { state.runs.put(("pay", state.take_serial()), run(outcome)) }
+  state.tests.put("pay", Test { owner_id: "ann", features, stage })
+  state
+}
+
+fn State.set_stage(edit self, stage: Stage) {
+  expect @tests.update("pay", test => { test.stage = stage })
+}
+
 // Returns the rule that `user_id` would break by moving a test of Ann's from one stage to another.
 fn rule_against(user_id: Str, from: Stage, to: Stage, features: Features = []) -> Text? {
-  var before = staffed()
-  before.tests.put("pay", Test { owner_id: "ann", features, stage: from })
-  broken_rule(before, user_id, state => state.tests.put("pay", Test {
-    owner_id: "ann",
-    features,
-    stage: to,
-  }))
+  broken_rule(with_test(from, features), user_id, state => state.set_stage(to))
+}
+
+const not_recorded = "evidence is made of the test's own recorded runs"
+
+test "evidence can't be made up, in a request, at an approval or on the way into quarantine" {
+  real = case(Approvals { owner_id: "ann" })
+  Evidence { pass, failure, rates } = real.evidence
+  evidence = each(
+    Evidence { pass: Run { ..pass, machine: "m2" }, failure, rates },
+    Evidence { pass, failure: Run { ..failure, build: "c" }, rates },
+  )
+
+  forged = Case { ..real, evidence }
+  expect rule_against("ann", :active, :requested(real)) is none
+  expect rule_against("ann", :active, :requested(forged)) == not_recorded
+  expect rule_against("ann", :requested(real), :requested(forged)) == not_recorded
+  expect rule_against("ann", :requested(real), :quarantined(forged)) == not_recorded
+  expect rule_against("ann", :requested(forged), :quarantined(forged)) == not_recorded
+}
+
+test "another test's runs are no evidence" {
+  name = each("pa", "payroll")
+  var before = with_test(:active)
+  before.tests.put(name, Test { owner_id: "ann", features: [] })
+  borrowed = Test { owner_id: "ann", features: [], stage: :requested(case(Approvals {})) }
+  expect broken_rule(before, "bo", state => state.tests.put(name, borrowed)) == not_recorded
 }
 
 test "quarantine needs an approval that the owner gave" {
@@ -94,9 +126,8 @@ test "a feature's last check needs a waiver of that feature, which a lead gave" 
 test "a freeze, and quarantine during one, are the release manager's alone" {
   agreed = case(Approvals { owner_id: "ann" })
   silenced = Test { owner_id: "ann", features: [], stage: :quarantined(agreed) }
-  var frozen = staffed()
+  var frozen = with_test(:requested(agreed))
   frozen.frozen_release = "2.0"
-  frozen.tests.put("pay", Test { ..silenced, stage: :requested(agreed) })
 
   expect broken_rule(frozen, "manager", state => state.tests.put("pay", silenced)) is none
   expect broken_rule(frozen, "ann", state => state.tests.put("pay", silenced))
