@@ -32,6 +32,15 @@ pub data TestIndexes {
 
 pub TestIndexes is store.Indexes<Text, Test> {
   fn add_keys(edit self, name: Text, test: Test) {
+    claim every feature: Text {
+      @checks.has(feature) == ((old @checks).has(feature) or is_check_of(test, feature))
+    }
+
+    claim every key: Text {
+      @silenced.has(key)
+        == ((old @silenced).has(key) or (key == name and not test.stage.blocks_builds()))
+    }
+
     @status.add(test.stage.status().name)
     if test.stage.blocks_builds() {
       for feature in test.features { @checks.add(feature) }
@@ -39,6 +48,10 @@ pub TestIndexes is store.Indexes<Text, Test> {
       @silenced.add(name)
     }
   }
+}
+
+spec fn is_check_of(test: Test, feature: Str) -> Bool {
+  test.stage.blocks_builds() and test.features.any(listed => listed == feature)
 }
 
 pub type State {
@@ -68,7 +81,15 @@ pub fn State.role_of(self, person_id: Str) -> Role? {
 pub fn State.is_frozen(self) -> Bool { @frozen_release is not none }
 
 // Returns how many of a feature's tests block builds.
-pub fn State.check_count(self, feature: Str) -> Int { @tests.count_by(it => it.checks, feature) }
+pub fn State.check_count(self, feature: Str) -> Int {
+  // The rules and the routes both call this, so only this claim would notice a mistake in it or in
+  // the index. It goes by the rows themselves.
+  claim (result > 0) == any name: Text {
+    @tests.row(name) is some(test) and is_check_of(test, feature)
+  }
+
+  @tests.count_by(it => it.checks, feature)
+}
 
 // Returns whether the test has failed at the revision with this number, or at a newer one.
 pub fn State.has_failed_since(self, name: Str, revision_number: Size) -> Bool {

@@ -123,6 +123,26 @@ test "a feature's last check needs a waiver of that feature, which a lead gave" 
   }
 }
 
+test "only a test that lists a feature and blocks builds is another check of it" {
+  agreed = case(Approvals { owner_id: "ann" })
+  (feature, stage, counts) = each(
+    ("checkout", Stage.active, true),
+    ("checkout", Stage.requested(agreed), true),
+    ("checkout", Stage.quarantined(agreed), false),
+    ("checkout", on_probation(10), false),
+    ("checkouts", Stage.active, false),
+  )
+
+  var before = with_test(:requested(agreed), ["checkout"])
+  before.tests.put("cart", Test { owner_id: "bo", features: [feature], stage })
+  broken = broken_rule(before, "ann", state => state.set_stage(:quarantined(agreed)))
+  expect if counts {
+    broken is none
+  } else {
+    broken == "taking a feature's last check needs a quality lead"
+  }
+}
+
 test "a freeze, and quarantine during one, are the release manager's alone" {
   agreed = case(Approvals { owner_id: "ann" })
   silenced = Test { owner_id: "ann", features: [], stage: :quarantined(agreed) }
