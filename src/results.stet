@@ -37,17 +37,25 @@ fn upload(farm: SignedIn<Text>, request: Request, build: Build) -> Response {
 
 // This keeps the results of tests that aren't in the catalog too, as evidence for when they are.
 fn record_build(edit state: State, build: Build, now: Moment) {
+  // A build is refused only if it's a repeat.
+  claim fails == ((old state).builds.row(build.name) is not none)
+
+  // Each of its results is stored once, under its test and as it was sent, and no other run is.
+  claim if succeeds { adds_just(old state, state, build, build.results, now) }
+
   if state.builds.has(build.name) {
     fail error.conflict("A build of this name is already recorded.", code: "already_uploaded")
   }
 
   state.builds.insert(build.name, now)
   revision = number_revision(edit state, build.revision)
-  for attempt in build.results {
+  for done, attempt in build.results {
     invariant every name: Text {
       state.tests.row(name)?.stage.blocks_builds()
         == (old state).tests.row(name)?.stage.blocks_builds()
     }
+
+    invariant adds_just(old state, state, build, build.results[..done], now)
 
     run = Run {
       build: build.name,
@@ -60,6 +68,33 @@ fn record_build(edit state: State, build: Build, now: Moment) {
 
     record_run(edit state, attempt.test, run)
   }
+}
+
+// Whether each test has gained just the runs that these results of the build describe.
+spec fn adds_just(
+  before: State,
+  after: State,
+  build: Build,
+  results: [Result],
+  now: Moment,
+) -> Bool {
+  every name: Text {
+    every run: Run {
+      is_from_build = run.build == build.name
+        and run.revision.name == build.revision
+        and after.revisions.row(build.revision) == run.revision.number
+        and run.setup == build.setup
+        and run.machine == build.machine
+        and run.uploaded_at == now
+      sent = results.count(attempt => attempt.test == name and attempt.outcome == run.outcome)
+      copies_of(after, name, run) - copies_of(before, name, run)
+        == if is_from_build { sent } else { 0 }
+    }
+  }
+}
+
+spec fn copies_of(state: State, name: Str, run: Run) -> Int {
+  state.runs.entries().count(row => row.0.0 == name and row.1 == run)
 }
 
 fn number_revision(edit state: State, name: Str) -> Revision {

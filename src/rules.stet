@@ -17,7 +17,7 @@ pub State is saved_state.Stored {
       history,
       newest_failures,
       frozen_release,
-      last_serial: _,
+      last_serial,
     } = after
 
     roles_by_admin = people.all_changes(before.people, (_, _, _) => tx.role >= admin_role)
@@ -33,8 +33,10 @@ pub State is saved_state.Stored {
 
     // The library gives a key this kind of id, and the farm's are the only keys.
     is_farm = tx.user_id.starts_with("key:")
-    runs_by_farm = runs.all_changes(before.runs, (_, _, _) => is_farm)
-    tx.guard_rule("only the build farm supplies results", runs_by_farm)
+    results_by_farm = runs.all_changes(before.runs, (_, _, _) => is_farm)
+      and builds.all_changes(before.builds, (_, _, _) => is_farm)
+      and revisions.all_changes(before.revisions, (_, _, _) => is_farm)
+    tx.guard_rule("only the build farm supplies results", results_by_farm)
 
     results_are_final = runs.all_old_rows(before.runs, _ => false)
       and builds.all_old_rows(before.builds, _ => false)
@@ -42,6 +44,34 @@ pub State is saved_state.Stored {
     kept_results_are_final =
       tx.keeps_rule("results are never changed or removed", results_are_final)
     proved require kept_results_are_final
+
+    // A build's row is final, so no later change can add to its runs.
+    of_one_new_build = builds.total_change(before.builds, _ => 1) <= 1
+      and runs.all_changes(before.runs, (_, _, now) => {
+        run = now else return true
+        builds.has(run.build) and not before.builds.has(run.build)
+      })
+
+    kept_of_one_new_build =
+      tx.keeps_rule("the runs that a change adds belong to one new build", of_one_new_build)
+    proved require kept_of_one_new_build
+
+    // Verdicts and probations go by these numbers and times to tell which run is newer.
+    in_order = last_serial >= before.last_serial
+      and revisions.all_changes(
+        before.revisions,
+        (_, _, number) => number == before.revisions.size(),
+      )
+      and revisions.size() <= before.revisions.size() + 1
+      and runs.all_changes(before.runs, ((_, serial), _, now) => {
+        run = now else return true
+        before.last_serial < serial <= last_serial
+          and run.uploaded_at == tx.now
+          and revisions.get(run.revision.name) == run.revision.number
+      })
+
+    kept_in_order = tx.keeps_rule("runs and revisions are numbered as they arrive", in_order)
+    proved require kept_in_order
 
     history_is_final = history.all_old_rows(before.history, _ => false)
     kept_history_is_final = tx.keeps_rule("history is never rewritten", history_is_final)

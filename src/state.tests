@@ -41,14 +41,76 @@ fn run(outcome: Outcome) -> Run {
   Run { build: "b", revision, setup: "linux", machine: "m1", outcome, uploaded_at: Moment.epoch() }
 }
 
+// The staff, and a build of r1 in which "pay" passed and failed.
+fn with_runs() -> State {
+  var state = staffed()
+  for number in 0..3 { state.revisions.put("r{number}", number) }
+  state.builds.put("b", Moment.epoch())
+  for outcome in Outcome.all { state.runs.put(("pay", state.take_serial()), run(outcome)) }
+  state
+}
+
+fn new_run(outcome: Outcome) -> Run { Run { ..run(outcome), build: "new" } }
+
+// Stores a run and its build, and does nothing else that an upload should.
+fn State.add_run(edit self, name: Str, added: Run) {
+  if not @builds.has(added.build) { @builds.put(added.build, Moment.epoch()) }
+  @runs.put((name, @take_serial()), added)
+}
+
 test "results come from the farm, and are final" {
-  var before = staffed()
-  before.runs.put(("pay", 1), run(:failed))
-  expect broken_rule(before, "key:1", state => state.runs.put(("pay", 2), run(:passed))) is none
-  expect broken_rule(before, "ann", state => state.runs.put(("pay", 2), run(:passed)))
-    == "only the build farm supplies results"
-  expect broken_rule(before, "key:1", state => state.runs.put(("pay", 1), run(:passed)))
-    == "results are never changed or removed"
+  (before, pass) = (with_runs(), new_run(:passed))
+  (not_farm, not_final) =
+    ("only the build farm supplies results", "results are never changed or removed")
+  expect broken_rule(before, "key:1", state => state.add_run("pay", pass)) is none
+  expect broken_rule(before, "ann", state => state.runs.put(("pay", 3), pass)) == not_farm
+  expect broken_rule(before, "ann", state => state.builds.put("new", Moment.epoch())) == not_farm
+  expect broken_rule(before, "ann", state => state.revisions.put("r3", 3)) == not_farm
+  expect broken_rule(before, "key:1", state => state.runs.put(("pay", 2), run(:passed)))
+    == not_final
+  expect broken_rule(before, "key:1", state => state.runs.remove(("pay", 2))) == not_final
+  expect broken_rule(before, "key:1", state => state.builds.remove("b")) == not_final
+  expect broken_rule(before, "key:1", state => state.revisions.put("r1", 3)) == not_final
+}
+
+test "a run can't be added to an old build, to none, or beside another build's" {
+  (before, pass) = (with_runs(), new_run(:passed))
+  stray = "the runs that a change adds belong to one new build"
+  expect broken_rule(before, "key:1", state => state.add_run("pay", run(:passed))) == stray
+  expect broken_rule(before, "key:1", state => state.runs.put(("pay", state.take_serial()), pass))
+    == stray
+  expect broken_rule(before, "key:1", state => {
+    for build in ["new", "newer"] { state.add_run("pay", Run { ..pass, build }) }
+  }) == stray
+}
+
+test "a run or a revision can't be made to look older or newer than it is" {
+  (before, pass) = (with_runs(), new_run(:passed))
+  misplaced = "runs and revisions are numbered as they arrive"
+  for number in 2..=4 {
+    broken = broken_rule(before, "key:1", state => state.revisions.put("r3", number))
+    expect if number == 3 { broken is none } else { broken == misplaced }
+  }
+
+  expect broken_rule(before, "key:1", state => {
+    for name in ["r3", "r4"] { state.revisions.put(name, 3) }
+  }) == misplaced
+
+  for odd in [
+    Run { ..pass, uploaded_at: Moment.epoch() + 1h },
+    Run { ..pass, revision: Revision { name: "r1", number: 2 } },
+  ] {
+    expect broken_rule(before, "key:1", state => state.add_run("pay", odd)) == misplaced
+  }
+
+  for serial in [0, 3] {
+    expect broken_rule(before, "key:1", state => {
+      state.builds.put("new", Moment.epoch())
+      state.runs.put(("pay", serial), pass)
+    }) == misplaced
+  }
+
+  expect broken_rule(before, "ann", state => state.last_serial = 0) == misplaced
 }
 
 fn case(approvals: Approvals) -> Case {
@@ -59,8 +121,7 @@ fn case(approvals: Approvals) -> Case {
 
 // Ann's test is at this stage, and has the runs that `case` cites.
 fn with_test(stage: Stage, features: Features = []) -> State {
-  var state = staffed()
-  for outcome in Outcome.all { state.runs.put(("pay", state.take_serial()), run(outcome)) }
+  var state = with_runs()
   state.tests.put("pay", Test { owner_id: "ann", features, stage })
   state
 }
@@ -176,10 +237,9 @@ test "a test returns only on passes that the farm supplied" {
 }
 
 test "a failure can't be overlooked by a probation" {
-  var before = staffed()
-  before.tests.put("pay", Test { owner_id: "ann", features: [], stage: on_probation(9) })
+  var before = with_test(on_probation(9))
   before.newest_failures.put("pay", 0)
-  expect broken_rule(before, "key:1", state => state.runs.put(("pay", 1), run(:failed)))
+  expect broken_rule(before, "key:1", state => state.add_run("pay", new_run(:failed)))
     == "a failure is never forgotten"
   expect broken_rule(before, "ann", state => state.newest_failures.remove("pay"))
     == "a failure is never forgotten"
