@@ -157,15 +157,51 @@ pub State is saved_state.Stored {
 
     tx.guard_rule("only the build farm advances a probation", passes_by_farm)
 
-    return_earned = tests.all_changes(before.tests, (_, was, now) => {
+    length_fixed = tests.all_changes(before.tests, (_, was, now) => {
+      stays_out = was?.stage.blocks_builds() == false and now?.stage.blocks_builds() == false
+      not stays_out or was?.stage.case() == now?.stage.case()
+    })
+
+    kept_length_fixed =
+      tx.keeps_rule("a quarantine keeps the rates and approvals that it started with", length_fixed)
+    proved require kept_length_fixed
+
+    fix_built = tests.all_new_values(
+      before.tests,
+      test => test.stage.probation()?.fix,
+      fix => {
+        Revision { name, number } = fix else return true
+        revisions.get(name) == number
+      },
+    )
+
+    kept_fix_built = tx.keeps_rule("a fix is a revision that the farm has built", fix_built)
+    proved require kept_fix_built
+
+    return_earned = tests.all_changes(before.tests, (name, was, now) => {
       stage = was?.stage else return true
       stays_out = now?.stage.blocks_builds() == false
-      stage.blocks_builds() or stays_out or stage.status() is :recommended
+      has_new_failure = newest_failures.get(name) != before.newest_failures.get(name)
+      stage.blocks_builds() or stays_out or (stage.status() is :recommended and not has_new_failure)
     })
 
     kept_return_earned =
       tx.keeps_rule("a test only returns after a complete probation", return_earned)
     proved require kept_return_earned
+
+    // This decides which runs are still evidence.
+    last_fix_served = tests.all_changes(before.tests, (_, was, now) => {
+      test = now else return true
+      if was?.stage.probation() is some(served) and test.stage.blocks_builds() {
+        test.last_fix == served.fix.number
+      } else {
+        test.last_fix == (was?.last_fix else 0)
+      }
+    })
+
+    kept_last_fix_served =
+      tx.keeps_rule("a test's last fix is the one that brought it back", last_fix_served)
+    proved require kept_last_fix_served
   }
 }
 

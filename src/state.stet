@@ -6,7 +6,7 @@ import server/store
 import ./diagnosis { diagnose, Evidence }
 import ./events { Action, Event }
 import ./names { Features }
-import ./runs { Run }
+import ./runs { Revision, Run }
 import ./stages { Approvals, Stage }
 
 pub type Role = developer | quality_lead | release_manager

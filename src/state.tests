@@ -3,7 +3,7 @@
 
 import ./diagnosis { Rate }
 import ./probation { Probation }
-import ./runs { Outcome, Revision }
+import ./runs { Outcome }
 import ./stages { Case, Waiver }
 
 fn staffed() -> State {
@@ -226,14 +226,66 @@ fn on_probation(passes: Int) -> Stage {
   :on_probation(case(Approvals { owner_id: "ann" }), probation)
 }
 
+fn State.bring_back(edit self, last_fix: Size = 1) {
+  @tests.put("pay", Test { owner_id: "ann", features: [], stage: :active, last_fix })
+}
+
 test "a test returns only on passes that the farm supplied" {
   too_soon = "a test only returns after a complete probation"
-  expect rule_against("ann", on_probation(10), :active) is none
-  expect rule_against("ann", on_probation(9), :active) == too_soon
+  expect broken_rule(with_test(on_probation(10)), "ann", state => state.bring_back()) is none
+  expect broken_rule(with_test(on_probation(9)), "ann", state => state.bring_back()) == too_soon
+  expect broken_rule(with_test(on_probation(10)), "key:1", state => {
+    state.add_run("pay", new_run(:failed))
+    state.newest_failures.put("pay", 1)
+    state.bring_back()
+  }) == too_soon
+
   expect rule_against("lead", :quarantined(case(Approvals {})), :active) == too_soon
   expect rule_against("key:1", on_probation(9), on_probation(10)) is none
   expect rule_against("ann", on_probation(9), on_probation(10))
     == "only the build farm advances a probation"
+}
+
+test "a probation can't be shortened by changing its rates" {
+  :on_probation(granted, probation) = on_probation(0) else panic("it's on probation")
+  rates: List<Rate> = [
+    each(
+      Rate { setup: "linux", failures: 2, runs: 3 },
+      Rate { setup: "mac", failures: 1, runs: 2 },
+    ),
+  ]
+  eased = Case { ..granted, evidence: Evidence { ..granted.evidence, rates } }
+  from = each(Stage.quarantined(granted), Stage.on_probation(granted, probation))
+  expect rule_against("key:1", from, :on_probation(granted, probation)) is none
+  for to in [Stage.quarantined(eased), :on_probation(eased, probation)] {
+    expect rule_against("key:1", from, to)
+      == "a quarantine keeps the rates and approvals that it started with"
+  }
+}
+
+test "a fix can't be made up" {
+  granted = case(Approvals { owner_id: "ann" })
+  fix = Revision { name: each("r2", "r3"), number: each(1, 2, 3) }
+  broken = rule_against("ann", :quarantined(granted), :on_probation(granted, Probation { fix }))
+  is_built = fix == Revision { name: "r2", number: 2 }
+  expect if is_built {
+    broken is none
+  } else {
+    broken == "a fix is a revision that the farm has built"
+  }
+}
+
+test "only a return changes which runs are too old to be evidence" {
+  from = each(Stage.active, on_probation(10))
+  for last_fix in 0..3 {
+    broken = broken_rule(with_test(from), "ann", state => state.bring_back(last_fix))
+    is_right = last_fix == if from is :active { 0 } else { 1 }
+    expect if is_right {
+      broken is none
+    } else {
+      broken == "a test's last fix is the one that brought it back"
+    }
+  }
 }
 
 test "a failure can't be overlooked by a probation" {
