@@ -28,7 +28,12 @@ pub proof fn no_return_without_passes(probation: Probation, rates: [Rate]) {
 // `passes` counts those on each setup since the fix was reported.
 pub data Probation { fix: Revision, passes: Map<Text, Int> = Map() }
 
-pub fn Probation.passes_on(self, setup: Str) -> Int { @passes.get(setup) else 0 }
+pub fn Probation.passes_on(self, setup: Str) -> Int {
+  // The claims here rest on this too.
+  claim if @passes.get(setup) is some(count) { result == count } else { result == 0 }
+
+  @passes.get(setup) else 0
+}
 
 // Passes on one setup say nothing about failures on another, so each has its own count to reach.
 pub fn Probation.is_complete(self, rates: [Rate]) -> Bool {

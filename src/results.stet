@@ -7,7 +7,7 @@ import ./access
 import ./diagnosis { diagnose }
 import ./names { Label, TestName }
 import ./runs { Outcome, Revision, Run }
-import ./state { database, State }
+import ./state { counts_on, database, State }
 import ./supervision
 import ./views { DiagnosisView, Paging, RunView }
 
@@ -56,6 +56,7 @@ fn record_build(edit state: State, build: Build, now: Moment) {
     }
 
     invariant adds_just(old state, state, build, build.results[..done], now)
+    invariant every name: Text { counts_on(old state, state, name) }
 
     run = Run {
       build: build.name,
@@ -106,6 +107,8 @@ fn number_revision(edit state: State, name: Str) -> Revision {
 }
 
 fn record_run(edit state: State, name: Str, run: Run) {
+  claim every other: Text { counts_on(old state, state, other) }
+
   state.runs.insert((name, state.take_serial()), run)
   supervision.observe(edit state, name, run)
 }

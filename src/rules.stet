@@ -157,6 +157,27 @@ pub State is saved_state.Stored {
 
     tx.guard_rule("only the build farm advances a probation", passes_by_farm)
 
+    // The first of these guards against counting too many, and the second proves the exact count.
+    recorded = new_passes(before, after)
+    passes_recorded = tests.all_changes(before.tests, (name, was, now) => {
+      probation = now?.stage.probation() else return true
+      earlier = if was?.stage.probation() is some(same) and same.fix == probation.fix {
+        same.passes
+      } else {
+        Map()
+      }
+
+      probation.passes.all(
+        (setup, count) => count - (earlier.get(setup) else 0)
+          <= (recorded.get((name, setup)) else 0)
+      )
+    })
+
+    tx.guard_rule("a probation counts only the passes that were recorded", passes_recorded)
+    if not tx.skips_proof {
+      proved require counts_new_passes(before, after)
+    }
+
     length_fixed = tests.all_changes(before.tests, (_, was, now) => {
       stays_out = was?.stage.blocks_builds() == false and now?.stage.blocks_builds() == false
       not stays_out or was?.stage.case() == now?.stage.case()
@@ -251,6 +272,54 @@ fn is_waived(state: State, test: Test, feature: Str) -> Bool {
   waiver.features.has(feature)
     and state.role_of(waiver.lead_id) == :quality_lead
     and waiver.lead_id != test.owner_id
+}
+
+// Counts the passes that a change has recorded at a probation's fix or later, by test and setup.
+fn new_passes(before: State, after: State) -> Map<(Text, Text), Int> {
+  var counts = Map<(Text, Text), Int>()
+  _ = after.runs.all_changes(before.runs, ((name, _), _, now) => {
+    run = now else return true
+    fix = after.tests.get(name)?.stage.probation()?.fix else return true
+    if run.outcome is :passed and run.revision.number >= fix.number {
+      counts.increment((name, run.setup))
+    }
+
+    true
+  })
+
+  counts
+}
+
+// A probation starts from 0. After that its counts grow just as the test's stored passes do.
+spec fn counts_new_passes(before: State, after: State) -> Bool {
+  every name: Text {
+    if after.tests.row(name)?.stage.probation() is some(now) {
+      if before.tests.row(name)?.stage.probation()?.fix == now.fix {
+        counts_on(before, after, name)
+      } else {
+        now.passes.is_empty()
+      }
+    }
+  }
+}
+
+// If the test is on probation, it's the same one as before, with just the new passes added.
+pub spec fn counts_on(before: State, after: State, name: Str) -> Bool {
+  now = after.tests.row(name)?.stage.probation() else return true
+  was = before.tests.row(name)?.stage.probation() else return false
+  was.fix == now.fix and every setup: Text {
+    now.passes_on(setup) - was.passes_on(setup)
+      == after.stored_passes(name, setup, now.fix) - before.stored_passes(name, setup, now.fix)
+  }
+}
+
+spec fn State.stored_passes(self, name: Str, setup: Str, fix: Revision) -> Int {
+  @runs.entries().count(
+    row => row.0.0 == name
+      and row.1.outcome is :passed
+      and row.1.setup == setup
+      and row.1.revision.number >= fix.number
+  )
 }
 
 fn is_clean(state: State, name: Str) -> Bool {

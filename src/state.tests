@@ -241,9 +241,40 @@ test "a test returns only on passes that the farm supplied" {
   }) == too_soon
 
   expect rule_against("lead", :quarantined(case(Approvals {})), :active) == too_soon
-  expect rule_against("key:1", on_probation(9), on_probation(10)) is none
+  expect broken_rule(with_test(on_probation(9)), "key:1", state => {
+    state.add_run("pay", new_run(:passed))
+    state.set_stage(on_probation(10))
+  }) is none
+
   expect rule_against("ann", on_probation(9), on_probation(10))
     == "only the build farm advances a probation"
+}
+
+const not_passed = "a probation counts only the passes that were recorded"
+
+test "even the farm can't count a pass that it didn't record for that probation" {
+  pass = new_run(:passed)
+  expect rule_against("key:1", on_probation(9), on_probation(10)) == not_passed
+  (name, added, count) = each(
+    ("pay", pass, 11),
+    ("payroll", pass, 10),
+    ("pay", Run { ..pass, setup: "mac" }, 10),
+    ("pay", Run { ..pass, revision: Revision { name: "r0", number: 0 } }, 10),
+  )
+
+  var before = with_test(on_probation(9))
+  before.tests.put("payroll", Test { owner_id: "ann", features: [], stage: on_probation(0) })
+  expect broken_rule(before, "key:1", state => {
+    state.add_run(name, added)
+    state.set_stage(on_probation(count))
+  }) == not_passed
+}
+
+test "a new probation doesn't inherit passes" {
+  :on_probation(granted, probation) = on_probation(9) else panic("it's on probation")
+  refixed = Probation { ..probation, fix: Revision { name: "r2", number: 2 } }
+  expect rule_against("key:1", :quarantined(granted), on_probation(9)) == not_passed
+  expect rule_against("key:1", on_probation(9), :on_probation(granted, refixed)) == not_passed
 }
 
 test "a probation can't be shortened by changing its rates" {
