@@ -1,0 +1,231 @@
+// Compares the whole server with a plain model of NOTES.md, which uses none of the server's code.
+// The rules on stored data would let a server refuse everything, but this says what has to succeed.
+import json
+import random
+import server/scenarios { kill, start, TestClient }
+import ./helpers { approve, ask, new_team, reinstate, reject, report_fix, Team, with_server }
+
+// Ann owns both tests, and Bo is the other developer.
+type Person = ann | bo | lead | manager
+type Setup = linux | mac
+type Phase = active | requested | quarantined | on_probation
+
+// There's one machine, since diagnosis.tests has a model of the bad ones.
+data Seen { revision: Int, setup: Setup, passed: Bool }
+
+data Row {
+  name: Text,
+  features: List<Text>,
+  phase: Phase = :active,
+  seen: List<Seen> = [],
+  requester: Person = :bo,
+  owner_agreed: Bool = false,
+  waived: List<Text> = [],
+  needed: List<Int> = [],  // by setup, and 0 where it wasn't flaky
+  fix: Int = 0,
+  seen_before_fix: Size = 0,
+  last_fix: Int = 0,
+}
+
+// Returns the passes that each setup would need, or none if the test isn't flaky.
+fn Row.passes_needed(self) -> List<Int>? {
+  runs = @seen.filter(run => run.revision >= @last_fix)
+  passes = runs.filter(run => run.passed)
+  if not runs.all(run => passes.any(it => it.setup == run.setup and it.revision >= run.revision)) {
+    return none
+  }
+
+  needed = Setup.all.map(setup => {
+    sample = runs.filter(run => run.setup == setup and passes.has(Seen { ..run, passed: true }))
+    failures = sample.count(run => not run.passed)
+    if failures == 0 { 0 } else { (5 * sample.size).ceil_div(failures) }
+  })
+
+  if needed.any(count => count > 0) { needed } else { none }
+}
+
+fn Row.passes_on(self, setup: Setup) -> Int {
+  @seen[@seen_before_fix..].count(run => run.setup == setup and run.revision >= @fix)
+}
+
+fn Row.status(self) -> Text {
+  is_done =
+    @phase is :on_probation and Setup.all.all(setup => @passes_on(setup) >= @needed[Int(setup)])
+  if is_done { "recommended" } else { @phase.name }
+}
+
+fn Row.blocks_builds(self) -> Bool { @phase is :active | :requested }
+
+// Each of the methods below takes a step, and returns the status that the server should give it.
+fn Row.ask(edit self, person: Person) -> Int {
+  if @phase is not :active or @passes_needed() is none { return 409 }
+  self = Row { ..self, phase: :requested, requester: person, owner_agreed: false, waived: [] }
+  201
+}
+
+fn Row.approve(edit self, person: Person, other: Row, is_frozen: Bool) -> Int {
+  if @phase is not :requested { return 409 }
+  at_risk = @features.filter(feature => not (other.blocks_builds() and other.features.has(feature)))
+  owner_agreed = @owner_agreed or person is :ann
+  waived = if person is :lead { at_risk } else { @waived }
+  is_agreed = owner_agreed and at_risk.all(feature => waived.has(feature))
+  match person {
+    :ann => {}
+    :bo => return 403
+    :lead => if at_risk.is_empty() { return 403 }
+    :manager => if not is_frozen { return 403 } else if not is_agreed { return 409 }
+  }
+
+  needed = @passes_needed() else return 409
+  self = Row { ..self, owner_agreed, waived, needed }
+  if is_agreed and (person is :manager or not is_frozen) { @phase = :quarantined }
+  200
+}
+
+fn Row.reject(edit self, person: Person) -> Int {
+  if @phase is not :requested { return 409 }
+  if person is :bo and @requester is not :bo { return 403 }
+  @phase = :active
+  200
+}
+
+fn Row.report_fix(edit self, person: Person, fix: Int) -> Int {
+  if person is :bo | :manager { return 403 }
+  if @blocks_builds() or (@phase is :on_probation and @fix == fix) { return 409 }
+  if @seen.any(run => not run.passed and run.revision >= fix) { return 409 }
+  self = Row { ..self, phase: :on_probation, fix, seen_before_fix: @seen.size }
+  200
+}
+
+fn Row.reinstate(edit self, person: Person) -> Int {
+  if person is :bo | :manager { return 403 }
+  if @status() != "recommended" { return 409 }
+  self = Row { ..self, phase: :active, last_fix: @fix }
+  200
+}
+
+fn Row.see(edit self, run: Seen) {
+  @seen.push(run)
+  if @phase is :on_probation and not run.passed and run.revision >= @fix { @phase = :quarantined }
+}
+
+type Step =
+  | flake
+  | pass
+  | break_it
+  | commit
+  | ask
+  | approve
+  | reject
+  | fix
+  | reinstate
+  | freeze
+  | crash
+
+// Steps that are chosen evenly would seldom take a test all the way round.
+fn Row.likely_steps(self) -> List<Step> {
+  match @phase {
+    :active => [:flake, :ask]
+    :requested => [:approve]
+    :quarantined => [:commit, :fix]
+    :on_probation => [:pass, :pass, :reinstate]
+  }
+}
+
+data Board { rows: List<Row>, newest: Int = 0, is_frozen: Bool = false }
+
+fn client_of(team: Team, person: Person) -> TestClient {
+  match person {
+    :ann => team.ann
+    :bo => team.bo
+    :lead => team.lead
+    :manager => team.manager
+  }
+}
+
+fn Board.take_step(edit self, team: Team, edit rng: random.Rng) {
+  at = rng.below(2)
+  other = copy @rows[1 - at]
+  edit row = @rows[at]
+  steps = if rng.below(4) == 0 { Step.all.map(step => step) } else { row.likely_steps() }
+  step = steps[rng.below(steps.size)]
+  person = Person.all[rng.below(4)]
+  client = client_of(team, person)
+  revision = if rng.below(4) == 0 { rng.below(@newest + 1) } else { @newest }
+  match step {
+    :flake | :pass | :break_it => {
+      setup = Setup.all[rng.below(2)]
+      outcomes = if step is :flake {
+        "FP"
+      } else if step is :pass {
+        "P".repeat(1 + rng.below(20))
+      } else {
+        "F"
+      }
+
+      team.run(row.name, "r{revision}", outcomes, setup: setup.name)
+      for letter in outcomes.bytes { row.see(Seen { revision, setup, passed: letter == 'P' }) }
+    }
+    :commit => {
+      @newest += 1
+      team.run(row.name, "r{@newest}", "")
+    }
+    :ask => expect ask(client, row.name).status() == row.ask(person)
+    :approve => expect approve(client, row.name).status() == row.approve(person, other, @is_frozen)
+    :reject => expect reject(client, row.name).status() == row.reject(person)
+    :fix => expect report_fix(client, row.name, "r{revision}").status()
+      == row.report_fix(person, revision)
+    :reinstate => expect reinstate(client, row.name).status() == row.reinstate(person)
+    :freeze => {
+      if @is_frozen { team.thaw() } else { team.freeze() }
+      @is_frozen = not @is_frozen
+    }
+    :crash => {
+      kill()
+      start([])
+    }
+  }
+}
+
+data Progress is json.Json { setup: Text, passes: Int, needed: Int }
+
+fn Row.compare_with(self, team: Team) {
+  shown = team.bo.get("/tests/{@name}")
+  expect shown.text_at("status") == @status()
+  if @phase is :on_probation {
+    progress = Setup.all.map(setup => Progress {
+      setup: setup.name,
+      passes: @passes_on(setup),
+      needed: @needed[Int(setup)],
+    })
+
+    expect json.decode<List<Progress>>(shown.json_at("probation.setups")).sorted_by(it => it.setup)
+      == progress.filter(it => it.needed > 0)
+  }
+
+  // stet reports an expect that no run reached, so this shows that some test came round again.
+  if @last_fix > 0 and not @blocks_builds() { expect shown.json_at("blocks_builds") == "false" }
+}
+
+test "the server agrees with a plain model of the board" (seed: u32) with scenarios {
+  set_time_limit(120s)
+  with_server(() => {
+    team = new_team()
+    var rng = random.new(seed)
+    var board = Board {
+      rows: [
+        Row { name: "browse", features: ["cart"] },
+        Row { name: "pay", features: ["cart", "checkout"] },
+      ],
+    }
+
+    team.run("pay", "r0", "")
+    for row in board.rows { team.register(row.name, row.features) }
+    for _ in 0..150 {
+      board.take_step(team, edit rng)
+      for row in board.rows { row.compare_with(team) }
+      silenced = board.rows.filter(row => not row.blocks_builds()).map(row => row.name)
+      expect team.quarantine() == json.encode(silenced)
+    }
+  })
+}
