@@ -10,6 +10,12 @@ import ./scenes/helpers {
 fn set_up_team(name: Str) -> Customer {
   team = new_team("{name}-")
 
+  // A fix can't be repeated, so this one is replaced, and can then be sent again.
+  refixed = "{name}-refixed"
+  team.add_probation(refixed)
+  team.run(refixed, "r3", "")
+  expect report_fix(team.ann, refixed, "r3").status() == 200
+
   // Each of these goes round once, and is left ready for its last step to be sent again.
   (waiting, fixed) = ("{name}-waiting", "{name}-fixed")
   team.add_request(waiting, [name])
