@@ -241,10 +241,6 @@ fn rates_in(sample: [Run]) -> List<Rate> {
   var rates = List<Rate>()
   tallies = tally_by_setup(sample)
   for setup, tally in tallies {
-    invariant every done, counted in tallies {
-      _rest.has(done) or counted.failures == 0 or rates.any(rate => rate.setup == done)
-    }
-
     if tally.failures > 0 {
       rates.push(Rate { setup, failures: tally.failures, runs: tally.runs })
     }

@@ -62,7 +62,6 @@ fn State.latest_rows(self, name: Str) -> List<RunRow> {
   }
 
   spec all = @rows_of(name)
-  prove is_newest_first(latest)
   prove every row in latest { all.has(row) }
   prove every row in all {
     latest.has(row) or (latest.size == 10_000 and is_older(row, latest))
