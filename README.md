@@ -91,24 +91,43 @@ it has under a 1% chance. Any failure at the fix or a newer revision sends it ba
 ## How it's checked
 
 Proved, for every route, given that sign-in and the store work:
+- A request opens, and a quarantine starts, only on a `flaky` verdict at that moment, with the
+  evidence and rates that it gave. That verdict is of exactly the test's own runs that Verdicts
+  describes, less those from before the fix that last brought it back.
 - A quarantine starts only with the owner's approval, and nobody approves in another's name.
-- If it leaves a feature's count of checks at 0, a quality lead other than the owner has agreed to
-  that feature. The counting itself is only tested.
+- If it leaves a feature with no cataloged test that blocks builds, a quality lead other than the
+  owner has agreed to that feature.
 - In a freeze, only a release manager starts a quarantine. Only they start or end a freeze, and only
   a quality lead changes a test's owner or features.
+- A quarantine keeps the rates that it started with. A probation's fix is an uploaded revision, and
+  its counts start at 0. Each then grows by exactly the passes that are stored for that test on that
+  setup, at the fix or a newer revision.
 - A test returns only from a complete probation, and one that's on probation has no recorded failure
   at its fix or a newer revision.
-- Results and history are never changed or removed.
+- A run is only added along with its build, which is new and the only one in that change. Runs and
+  revisions are numbered in the order that they arrive. Results and history are never changed or
+  removed.
 
-Proved of the functions that decide:
-- A `flaky` verdict has a pass and a failure on the same revision and setup, both among the runs that
-  it was given. It's never given if all the failures are on one machine that has never passed.
-- Probation has the length above, so it's never shorter for a rarer failure. A run adds one to the
-  count only if it's a pass on that setup, at the fix or a newer revision.
+Proved of single functions:
+- A `flaky` verdict has a pass and a failure on the same revision and setup. It's never given if all
+  the failures are on one machine that has never passed, or if the test has failed on some setup at
+  a revision newer than any that passed there.
+- Its rates include that setup's. Each counts every pass on its setup, and no more failures than
+  there were. Which failures it leaves out, and that each other flaky setup has a rate, are only
+  tested.
+- Probation has the length above, so it's never shorter for a rarer failure.
+- Recording a build stores each of its results once, as it was sent, and no other run. That step
+  refuses only a repeated name. Reading the upload's JSON and passing it on are only tested.
+
+The proofs about routes cover each change from now on, and don't look back at data that's already
+saved. They stop at the store, so they say nothing of replies, including the list in `GET /quarantine`.
 
 Checked on every change: only an admin gives out roles, and only the farm supplies results or
 advances a probation.
 
-Only tested: the rest of the verdicts (against a slow model), the failure rates, that requests and
-approvals look up the right runs and go by the verdict, that a build counts once, that good requests
-succeed, who may read, reject, report a fix and reinstate, and what happens in races and crashes.
+Only tested:
+- Against a slow model of the verdicts: that a flaky test is called `flaky`, which machines are bad,
+  and which of the other verdicts applies.
+- Against a model of the whole server: that good requests succeed, who may reject, report a fix and
+  reinstate, and the statuses, counts and quarantine list that callers are shown.
+- By example: who may read, the other replies, the history, and what happens in races and crashes.
