@@ -77,3 +77,27 @@ test "an approval lapses when its giver loses the test or their role" with scena
     expect approve(team.bo, "waived").json_at("request.waiting_for") == `["quality_lead"]`
   })
 }
+
+test "a lead can't start a quarantine that's waiting for its owner" with scenarios {
+  with_server(() => {
+    team = new_team()
+    team.freeze()
+    team.add_request("pay", ["checkout"])
+    for person in [team.ann, team.lead] { expect approve(person, "pay").status() == 200 }
+    team.thaw()
+    expect team.ann.get("/tests/pay").json_at("request.waiting_for") == `["owner"]`
+    expect approve(team.lead, "pay").status() == 403
+    expect approve(team.ann, "pay").text_at("status") == "quarantined"
+  })
+}
+
+test "a second lead can't displace an approval that still counts" with scenarios {
+  with_server(() => {
+    team = new_team()
+    team.add_request("pay", ["checkout"])
+    expect approve(team.lead, "pay").status() == 200
+    expect approve(hire(team.admin, "cy", "quality_lead"), "pay").status() == 403
+    team.dismiss("cy")
+    expect approve(team.ann, "pay").text_at("status") == "quarantined"
+  })
+}
