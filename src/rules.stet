@@ -126,6 +126,18 @@ pub State is saved_state.Stored {
       tx.keeps_rule("in a freeze, only a release manager starts a quarantine", manager_agreed)
     proved require kept_manager_agreed
 
+    approver_needed = tests.all_changes(before.tests, (_, was, now) => {
+      test = was else return true
+      not is_approval(was, now)
+        or tx.user_id == test.owner_id
+        or (is_manager and before.frozen_release is not none)
+        or (before.role_of(tx.user_id) == :quality_lead and lacks_waiver(before, test))
+    })
+
+    kept_approver_needed =
+      tx.keeps_rule("only the owner, or someone who's needed, approves a request", approver_needed)
+    proved require kept_approver_needed
+
     freeze_by_manager = frozen_release == before.frozen_release or is_manager
     kept_freeze_by_manager =
       tx.keeps_rule("only a release manager starts or ends a freeze", freeze_by_manager)
@@ -265,6 +277,18 @@ fn adds_only_approvals_by(person_id: Str, was: Approvals, now: Approvals) -> Boo
   (now.owner_id is none or now.owner_id == was.owner_id or now.owner_id == person_id)
     and (now.waiver is none or now.waiver == was.waiver or now.waiver?.lead_id == person_id)
     and (now.manager_id is none or now.manager_id == was.manager_id or now.manager_id == person_id)
+}
+
+// Returns whether this edit records an approval or starts a quarantine.
+fn is_approval(was: Test?, now: Test?) -> Bool {
+  newly_silenced(was, now) is not none
+    or (now?.stage.case() is not none and approvals_of(now) != approvals_of(was))
+}
+
+fn lacks_waiver(state: State, test: Test) -> Bool {
+  test.features.any(
+    feature => state.check_count(feature) <= 1 and not is_waived(state, test, feature)
+  )
 }
 
 fn is_waived(state: State, test: Test, feature: Str) -> Bool {

@@ -217,6 +217,20 @@ test "a freeze, and quarantine during one, are the release manager's alone" {
     == "only a release manager starts or ends a freeze"
 }
 
+test "someone who isn't needed can't add an approval, or act on the others'" {
+  not_needed = "only the owner, or someone who's needed, approves a request"
+  waiver = Waiver { lead_id: "lead", features: ["checkout"] }
+  agreed = case(Approvals { owner_id: "ann", waiver })
+  for user_id in ["ann", "bo", "lead", "manager"] {
+    broken = rule_against(user_id, :requested(agreed), :quarantined(agreed), ["checkout"])
+    expect if user_id == "ann" { broken is none } else { broken == not_needed }
+  }
+
+  by_owner: Stage = :requested(case(Approvals { owner_id: "ann" }))
+  expect rule_against("lead", by_owner, :requested(agreed), ["checkout"]) is none
+  expect rule_against("lead", by_owner, :requested(agreed)) == not_needed
+}
+
 fn on_probation(passes: Int) -> Stage {
   probation = Probation {
     fix: Revision { name: "r1", number: 1 },

@@ -72,7 +72,7 @@ fn Row.approve(edit self, person: Person, other: Row, is_frozen: Bool) -> Int {
   match person {
     :ann => {}
     :bo => return 403
-    :lead => if at_risk.is_empty() { return 403 }
+    :lead => if at_risk.all(feature => @waived.has(feature)) { return 403 }
     :manager => if not is_frozen { return 403 } else if not is_agreed { return 409 }
   }
 
