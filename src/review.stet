@@ -83,11 +83,10 @@ fn needs_lead(state: State, test: Test, approvals: Approvals) -> Bool {
 }
 
 fn add_approval(state: State, test: Test, edit approvals: Approvals, person_id: Str) {
-  at_risk = features_at_risk(state, test)
   if person_id == test.owner_id {
     approvals.owner_id = person_id
-  } else if can_join_as_lead(state, test, person_id) and not at_risk.is_empty() {
-    approvals.waiver = Waiver { lead_id: person_id, features: at_risk }
+  } else if can_join_as_lead(state, test, person_id) and needs_lead(state, test, approvals) {
+    approvals.waiver = Waiver { lead_id: person_id, features: features_at_risk(state, test) }
   } else if manages_freeze(state, person_id) {
     // An early approval isn't kept, so that none can be left over for a later freeze.
     if not is_agreed(state, test, approvals) {
