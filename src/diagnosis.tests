@@ -66,6 +66,22 @@ test "one bad machine doesn't make a test flaky" {
   expect verdict(["1 mac a FPFPFP", "1 linux b PPPPPPPP"]) == "flaky mac 3/6"
 }
 
+test "nor does it by failing a little on each of several setups" {
+  linux: List<Str> = ["1 linux a FFP", "1 linux b PPPPPP"]
+  mac: List<Str> = ["1 mac a FP", "1 mac b PPPPPP"]
+  expect verdict(linux + mac) == "bad a"
+
+  // More failures don't clear a machine that's already blamed.
+  blamed: List<Str> = ["1 linux a FFF", "1 linux b P"]
+  expect verdict(blamed) == "bad a"
+  expect verdict(blamed + mac) == "bad a"
+
+  // But it isn't blamed on a setup where no other machine has done far better.
+  expect verdict(blamed + ["1 mac a FP"]) == "flaky mac 1/2"
+  expect verdict(blamed + ["1 mac a FP", "1 mac b PPPPP"]) == "flaky mac 1/7"
+  expect verdict(linux + mac + ["1 windows a FP", "1 windows b FP"]) == "flaky windows 2/4"
+}
+
 test "a bad machine neither hides flakiness nor makes it look more frequent" {
   expect verdict(["1 linux a FFFFF", "1 linux b PPPF"]) == "flaky linux 1/4"
 }
