@@ -98,6 +98,25 @@ test "a breakage that only a bad machine has seen isn't taken for flakiness" {
 }
 
 type Few = Int where 0 <= it <= 2
+data Spell { revision: Few, setup: Few, more_failures: Few, passes: Few }
+
+// This goes by what's wrong with the farm, and not by the rule that the code and the model share.
+test "a sound test isn't flaky, wherever one machine's failures fall" (spells: List<Spell>) {
+  var history = List<Run>()
+  for spell in spells {
+    (revision, setup, failures) = (spell.revision, "s{spell.setup}", 1 + spell.more_failures)
+    history += List.filled(failures, new_run(revision, setup, "a", :failed))
+    history += List.filled(spell.passes, new_run(revision, setup, "a", :passed))
+    for machine in ["b", "c", "d"] {
+      history += List.filled(failures + spell.passes, new_run(revision, setup, machine, :passed))
+    }
+
+    if history.count(run => run.outcome is :failed) >= 3 {
+      expect describe(diagnose(history)) == "bad a"
+    }
+  }
+}
+
 data Batch { revision: Few, is_mac: Bool, machine: Few, outcome: Outcome, repeats: Few }
 
 fn has_pass_like(history: [Run], run: Run) -> Bool {
