@@ -71,8 +71,10 @@ refusal has an `error` code and a `message`. `GET /healthz` says whether the ser
 
 A verdict rests on the test's latest 10,000 runs of the last 30 days. A bad machine's failures are
 set aside first. Machines are compared within a setup, on the revisions where the test has passed.
-One is bad if it failed three times and never passed, or if it has three times the others' failures
-and three times their rate, even had they failed once more. Then the first of these applies:
+One is suspect there if it never passed, or if it fails at three times the others' rate. A suspect is
+bad if it has three times their failures, there or over all the setups where it's suspect, or if it
+failed three times there and never passed. The others are always given one more failure than they
+had. Then the first of these applies:
 
 | Verdict | When |
 |-|-|

@@ -180,31 +180,54 @@ fn tally_by_setup(runs: [Run]) -> Map<Text, Tally> {
   tallies
 }
 
-// Returns pairs of a setup and a machine. Machines are only compared within a setup, so that the
-// farm's only Mac isn't blamed for a test that's flaky on any Mac.
-fn bad_machines(sample: [Run]) -> Set<(Text, Text)> {
+// One machine's runs on a setup, beside those of the other machines there.
+data Comparison { setup: Text, machine: Text, own: Tally, others: Tally }
+
+fn compare_machines(sample: [Run]) -> List<Comparison> {
   var by_machine = Map<(Text, Text), Tally>()
   for run in sample {
     by_machine.get_or_insert((run.setup, run.machine), Tally {}).count(run)
   }
 
   by_setup = tally_by_setup(sample)
-  by_machine.retain(((setup, _), own) => {
+  by_machine.map(((setup, machine), own) => {
     whole = by_setup.get(setup) else panic("both tallies count the same runs")
-    stands_out(own, Tally { failures: whole.failures - own.failures, runs: whole.runs - own.runs })
+    others = Tally { failures: whole.failures - own.failures, runs: whole.runs - own.runs }
+    Comparison { setup, machine, own, others }
   })
-
-  Set.of(by_machine.keys())
 }
 
 const outlier_factor = 3
 
-fn stands_out(own: Tally, others: Tally) -> Bool {
-  // The others are given one more failure, so that a few lucky passes can't condemn a machine.
-  threshold = outlier_factor * (others.failures + 1)
-  fails_far_more = own.failures >= threshold and own.failures * others.runs >= threshold * own.runs
-  never_passes = own.failures >= outlier_factor and own.failures == own.runs
-  fails_far_more or never_passes
+// The others are given one more failure, so that a few lucky passes can't condemn a machine.
+fn far_more_than(others_failures: Int) -> Int { outlier_factor * (others_failures + 1) }
+
+fn Comparison.never_passes(self) -> Bool { @own.failures == @own.runs }
+
+fn Comparison.is_suspect(self) -> Bool {
+  @never_passes() or @own.failures * @others.runs >= far_more_than(@others.failures) * @own.runs
+}
+
+fn Comparison.has_enough_failures(self) -> Bool {
+  @own.failures >= if @never_passes() { outlier_factor } else { far_more_than(@others.failures) }
+}
+
+// Returns pairs of a setup and a machine. Rates are only compared within a setup, so that the
+// farm's only Mac isn't blamed for a test that's flaky on any Mac. But a machine's failures add up
+// over the setups where it's suspect.
+fn bad_machines(sample: [Run]) -> Set<(Text, Text)> {
+  var bad = Set<(Text, Text)>()
+  for _, suspect in compare_machines(sample)
+      .filter(it => it.is_suspect())
+      .group_by(it => it.machine) {
+    has_enough_in_all =
+      suspect.sum(it => it.own.failures) >= far_more_than(suspect.sum(it => it.others.failures))
+    for one in suspect {
+      if has_enough_in_all or one.has_enough_failures() { bad.add((one.setup, one.machine)) }
+    }
+  }
+
+  bad
 }
 
 // Returns whether only this machine failed, and it never passed under the same conditions. Nothing

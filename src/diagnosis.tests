@@ -123,15 +123,35 @@ fn has_pass_like(history: [Run], run: Run) -> Bool {
   history.any(it => it.outcome is :passed and it.revision == run.revision and it.setup == run.setup)
 }
 
+fn failures_in(history: [Run]) -> Int { history.count(it => it.outcome is :failed) }
+
+// Returns a machine's runs on a setup and the others', where the test has passed.
+fn split_peers(history: [Run], setup: Str, machine: Str) -> (List<Run>, List<Run>) {
+  peers = history.filter(it => it.setup == setup and has_pass_like(history, it))
+  (peers.filter(it => it.machine == machine), peers.filter(it => it.machine != machine))
+}
+
 fn is_machines_fault(history: [Run], run: Run) -> Bool {
-  peers = history.filter(it => it.setup == run.setup and has_pass_like(history, it))
-  (own, others) =
-    (peers.filter(it => it.machine == run.machine), peers.filter(it => it.machine != run.machine))
-  (mine, theirs) =
-    (own.count(it => it.outcome is :failed), others.count(it => it.outcome is :failed) + 1)
-  run.outcome is :failed
-    and mine >= 3
-    and (mine == own.size or (mine >= 3 * theirs and mine * others.size >= 3 * theirs * own.size))
+  if run.outcome is :passed { return false }
+
+  var all_mine = 0, all_theirs = 0
+  for setup in ["linux", "mac"] {
+    (own, others) = split_peers(history, setup, run.machine)
+    (mine, theirs) = (failures_in(own), failures_in(others))
+    is_suspect =
+      mine > 0 and (mine == own.size or mine * others.size >= 3 * (theirs + 1) * own.size)
+    if setup == run.setup {
+      if not is_suspect { return false }
+      if mine >= 3 * (theirs + 1) or (mine >= 3 and mine == own.size) { return true }
+    }
+
+    if is_suspect {
+      all_mine += mine
+      all_theirs += theirs
+    }
+  }
+
+  all_mine >= 3 * (all_theirs + 1)
 }
 
 fn is_unfixed(history: [Run], run: Run) -> Bool {
