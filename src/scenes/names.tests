@@ -1,4 +1,6 @@
+import json
 import server/scenarios
+import ../names { TestName }
 import ./helpers { new_team, with_server }
 
 test "a test whose name can't be in a path is named in the query" with scenarios {
@@ -8,5 +10,35 @@ test "a test whose name can't be in a path is named in the query" with scenarios
     team.run(name, "r1", "PF")
     diagnosis = team.ann.get("/tests/-/diagnosis?name={name.percent_encode()}")
     expect diagnosis.text_at("verdict") == "flaky"
+  })
+}
+
+const awkward: List<Text> = [".", "..", "/", "-", "\\", "\n", "\0", "%2F", "?", "#", "&", "+", " "]
+type Piece = Int where 0 <= it < awkward.size
+
+test "any test that the farm can upload can go through quarantine and back" (
+  pieces: List<Piece>,
+  ending: Text,
+) with scenarios {
+  name = TestName.of(pieces.map(piece => awkward[piece]).join("") + ending) else return
+  query = "?name={name.percent_encode()}"
+  with_server(() => {
+    team = new_team()
+    team.run(name, "r1", "PF")
+    expect team.lead.put("/tests/-{query}", `{"owner":"ann","features":[]}`).text_at("name") == name
+    expect team.bo.get("/tests/-/runs{query}").int_at("runs.size") == 2
+    expect team.bo.get("/tests/-/diagnosis{query}").text_at("verdict") == "flaky"
+    expect team.bo.post("/tests/-/request{query}", `{"reason":"Flaky."}`).status() == 201
+    expect team.bo.post("/tests/-/reject{query}", "").text_at("status") == "active"
+    expect team.bo.post("/tests/-/request{query}", `{"reason":"Still."}`).status() == 201
+    expect team.ann.post("/tests/-/approve{query}", "").status() == 200
+    expect json.decode<List<Text>>(team.quarantine()) == [name]
+
+    team.run(name, "r2", "")
+    expect team.ann.post("/tests/-/fix{query}", `{"revision":"r2"}`).status() == 200
+    team.run(name, "r2", "P".repeat(10))
+    expect team.bo.get("/tests/-{query}").text_at("status") == "recommended"
+    expect team.ann.post("/tests/-/reinstate{query}", "").text_at("status") == "active"
+    expect team.bo.get("/tests/-/history{query}").int_at("events.size") == 9
   })
 }
