@@ -40,6 +40,5 @@
 - Probation's length comes from the evidence at the last approval.
 - After reinstatement, runs of revisions older than the fix are no longer evidence.
 - A test's name may have 1,000 bytes, other names 200 and a reason 4,000. A test may have 100 features.
-- A test whose name has `.` or `..` as a path segment, as `./pay` does, can't be named in a route.
 - An upload is saved whole or not at all. One that would rewrite over 64 MiB gets 413, and should be
   sent as smaller builds.

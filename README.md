@@ -45,7 +45,9 @@ call $ann POST /tests/pay/reinstate
 ## Routes
 
 The roles are `developer`, `quality_lead` and `release_manager`. Anyone with a role sees the whole
-board and can own a test. Percent-encode a test's name in a path, including any slash.
+board and can own a test. Percent-encode a test's name in a path, including any slash. A path can't
+have a control character, or `.` or `..` as a segment, so any route also takes `-` there with the name
+in the query, as in `/tests/-/diagnosis?name=./spec/pay_spec.rb`.
 
 | Route | Who | What |
 |-|-|-|

@@ -1,11 +1,12 @@
 // Shows what has happened to a test, and who did it.
 import error
 import json { Json }
-import server/http { Request, SignedIn, WithSlashes }
+import server/http { Request, SignedIn }
 import server/verbs { Verbs }
 import ./access
 import ./events { Action }
 import ./state { database }
+import ./test_paths { NamedTest }
 import ./views { Paging }
 
 pub fn add_routes(edit router: http.Router<Text>) { router.read("GET /tests/:name*/history", list) }
@@ -13,7 +14,7 @@ pub fn add_routes(edit router: http.Router<Text>) { router.read("GET /tests/:nam
 data EventView { at: Moment, action: Action, by: Text?, detail: Text? }
 data History is Json { events: List<EventView>, next: Text? }
 
-fn list(caller: SignedIn<Text>, request: Request, name: WithSlashes, paging: Paging) -> History {
+fn list(caller: SignedIn<Text>, request: Request, name: NamedTest, paging: Paging) -> History {
   database.read(request, state => {
     access.check_has_role(state, caller.id)
     _ = error.found(state.tests.get(name.text))

@@ -2,13 +2,14 @@
 import error
 import json { Json }
 import server/api_keys
-import server/http { Request, Response, SignedIn, WithSlashes }
+import server/http { Request, Response, SignedIn }
 import server/verbs { Verbs }
 import ./access
 import ./names { Label, Reason }
 import ./review
 import ./state { database, State }
 import ./supervision
+import ./test_paths { NamedTest }
 import ./views
 
 pub fn add_routes(edit router: http.Router<Text>) {
@@ -38,7 +39,7 @@ data Explanation is Json { reason: Reason }
 fn request_quarantine(
   caller: SignedIn<Text>,
   request: Request,
-  name: WithSlashes,
+  name: NamedTest,
   body: Explanation,
 ) -> Response {
   database.write(request, caller, (state, tx) => {
@@ -49,7 +50,7 @@ fn request_quarantine(
   })
 }
 
-fn approve(caller: SignedIn<Text>, request: Request, name: WithSlashes) -> Response {
+fn approve(caller: SignedIn<Text>, request: Request, name: NamedTest) -> Response {
   database.write(request, caller, (state, tx) => {
     access.check_has_role(state, tx.user_id)
     review.approve(edit state, name.text, tx.user_id, tx.now)
@@ -60,7 +61,7 @@ fn approve(caller: SignedIn<Text>, request: Request, name: WithSlashes) -> Respo
   })
 }
 
-fn reject(caller: SignedIn<Text>, request: Request, name: WithSlashes) -> Response {
+fn reject(caller: SignedIn<Text>, request: Request, name: NamedTest) -> Response {
   database.write(request, caller, (state, tx) => {
     access.check_has_role(state, tx.user_id)
     review.reject(edit state, name.text, tx.user_id)
@@ -71,7 +72,7 @@ fn reject(caller: SignedIn<Text>, request: Request, name: WithSlashes) -> Respon
 
 data Fix is Json { revision: Label }
 
-fn report_fix(caller: SignedIn<Text>, request: Request, name: WithSlashes, fix: Fix) -> Response {
+fn report_fix(caller: SignedIn<Text>, request: Request, name: NamedTest, fix: Fix) -> Response {
   database.write(request, caller, (state, tx) => {
     access.check_is_owner_or_lead(state, tx.user_id, name.text)
     supervision.report_fix(edit state, name.text, fix.revision)
@@ -80,7 +81,7 @@ fn report_fix(caller: SignedIn<Text>, request: Request, name: WithSlashes, fix: 
   })
 }
 
-fn reinstate(caller: SignedIn<Text>, request: Request, name: WithSlashes) -> Response {
+fn reinstate(caller: SignedIn<Text>, request: Request, name: NamedTest) -> Response {
   database.write(request, caller, (state, tx) => {
     access.check_is_owner_or_lead(state, tx.user_id, name.text)
     supervision.reinstate(edit state, name.text)

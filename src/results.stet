@@ -1,7 +1,7 @@
 // The results that the build farm uploads, and what they show.
 import error
 import json { Json }
-import server/http { Request, Response, SignedIn, WithSlashes }
+import server/http { Request, Response, SignedIn }
 import server/verbs { Verbs }
 import ./access
 import ./diagnosis { diagnose }
@@ -9,6 +9,7 @@ import ./names { Label, TestName }
 import ./runs { Outcome, Revision, Run }
 import ./state { counts_on, database, State }
 import ./supervision
+import ./test_paths { NamedTest }
 import ./views { DiagnosisView, Paging, RunView }
 
 pub fn add_routes(edit router: http.Router<Text>) {
@@ -115,12 +116,7 @@ fn record_run(edit state: State, name: Str, run: Run) {
 
 data RunList is Json { runs: List<RunView>, next: Text? }
 
-fn list_runs(
-  caller: SignedIn<Text>,
-  request: Request,
-  name: WithSlashes,
-  paging: Paging,
-) -> RunList {
+fn list_runs(caller: SignedIn<Text>, request: Request, name: NamedTest, paging: Paging) -> RunList {
   database.read(request, state => {
     access.check_has_role(state, caller.id)
     newest_first = state.runs.all().under(error.found(TestName.of(name.text))).reversed()
@@ -129,7 +125,7 @@ fn list_runs(
   })
 }
 
-fn show_diagnosis(caller: SignedIn<Text>, request: Request, name: WithSlashes) -> DiagnosisView {
+fn show_diagnosis(caller: SignedIn<Text>, request: Request, name: NamedTest) -> DiagnosisView {
   now = Clock.now()
   database.read(request, state => {
     access.check_has_role(state, caller.id)

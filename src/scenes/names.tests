@@ -4,12 +4,27 @@ import ../names { TestName }
 import ./helpers { new_team, with_server }
 
 test "a test whose name can't be in a path is named in the query" with scenarios {
-  name = each("./spec/pay_spec.rb[1:2]", "test_path[a/../b]", "adds\tup\nthe cart")
+  name = each(
+    "./spec/pay_spec.rb[1:2]",
+    "test_path[a/../b]",
+    "adds\tup\nthe cart",
+    "x".pad_end(1_000, '\n'),
+  )
   with_server(() => {
     team = new_team()
     team.run(name, "r1", "PF")
     diagnosis = team.ann.get("/tests/-/diagnosis?name={name.percent_encode()}")
     expect diagnosis.text_at("verdict") == "flaky"
+  })
+}
+
+test "the query only stands in for a dash, which can be a name too" with scenarios {
+  with_server(() => {
+    team = new_team()
+    for name in ["-", "pay"] { team.register(name) }
+    expect team.ann.get("/tests/-").text_at("name") == "-"
+    expect team.ann.get("/tests/pay?name=-").text_at("name") == "pay"
+    expect team.ann.get("/tests/-?name=").status() == 404
   })
 }
 
