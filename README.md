@@ -113,12 +113,13 @@ Proved, for every route, given that sign-in and the store work:
   removed.
 
 Proved of single functions:
-- A `flaky` verdict has a pass and a failure on the same revision and setup. It's never given if all
-  the failures are on one machine that has never passed, or if the test has failed on some setup at
-  a revision newer than any that passed there.
+- A `flaky` verdict has a pass and a failure on the same revision and setup. Either one machine did
+  both, or such failures came from two machines. It's never given if the test has failed on some
+  setup at a revision newer than any that passed there. Telling that a machine is bad although it
+  passes some of its retries is only tested.
 - It has a rate for the setup of that pass and failure. Each rate counts every pass on its setup, and
-  no more failures than there were. Which failures it leaves out, and that each other flaky setup
-  has a rate, are only tested.
+  no more failures than there were at revisions where it also passed. That it leaves out a bad
+  machine's, and that each other flaky setup has a rate, are only tested.
 - Probation has the length above, so it's never shorter for a rarer failure.
 - Recording a build stores each of its results once, as it was sent, and no other run. That step
   refuses only a repeated name. Reading the upload's JSON and passing it on are only tested.

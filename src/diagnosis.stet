@@ -27,6 +27,9 @@ pub fn diagnose(runs: [Run]) -> Diagnosis {
   // Nor is a test flaky if all of its failures are on one machine that has never passed it.
   claim if result is :flaky(evidence) { runs.any(run => clears(run, evidence.failure.machine)) }
 
+  // A pass on that machine at some other revision or setup isn't enough, as it may have gone bad.
+  claim if result is :flaky(evidence) { shows_chance(runs, evidence.failure.machine) }
+
   // Nor while it has only failed at its newest revisions on some setup, even on a bad machine.
   claim if result is :flaky(_) {
     every run in runs { has_passed_since(runs, run) }
@@ -35,6 +38,11 @@ pub fn diagnose(runs: [Run]) -> Diagnosis {
   // No rate makes failures look more frequent than they were, which would shorten a probation.
   claim if result is :flaky(evidence) {
     every rate in evidence.rates { is_not_overstated(runs, rate) }
+  }
+
+  // Nor does a rate count a breakage's failures.
+  claim if result is :flaky(evidence) {
+    every rate in evidence.rates { rate.failures <= failures_beside_passes(runs, rate.setup) }
   }
 
   // The setup where it was seen to be flaky is one of those that it has to pass on.
@@ -61,6 +69,12 @@ pub fn diagnose(runs: [Run]) -> Diagnosis {
       // A bad machine's failures don't show a breakage, but they could be hiding one.
       doubted = failures_since_last_good_revision(runs)
       if doubted.min_by(run => run.revision.number) is some(first) { return :needs_rerun(first) }
+
+      prove shows_chance(sample, failure.machine)
+      prove shows_chance(runs, failure.machine)
+      prove every setup: Text {
+        count_on(sample, setup, :failed) <= failures_beside_passes(runs, setup)
+      }
 
       return :flaky(evidence_for(failure, sample))
     }
@@ -105,6 +119,33 @@ spec fn clears(run: Run, machine: Str) -> Bool {
   (run.machine == machine) == (run.outcome is :passed)
 }
 
+spec fn disagree(pass: Run, failure: Run) -> Bool {
+  pass.outcome is :passed
+    and failure.outcome is :failed
+    and pass.revision.name == failure.revision.name
+    and pass.setup == failure.setup
+}
+
+// Whether a machine both passed and failed, or one other than this failed where the test passed.
+spec fn shows_chance(runs: [Run], machine: Str) -> Bool {
+  runs.any(
+    failure => runs.any(
+      pass => disagree(pass, failure)
+        and (pass.machine == failure.machine or failure.machine != machine)
+    )
+  )
+}
+
+spec fn has_pass_for_each(runs: [Run]) -> Bool {
+  every run in runs {
+    run.outcome is :passed or runs.any(pass => disagree(pass, run))
+  }
+}
+
+spec fn failures_beside_passes(runs: [Run], setup: Str) -> Int {
+  runs.count(run => run.setup == setup and runs.any(pass => disagree(pass, run)))
+}
+
 spec fn drops_only_failures(runs: [Run], kept: [Run]) -> Bool {
   every setup: Text {
     count_on(kept, setup, :passed) == count_on(runs, setup, :passed)
@@ -114,6 +155,9 @@ spec fn drops_only_failures(runs: [Run], kept: [Run]) -> Bool {
 
 fn without_failures_on(bad: Set<(Text, Text)>, runs: [Run]) -> List<Run> {
   claim drops_only_failures(runs, result)
+  claim every setup: Text {
+    failures_beside_passes(result, setup) <= failures_beside_passes(runs, setup)
+  }
 
   runs.filter(run => run.outcome is :passed or not bad.has((run.setup, run.machine)))
 }
@@ -122,8 +166,18 @@ fn without_failures_on(bad: Set<(Text, Text)>, runs: [Run]) -> List<Run> {
 // only passed stay too, or a rare failure with one retry would look like a failure in every two.
 fn where_able_to_pass(runs: [Run]) -> List<Run> {
   claim drops_only_failures(runs, result)
+  claim has_pass_for_each(result)
+  claim every setup: Text {
+    count_on(result, setup, :failed) <= failures_beside_passes(runs, setup)
+  }
 
   passed = Set.of(runs.filter(run => run.outcome is :passed).map(run => run.conditions()))
+  prove every run in runs {
+    if run.outcome is :failed and passed.has(run.conditions()) {
+      runs.any(pass => disagree(pass, run))
+    }
+  }
+
   runs.filter(run => passed.has(run.conditions()))
 }
 
@@ -234,6 +288,7 @@ fn bad_machines(sample: [Run]) -> Set<(Text, Text)> {
 // then shows that chance had a part, however few the failures are.
 fn explains_every_failure(machine: Str, sample: [Run]) -> Bool {
   claim result or sample.any(run => clears(run, machine))
+  claim if has_pass_for_each(sample) { result or shows_chance(sample, machine) }
 
   own = sample.filter(run => run.machine == machine)
   sample.all(run => run.outcome is :passed or run.machine == machine)
