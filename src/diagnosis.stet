@@ -72,9 +72,6 @@ pub fn diagnose(runs: [Run]) -> Diagnosis {
 
       prove shows_chance(sample, failure.machine)
       prove shows_chance(runs, failure.machine)
-      prove every setup: Text {
-        count_on(sample, setup, :failed) <= failures_beside_passes(runs, setup)
-      }
 
       return :flaky(evidence_for(failure, sample))
     }

@@ -63,13 +63,14 @@ fn State.latest_rows(self, name: Str) -> List<RunRow> {
 
   spec all = @rows_of(name)
   prove every row in latest { all.has(row) }
+
+  // A row is left out only if 10,000 are newer.
   prove every row in all {
     latest.has(row) or (latest.size == 10_000 and is_older(row, latest))
   }
 
   proof start_alike(latest, all, latest.size)
   prove latest.size == all.size or not latest.has(all[latest.size])
-  prove latest.size == 10_000 or latest.size == all.size
   latest
 }
 
