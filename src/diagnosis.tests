@@ -82,6 +82,12 @@ test "nor does it by failing a little on each of several setups" {
   expect verdict(linux + mac + ["1 windows a FP", "1 windows b FP"]) == "flaky windows 2/4"
 }
 
+test "the others' failures add up over those setups too" {
+  spread: List<Str> = ["1 linux a FF", "1 linux b FP", "1 mac a FF", "1 mac b P", "1 windows b P"]
+  expect verdict(spread + ["1 windows a F"]) == "flaky linux 3/4 mac 2/3 windows 1/2"
+  expect verdict(spread + ["1 windows a FF"]) == "flaky linux 1/2"
+}
+
 test "a bad machine neither hides flakiness nor makes it look more frequent" {
   expect verdict(["1 linux a FFFFF", "1 linux b PPPF"]) == "flaky linux 1/4"
 }

@@ -1,3 +1,4 @@
+import json
 import tasks
 import server/scenarios { kill, start }
 import ./helpers { approve, ask, new_team, reject, with_server }
@@ -28,6 +29,20 @@ test "a flaky test stops blocking builds once its owner approves" with scenarios
 
     team.register("pay", owner: "bo")
     expect team.quarantine() == `["pay"]`
+  })
+}
+
+test "the farm gets the whole quarantine, even if it's longer than any page" with scenarios {
+  set_time_limit(120s)
+  with_server(() => {
+    team = new_team()
+    tests = List.filled_by(1_001, i => "pay{i.zero_pad(4)}")
+    for test in tests {
+      team.add_request(test)
+      expect approve(team.ann, test).status() == 200
+    }
+
+    expect team.quarantine() == json.encode(tests)
   })
 }
 
