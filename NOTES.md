@@ -1,6 +1,24 @@
 # Notes
 
 ## Open questions
+- **May a quality lead quarantine a test alone?** Outside a freeze, they can. Leads are trusted with
+  the catalog, so one can take over a flaky test, empty its features, approve, and put both back. The
+  test's history shows it. The alternative is a second person's consent to such edits.
+- **Which revision is newer?** The service can't see version control, so it takes revisions to be one
+  line of history, in the order that they're first uploaded. If an older one arrives late, as in a
+  bisect, its passes can get a broken test quarantined, or complete a probation without the fix.
+  README.md tells the farm how to avoid that. The alternative is for uploads to give the order.
+- **Should probation need passes on a setup where the test first failed during quarantine?** It
+  doesn't. So a test that fails its probation on a Mac can be recommended after the next fix without
+  running on one, while its verdict is still `broken`. The alternative is to add such setups.
+- **Is a repeated build name always a retry?** It's taken as one, even if its results differ, and
+  those aren't stored. The alternative is to compare them, and give another error.
+- **How much does it take to blame a machine?** README.md has the rule, which ignores the order of
+  runs. A machine that passes once and then fails 200 times at that revision leaves the test `flaky`
+  until others have passed four times. And any number of machines can be bad at once, so a test
+  whose retries all fail together is never `flaky` if each build gets a new machine and three tries.
+- **Should a breakage outlast a verdict's 30 days and 10,000 runs?** It doesn't, so a test that's
+  broken on a setup that's seldom run can become `flaky`. The alternative is a limit for each setup.
 - **Can a test be quarantined when only a bad machine has run its newest revision, and failed?** No,
   since a change may have broken it too. It has to pass there or at a newer revision first.
 - **In a freeze, does the release manager replace the other approvers, or join them?** They join
@@ -8,12 +26,13 @@
 - **May one person approve as both owner and quality lead?** No. "Join" is read as a second person.
 - **Does a failure on probation restart the count, or end the probation?** It ends it, and another
   fix has to be reported. Otherwise a test that's still flaky would get out on a lucky streak.
-- **Which revisions have a fix in them?** The service can't see version control, so it takes revisions
-  to be one line of history, in the order that they're first uploaded. The farm should upload only
-  the shared branch, or a broken side branch could end a probation or hold up a request.
+  That goes for a bad machine's failure too, so one can keep a fixed test out until it's mended.
 - **What if a test or its setup is retired during quarantine?** It stays in quarantine, since the
   spec gives no way back but probation.
-- **How long are results kept?** For good, on disk. Nothing removes them yet.
+- **How long are results kept?** For good, on disk. Nothing removes them yet. The name of each
+  revision, and of each test that has ever failed, also stays in memory.
+- **Who looks after accounts?** Anyone who can reach the service can join, with no role. No route
+  changes a password, or removes an account or an admin. An admin can give themselves any role.
 
 ## Rules that must always hold
 1. My test is never called flaky, or quarantined, unless it both passed and failed on the same
@@ -25,14 +44,14 @@
 6. Only the build farm supplies results. None is changed, lost or counted twice.
 
 ## Other rules
-- An approval counts only while its giver has their role, and for an owner, the test.
+- An approval counts only while its giver has their role, and for an owner, the test. It counts again
+  if they get that back. `approved_by` shows it either way, so go by `waiting_for`.
 - A lead's approval covers just the features that were at risk when they gave it.
 - A lead's or a manager's approval is refused while it isn't needed.
 - If a request stops needing its last approver, as when a freeze ends, the owner approves it again.
 - A freeze doesn't hold up fixes or reinstatement, or end a quarantine.
 - A feature's checks are the cataloged tests that list it and block builds, whether or not they've
   run lately. When a test is deleted, a lead should empty its features.
-- Leads are trusted with the catalog, even for their own tests. Each edit is in the test's history.
 - Results are kept for tests that aren't in the catalog, but only a cataloged test can be quarantined.
 - A fix has to be a revision that the farm has uploaded, and newer than every one where the test failed.
 - Only passes uploaded after the fix is reported count. Reporting another fix starts again from 0.

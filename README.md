@@ -6,6 +6,10 @@ letting them fail a build, since their passes are their only way back.
 
     active -> requested -> quarantined -> on_probation -> recommended -> active
 
+Revisions are ordered by when they're first uploaded. So the farm should upload only the shared
+branch, and send a build with no results for each revision as it lands there. Each upload needs its
+own name, including every setup, shard and rerun of a job.
+
 ## Running it
 
     stet build
@@ -98,9 +102,12 @@ Proved, for every route, given that sign-in and the store work:
 - A request opens, and a quarantine starts, only on a `flaky` verdict at that moment, with the
   evidence and rates that it gave. That verdict is of exactly the test's own runs that Verdicts
   describes, less those from before the fix that last brought it back.
-- A quarantine starts only with the owner's approval, and nobody approves in another's name.
-- If it leaves a feature with no cataloged test that blocks builds, a quality lead other than the
-  owner has agreed to that feature.
+- A quarantine starts only with the owner's approval, and nobody approves in another's name. That
+  only `POST /tests/:name/approve` records an approval is only tested.
+- Apart from the owner, only a lead or a manager who's needed at that moment approves or starts one.
+- If one leaves a feature with no cataloged test that blocks builds, a quality lead other than the
+  owner has agreed to that feature. Owners and features are as the catalog has them then, and a lead
+  can edit it first (NOTES.md).
 - In a freeze, only a release manager starts a quarantine. Only they start or end a freeze, and only
   a quality lead changes a test's owner or features.
 - A quarantine keeps the rates that it started with. A probation's fix is an uploaded revision, and
@@ -108,9 +115,9 @@ Proved, for every route, given that sign-in and the store work:
   setup, at the fix or a newer revision.
 - A test returns only from a complete probation, and one that's on probation has no recorded failure
   at its fix or a newer revision.
-- A run is only added along with its build, which is new and the only one in that change. Runs and
-  revisions are numbered in the order that they arrive. Results and history are never changed or
-  removed.
+- A run is only added along with its build, which is new and the only one in that change. Its runs,
+  and its revision if that's new, are numbered after those of earlier builds. The order within a
+  build is only tested. Results and history are never changed or removed.
 
 Proved of single functions:
 - A `flaky` verdict has a pass and a failure on the same revision and setup. Either one machine did
@@ -135,4 +142,5 @@ Only tested:
   and which of the other verdicts applies.
 - Against a model of the whole server: that good requests succeed, who may reject, report a fix and
   reinstate, and the statuses, counts and quarantine list that callers are shown.
+- On drawn names: that every test that the farm can upload can be named in each route.
 - By example: who may read, the other replies, the history, and what happens in races and crashes.
