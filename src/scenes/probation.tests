@@ -1,5 +1,5 @@
 import tasks
-import server/scenarios
+import server/scenarios { kill, start }
 import ./helpers { approve, ask, new_team, reinstate, report_fix, with_server }
 
 test "a fix has to be a built revision that's newer than the test's failures" with scenarios {
@@ -127,5 +127,93 @@ test "a second quarantine needs evidence from after the fix, and new approvals" 
     expect ask(team.bo, "pay").text_at("error") == "no_evidence"
     team.run("pay", "r2", "F")
     expect ask(team.bo, "pay").json_at("request.waiting_for") == `["owner"]`
+  })
+}
+
+test "a test that failed its probation on another setup has to pass there" with scenarios {
+  with_server(() => {
+    team = new_team()
+    team.add_request("pay", outcomes: "FP")
+    expect approve(team.ann, "pay").status() == 200
+    team.run("pay", "r2", "P")
+    expect report_fix(team.ann, "pay", "r2").status() == 200
+    team.run("pay", "r2", "FF", setup: "mac", machine: "m2")
+    expect team.status_of("pay") == "quarantined"
+
+    team.run("pay", "r3", "P")
+    expect report_fix(team.ann, "pay", "r3").status() == 200
+    team.run("pay", "r3", "P".repeat(10))
+    expect team.status_of("pay") == "on_probation"
+    expect team.ann.get("/tests/pay").json_at("probation.setups")
+      == `[{"setup":"linux","passes":10,"needed":10},{"setup":"mac","passes":0,"needed":10}]`
+    refused = reinstate(team.ann, "pay")
+    expect refused.status() == 409 and refused.text_at("error") == "probation_incomplete"
+
+    kill()
+    start([])
+    team.run("pay", "r3", "P".repeat(9), setup: "mac")
+    expect team.status_of("pay") == "on_probation"
+    team.run("pay", "r3", "P", setup: "mac")
+    expect team.status_of("pay") == "recommended"
+  })
+}
+
+test "a failure before the fix adds its setup, unless the test was flaky there" with scenarios {
+  (history, needed) = each(("FPPP", 20), ("FFP", 8))
+  with_server(() => {
+    team = new_team()
+    team.add_request("pay", outcomes: history)
+    expect approve(team.ann, "pay").status() == 200
+    team.run("pay", "r2", "F")
+    team.run("pay", "r2", "F", setup: "win", machine: "m3")
+    team.run("pay", "r2", "P", setup: "bsd", machine: "m4")
+    team.run("pay", "r3", "P")
+    fixed = report_fix(team.ann, "pay", "r3")
+    expect fixed.int_at("probation.setups.size") == 2
+    expect fixed.json_at("probation.setups.0")
+      == `{"setup":"linux","passes":0,"needed":` + "{needed}}"
+    expect fixed.json_at("probation.setups.1") == `{"setup":"win","passes":0,"needed":10}`
+  })
+}
+
+test "an old revision's failure on another setup takes back a recommendation" with scenarios {
+  with_server(() => {
+    team = new_team()
+    team.add_request("pay", outcomes: "FP")
+    expect approve(team.ann, "pay").status() == 200
+    team.run("pay", "r2", "P")
+    expect report_fix(team.ann, "pay", "r2").status() == 200
+    team.run("pay", "r2", "PPPP", setup: "mac", machine: "m2")
+    team.run("pay", "r2", "P".repeat(10))
+    expect team.status_of("pay") == "recommended"
+
+    team.run("pay", "r1", "F", setup: "mac", machine: "m2")
+    expect team.ann.get("/tests?status=recommended").int_at("tests.size") == 0
+    expect team.ann.get("/tests?status=on_probation").json_at("tests.0.probation.setups")
+      == `[{"setup":"linux","passes":10,"needed":10},{"setup":"mac","passes":4,"needed":10}]`
+
+    team.run("pay", "r2", "P".repeat(6), setup: "mac", machine: "m2")
+    expect team.status_of("pay") == "recommended"
+    expect team.ann.get("/tests/pay/history").body.count(`"recommended"`) == 2
+  })
+}
+
+test "only a failure during this quarantine adds a setup" with scenarios {
+  with_server(() => {
+    team = new_team()
+    team.add_probation("pay")
+    team.run("pay", "r1", "F", setup: "mac")
+    for setup in ["linux", "mac"] { team.run("pay", "r2", "P".repeat(10), setup: setup) }
+    expect reinstate(team.ann, "pay").status() == 200
+
+    // It fails on one setup while it's active, and on another while its request is open.
+    team.run("pay", "r1", "F", setup: "win")
+    team.run("pay", "r2", "F")
+    expect ask(team.bo, "pay").status() == 201
+    team.run("pay", "r1", "F", setup: "bsd")
+    expect approve(team.ann, "pay").status() == 200
+    team.run("pay", "r3", "")
+    expect report_fix(team.ann, "pay", "r3").json_at("probation.setups")
+      == `[{"setup":"linux","passes":0,"needed":55}]`
   })
 }
