@@ -192,7 +192,7 @@ pub State is saved_state.Stored {
 
     length_fixed = tests.all_changes(before.tests, (_, was, now) => {
       stays_out = was?.stage.blocks_builds() == false and now?.stage.blocks_builds() == false
-      not stays_out or was?.stage.case() == now?.stage.case()
+      not stays_out or case_as_granted(was) == case_as_granted(now)
     })
 
     kept_length_fixed =
@@ -221,6 +221,21 @@ pub State is saved_state.Stored {
     kept_return_earned =
       tx.keeps_rule("a test only returns after a complete probation", return_earned)
     proved require kept_return_earned
+
+    failed_setups_count = runs.all_changes(before.runs, ((name, _), _, now) => {
+      run = now else return true
+      run.outcome is :passed
+        or (before.tests.get(name)?.stage.blocks_builds() else true)
+        or has_to_pass_on(tests.get(name), run.setup)
+    })
+      and tests.all_changes(before.tests, (_, was, now) => {
+        case = was?.stage.case() else return true
+        now?.stage.case() is none or case.added_setups.all(setup => has_to_pass_on(now, setup))
+      })
+
+    kept_failed_setups_count =
+      tx.keeps_rule("a test has to pass wherever it failed in quarantine", failed_setups_count)
+    proved require kept_failed_setups_count
 
     // This decides which runs are still evidence.
     last_fix_served = tests.all_changes(before.tests, (_, was, now) => {
@@ -296,6 +311,13 @@ fn is_waived(state: State, test: Test, feature: Str) -> Bool {
   waiver.features.has(feature)
     and state.role_of(waiver.lead_id) == :quality_lead
     and waiver.lead_id != test.owner_id
+}
+
+fn case_as_granted(test: Test?) -> Case? { Case { ..try test?.stage.case(), added_setups: [] } }
+
+fn has_to_pass_on(test: Test?, setup: Str) -> Bool {
+  case = test?.stage.case() else return false
+  case.evidence.rates.any(rate => rate.setup == setup) or case.added_setups.any(it => it == setup)
 }
 
 // Counts the passes that a change has recorded at a probation's fix or later, by test and setup.

@@ -14,6 +14,7 @@ pub data Case {
   reason: Text,
   evidence: Evidence,
   approvals: Approvals = Approvals {},
+  added_setups: List<Text> = [],  // where it has failed in quarantine, but wasn't flaky
 }
 
 pub type Stage = active | requested(Case) | quarantined(Case) | on_probation(Case, Probation)

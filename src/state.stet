@@ -7,7 +7,7 @@ import ./diagnosis { diagnose, Evidence }
 import ./events { Action, Event }
 import ./names { Features }
 import ./runs { Revision, Run }
-import ./stages { Approvals, Stage }
+import ./stages { Approvals, Case, Stage }
 
 pub type Role = developer | quality_lead | release_manager
 

@@ -4,7 +4,7 @@
 import ./diagnosis { Rate }
 import ./probation { Probation }
 import ./runs { Outcome }
-import ./stages { Case, Waiver }
+import ./stages { Waiver }
 
 fn staffed() -> State {
   var state = State {}
@@ -306,6 +306,25 @@ test "a probation can't be shortened by changing its rates" {
     expect rule_against("key:1", from, to)
       == "a quarantine keeps the rates and approvals that it started with"
   }
+}
+
+test "a setup where a test fails in quarantine can't be overlooked, or dropped later" {
+  overlooked = "a test has to pass wherever it failed in quarantine"
+  granted = case(Approvals { owner_id: "ann" })
+  with_mac = Case { ..granted, added_setups: ["mac"] }
+  setup = each("linux", "mac", "win")
+  broken = broken_rule(with_test(:quarantined(granted)), "key:1", state => {
+    state.add_run("pay", Run { ..new_run(:failed), setup })
+    state.newest_failures.put("pay", 1)
+    state.set_stage(:quarantined(with_mac))
+  })
+
+  expect if setup == "win" { broken == overlooked } else { broken is none }
+
+  probation = Probation { fix: Revision { name: "r2", number: 2 } }
+  expect rule_against("ann", :quarantined(with_mac), :on_probation(with_mac, probation)) is none
+  expect rule_against("ann", :quarantined(with_mac), :on_probation(granted, probation))
+    == overlooked
 }
 
 test "a fix can't be made up" {

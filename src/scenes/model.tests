@@ -22,6 +22,7 @@ data Row {
   owner_agreed: Bool = false,
   waived: List<Text> = [],
   needed: List<Int> = [],  // by setup, and 0 where it wasn't flaky
+  seen_before_quarantine: Size = 0,
   fix: Int = 0,
   seen_before_fix: Size = 0,
   last_fix: Int = 0,
@@ -48,9 +49,15 @@ fn Row.passes_on(self, setup: Setup) -> Int {
   @seen[@seen_before_fix..].count(run => run.setup == setup and run.revision >= @fix)
 }
 
+fn Row.needed_on(self, setup: Setup) -> Int {
+  if @needed[Int(setup)] > 0 { return @needed[Int(setup)] }
+  has_failed = @seen[@seen_before_quarantine..].any(run => run.setup == setup and not run.passed)
+  if has_failed { 10 } else { 0 }
+}
+
 fn Row.status(self) -> Text {
   is_done =
-    @phase is :on_probation and Setup.all.all(setup => @passes_on(setup) >= @needed[Int(setup)])
+    @phase is :on_probation and Setup.all.all(setup => @passes_on(setup) >= @needed_on(setup))
   if is_done { "recommended" } else { @phase.name }
 }
 
@@ -77,7 +84,7 @@ fn Row.approve(edit self, person: Person, other: Row, is_frozen: Bool) -> Int {
   }
 
   needed = @passes_needed() else return 409
-  self = Row { ..self, owner_agreed, waived, needed }
+  self = Row { ..self, owner_agreed, waived, needed, seen_before_quarantine: @seen.size }
   if is_agreed and (person is :manager or not is_frozen) { @phase = :quarantined }
   200
 }
@@ -127,7 +134,7 @@ fn Row.likely_steps(self) -> List<Step> {
   match @phase {
     :active => [:flake, :ask]
     :requested => [:approve]
-    :quarantined => [:commit, :fix]
+    :quarantined => [:flake, :commit, :commit, :fix, :fix, :fix]
     :on_probation => [:pass, :pass, :reinstate]
   }
 }
@@ -196,7 +203,7 @@ fn Row.compare_with(self, team: Team) {
     progress = Setup.all.map(setup => Progress {
       setup: setup.name,
       passes: @passes_on(setup),
-      needed: @needed[Int(setup)],
+      needed: @needed_on(setup),
     })
 
     expect json.decode<List<Progress>>(shown.json_at("probation.setups")).sorted_by(it => it.setup)
