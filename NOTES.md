@@ -8,9 +8,6 @@
   line of history, in the order that they're first uploaded. If an older one arrives late, as in a
   bisect, its passes can get a broken test quarantined, or complete a probation without the fix.
   README.md tells the farm how to avoid that. The alternative is for uploads to give the order.
-- **Should probation need passes on a setup where the test first failed during quarantine?** It
-  doesn't. So a test that fails its probation on a Mac can be recommended after the next fix without
-  running on one, while its verdict is still `broken`. The alternative is to add such setups.
 - **Is a repeated build name always a retry?** It's taken as one, even if its results differ, and
   those aren't stored. The alternative is to compare them, and give another error.
 - **How much does it take to blame a machine?** README.md has the rule, which ignores the order of
@@ -42,6 +39,8 @@
 4. During a release freeze, only the release manager can put a test in quarantine.
 5. A test returns only after a fix and an unbroken run of passes, which is longer for rarer failures.
 6. Only the build farm supplies results. None is changed, lost or counted twice.
+7. My test never returns until it has passed, since its fix, on every setup where it failed in
+   quarantine.
 
 ## Other rules
 - An approval counts only while its giver has their role, and for an owner, the test. It counts again
@@ -57,7 +56,10 @@
 - Only passes uploaded after the fix is reported count. Reporting another fix starts again from 0.
 - A failure ends probation on any setup and any machine, even a bad one, and even once it's recommended.
 - Probation's length comes from the evidence at the last approval.
-- After reinstatement, runs of revisions older than the fix are no longer evidence.
+- Passes on an added setup count from the fix's report, even if they came before the setup was added.
+- A later quarantine starts with no added setups. Failures saved by a release without rule 7 add none.
+- Adding a setup puts nothing in the history, which has `recommended` each time probation is completed.
+, runs of revisions older than the fix are no longer evidence.
 - A test's name may have 1,000 bytes, other names 200 and a reason 4,000. A test may have 100 features.
 - An upload is saved whole or not at all. One that would rewrite over 64 MiB gets 413, and should be
   sent as smaller builds.

@@ -96,6 +96,11 @@ On each setup where the test was flaky, it needs 5 × runs ÷ failures passes, r
 failed one run in two, and 500 if one in a hundred. If the fix did nothing and that rate was right,
 it has under a 1% chance. Any failure at the fix or a newer revision sends it back to `quarantined`.
 
+It also needs 10 passes on each other setup where a failure has been uploaded since this quarantine
+began, at any revision and on any machine. A failure at a revision older than the fix doesn't end
+probation, but it adds its setup, which can take `recommended` back to `on_probation`.
+`probation.setups` shows the flaky setups, and then the added ones.
+
 ## How it's checked
 
 Proved, for every route, given that sign-in and the store work:
@@ -115,6 +120,8 @@ Proved, for every route, given that sign-in and the store work:
   setup, at the fix or a newer revision.
 - A test returns only from a complete probation, and one that's on probation has no recorded failure
   at its fix or a newer revision.
+- If a test fails in quarantine, that setup is one of its flaky or added ones until it returns. That no
+  other setup is added, and that a later quarantine starts with none, are only tested.
 - A run is only added along with its build, which is new and the only one in that change. Its runs,
   and its revision if that's new, are numbered after those of earlier builds. The order within a
   build is only tested. Results and history are never changed or removed.
@@ -127,7 +134,7 @@ Proved of single functions:
 - It has a rate for the setup of that pass and failure. Each rate counts every pass on its setup, and
   no more failures than there were at revisions where it also passed. That it leaves out a bad
   machine's, and that each other flaky setup has a rate, are only tested.
-- Probation has the length above, so it's never shorter for a rarer failure.
+- Probation has the lengths above, so on a flaky setup it's never shorter for a rarer failure.
 - Recording a build stores each of its results once, as it was sent, and no other run. That step
   refuses only a repeated name. Reading the upload's JSON and passing it on are only tested.
 

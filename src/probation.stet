@@ -6,6 +6,9 @@ import ./runs { Revision, Run }
 // chance of getting through is under e^-5, which is less than 1%.
 const expected_failures = 5
 
+// An added setup is one where the test failed in quarantine, so there's no rate to go by.
+pub const passes_on_added_setup = 10
+
 pub fn passes_needed(rate: Rate) -> Int {
   // It's the fewest runs in which the old rate would give five failures.
   claim (result - 1) * rate.failures < 5 * rate.runs <= result * rate.failures
@@ -19,8 +22,8 @@ pub proof fn rarer_failures_take_longer(rare: Rate, common: Rate) {
 }
 
 // Whatever the rates were, reporting a fix is never enough.
-pub proof fn no_return_without_passes(probation: Probation, rates: [Rate]) {
-  claim if probation.is_complete(rates) {
+pub proof fn no_return_without_passes(probation: Probation, rates: [Rate], added_setups: [Text]) {
+  claim if probation.is_complete(rates, added_setups) {
     every rate in rates { probation.passes_on(rate.setup) >= 5 }
   }
 }
@@ -36,10 +39,13 @@ pub fn Probation.passes_on(self, setup: Str) -> Int {
 }
 
 // Passes on one setup say nothing about failures on another, so each has its own count to reach.
-pub fn Probation.is_complete(self, rates: [Rate]) -> Bool {
-  claim result == every rate in rates { @passes_on(rate.setup) * rate.failures >= 5 * rate.runs }
+pub fn Probation.is_complete(self, rates: [Rate], added_setups: [Text]) -> Bool {
+  claim result
+    == (every rate in rates { @passes_on(rate.setup) * rate.failures >= 5 * rate.runs }
+      and every setup in added_setups { @passes_on(setup) >= 10 })
 
   rates.all(rate => @passes_on(rate.setup) >= passes_needed(rate))
+    and added_setups.all(setup => @passes_on(setup) >= passes_on_added_setup)
 }
 
 // Returns none if the run ends the probation. A revision from before the fix counts neither way.

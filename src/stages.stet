@@ -17,6 +17,17 @@ pub data Case {
   added_setups: List<Text> = [],  // where it has failed in quarantine, but wasn't flaky
 }
 
+pub fn Case.is_served_by(self, probation: Probation) -> Bool {
+  probation.is_complete(@evidence.rates, @added_setups)
+}
+
+// Returns false if the test already has to pass there.
+fn Case.add_setup(edit self, setup: Str) -> Bool {
+  if @evidence.rates.any(rate => rate.setup == setup) or @added_setups.has(setup) { return false }
+  @added_setups.push(setup)
+  true
+}
+
 pub type Stage = active | requested(Case) | quarantined(Case) | on_probation(Case, Probation)
 
 pub fn Stage.case(self) -> Case? {
@@ -40,19 +51,28 @@ pub fn Stage.blocks_builds(self) -> Bool {
   }
 }
 
+// A test has to pass wherever it fails in quarantine. Returns whether that adds this setup.
+pub fn Stage.note_failure_on(edit self, setup: Str) -> Bool {
+  match edit self {
+    :active | :requested(_) => false
+    :quarantined(case) | :on_probation(case, _) => case.add_setup(setup)
+  }
+}
+
 // A stage as callers name it. A test is `recommended` for reinstatement once its probation is
 // complete.
 pub type Status = active | requested | quarantined | on_probation | recommended
 
 pub fn Stage.status(self) -> Status {
   claim (result is :recommended)
-    == (self is :on_probation(granted, served) and served.is_complete(granted.evidence.rates))
+    == (self is :on_probation(granted, served)
+      and served.is_complete(granted.evidence.rates, granted.added_setups))
 
   match self {
     :active => :active
     :requested(_) => :requested
     :quarantined(_) => :quarantined
-    :on_probation(case, probation) if probation.is_complete(case.evidence.rates) => :recommended
+    :on_probation(case, probation) if case.is_served_by(probation) => :recommended
     :on_probation(_, _) => :on_probation
   }
 }

@@ -32,11 +32,15 @@ pub fn observe(edit state: State, name: Str, run: Run) {
     state.newest_failures.put(name, run.revision.number)
   }
 
-  test = state.tests.get(name) else return
+  var test = state.tests.get(name) else return
+  if run.outcome is :failed and test.stage.note_failure_on(run.setup) {
+    state.tests.put(name, test)
+  }
+
   :on_probation(case, probation) = test.stage else return
   if probation.after(run) is some(next) {
     state.tests.put(name, Test { ..test, stage: :on_probation(case, next) })
-    if next.is_complete(case.evidence.rates) and not probation.is_complete(case.evidence.rates) {
+    if case.is_served_by(next) and not case.is_served_by(probation) {
       state.add_event(name, Event { at: run.uploaded_at, action: :recommended, detail: run.build })
     }
   } else {
@@ -53,7 +57,7 @@ pub fn reinstate(edit state: State, name: Str) {
   test = error.found(state.tests.get(name))
   :on_probation(case, probation) =
     test.stage else fail error.conflict("This test isn't on probation.", code: "not_on_probation")
-  if not probation.is_complete(case.evidence.rates) {
+  if not case.is_served_by(probation) {
     fail error.conflict("This test needs more passes.", code: "probation_incomplete")
   }
 

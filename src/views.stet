@@ -2,7 +2,7 @@
 import json { Json }
 import server/http
 import ./diagnosis { Diagnosis, Evidence, Rate }
-import ./probation { passes_needed }
+import ./probation { passes_needed, passes_on_added_setup }
 import ./review { Approver }
 import ./runs { Outcome, Run }
 import ./stages { Case, Stage, Status }
@@ -65,7 +65,7 @@ pub data ProbationView { fix: Text, setups: List<Progress> }
 
 fn of_probation(stage: Stage) -> ProbationView? {
   :on_probation(case, probation) = stage else return none
-  setups = case.evidence.rates.map(rate => {
+  flaky = case.evidence.rates.map(rate => {
     Progress {
       setup: rate.setup,
       passes: probation.passes_on(rate.setup),
@@ -73,7 +73,11 @@ fn of_probation(stage: Stage) -> ProbationView? {
     }
   })
 
-  ProbationView { fix: probation.fix.name, setups }
+  added = case.added_setups.map(setup => {
+    Progress { setup, passes: probation.passes_on(setup), needed: passes_on_added_setup }
+  })
+
+  ProbationView { fix: probation.fix.name, setups: flaky + added }
 }
 
 pub fn name_of(state: State, person_id: Str) -> Text {
