@@ -1,4 +1,5 @@
 // What the farm is told when it uses a build's name again.
+import json
 import tasks
 import server/scenarios { kill, start }
 import ./helpers { build, new_team, Team, with_server }
@@ -48,5 +49,91 @@ test "of two builds that are sent under one name at once, the loser is told so" 
     expect answers.sorted() == ["201", "409 name_in_use"]
     expect team.ann.get("/tests/pay/runs").int_at("runs.size")
       == if answers[0] == "201" { 1 } else { 2 }
+  })
+}
+
+// These run together, so "x" and then "xx" mustn't be taken for "xx" and then "x".
+type Word = x | xx
+type Outcome = passed | failed
+
+data Result { test: Word, outcome: Outcome }
+
+data Sent is json.Json {
+  name: Word,
+  revision: Word,
+  setup: Word,
+  machine: Word,
+  results: List<Result>,
+}
+
+fn Word.other(self) -> Word {
+  if self is :x { :xx } else { :x }
+}
+
+// Builds that are drawn separately would seldom be close enough to be mistaken for each other.
+fn Sent.near_misses(self) -> List<Sent> {
+  var near: List<Sent> = [
+    Sent { ..self, revision: @revision.other() },
+    Sent { ..self, setup: @setup.other() },
+    Sent { ..self, machine: @machine.other() },
+    Sent { ..self, revision: @setup, setup: @revision },
+    Sent { ..self, setup: @machine, machine: @setup },
+    Sent { ..self, results: @results.reversed() },
+    Sent { ..self, results: @results.sorted_by(it => it.test.name) },
+    Sent { ..self, name: @name.other() },
+  ]
+
+  for at, one in @results {
+    stand_ins: List<List<Result>> = [
+      [],
+      [one, one],
+      [Result { ..one, test: one.test.other() }],
+      [Result { ..one, outcome: if one.outcome is :passed { :failed } else { :passed } }],
+    ]
+
+    for stand_in in stand_ins {
+      near.push(Sent { ..self, results: @results[..at] + stand_in + @results[at + 1..] })
+    }
+  }
+
+  near
+}
+
+data Stored { build: Word, revision: Word, setup: Word, machine: Word, outcome: Outcome }
+data StoredList is json.Json { runs: List<Stored> }
+
+fn Sent.runs_of(self, test: Word) -> List<Stored> {
+  @results.filter(it => it.test == test).map(it => {
+    Stored {
+      build: @name,
+      revision: @revision,
+      setup: @setup,
+      machine: @machine,
+      outcome: it.outcome,
+    }
+  })
+}
+
+test "the farm is told that a build is stored just when it is, exactly and once" (drawn: Sent)
+    with scenarios {
+  with_server(() => {
+    team = new_team()
+    var accepted = List<Sent>()
+    for sent in [drawn] + drawn.near_misses() + [drawn] {
+      answer = answer_to(team, json.encode(sent))
+      if accepted.has(sent) {
+        expect answer == "409 already_uploaded"
+      } else if accepted.any(earlier => earlier.name == sent.name) {
+        expect answer == "409 name_in_use"
+      } else {
+        expect answer == "201"
+        accepted.push(sent)
+      }
+    }
+
+    for test in Word.all {
+      listed = json.decode<StoredList>(team.ann.get("/tests/{test}/runs?limit=1000").body)
+      expect listed.runs.reversed() == accepted.flat_map(sent => sent.runs_of(test))
+    }
   })
 }
