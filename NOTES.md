@@ -8,8 +8,6 @@
   line of history, in the order that they're first uploaded. If an older one arrives late, as in a
   bisect, its passes can get a broken test quarantined, or complete a probation without the fix.
   README.md tells the farm how to avoid that. The alternative is for uploads to give the order.
-- **Is a repeated build name always a retry?** It's taken as one, even if its results differ, and
-  those aren't stored. The alternative is to compare them, and give another error.
 - **How much does it take to blame a machine?** README.md has the rule, which ignores the order of
   runs. A machine that passes once and then fails 200 times at that revision leaves the test `flaky`
   until others have passed four times. And any number of machines can be bad at once, so a test
@@ -41,6 +39,8 @@
 6. Only the build farm supplies results. None is changed, lost or counted twice.
 7. My test never returns until it has passed, since its fix, on every setup where it failed in
    quarantine.
+8. If the farm is told `already_uploaded`, exactly what it sent is stored, once. That leaves out a
+   build saved by a release without this rule, whose name gets `already_uploaded` whatever is sent.
 
 ## Other rules
 - An approval counts only while its giver has their role, and for an owner, the test. It counts again

@@ -58,7 +58,7 @@ in the query, as in `/tests/-/diagnosis?name=./spec/pay_spec.rb`.
 | `POST /join`, `/login`, `/logout` | anyone | The first two take `name` and `password`, and give a `token` |
 | `PUT /people/:name` | admin | Sets their `role`. Null takes it away |
 | `POST`, `GET /farm-keys`, `DELETE /farm-keys/:id` | admin | A new key takes a `label`, and ten minutes after logging in, the `password` |
-| `POST /builds` | farm | Up to 5,000 results. List each retry, and leave out skipped tests. A repeated `name` gets 409 `already_uploaded` |
+| `POST /builds` | farm | Up to 5,000 results. List each retry, and leave out skipped tests. A repeated `name` gets 409, as below |
 | `GET /quarantine` | farm, any role | The names of the tests that don't block builds |
 | `PUT /tests/:name` | lead | Sets its `owner` and `features` |
 | `GET /tests`, `/tests/:name` | any role | Its status, whom it's `waiting_for`, and its probation. Filter as in `?status=recommended` |
@@ -72,6 +72,10 @@ in the query, as in `/tests/-/diagnosis?name=./spec/pay_spec.rb`.
 
 The lists of tests, runs and history take `limit`, and `from`, which is the last page's `next`. A
 refusal has an `error` code and a `message`. `GET /healthz` says whether the server is ready.
+
+An upload under a used `name` stores nothing. It gets `already_uploaded` if its revision, setup,
+machine and results, in order, are the same as the first time, however its JSON is spaced or its keys
+are ordered. Otherwise it gets `name_in_use`, and should be sent under a new name.
 
 ## Verdicts
 
@@ -149,5 +153,7 @@ Only tested:
   and which of the other verdicts applies.
 - Against a model of the whole server: that good requests succeed, who may reject, report a fix and
   reinstate, and the statuses, counts and quarantine list that callers are shown.
+- On drawn builds: that a used name gets `already_uploaded` for just the same build, and otherwise
+  `name_in_use`. Builds are compared by a SHA-256 fingerprint.
 - On drawn names: that every test that the farm can upload can be named in each route.
 - By example: who may read, the other replies, the history, and what happens in races and crashes.

@@ -1,13 +1,14 @@
 // The results that the build farm uploads, and what they show.
 import error
 import json { Json }
+import sha256
 import server/http { Request, Response, SignedIn }
 import server/verbs { Verbs }
 import ./access
 import ./diagnosis { diagnose }
 import ./names { Label, TestName }
 import ./runs { Outcome, Revision, Run }
-import ./state { counts_on, database, State }
+import ./state { counts_on, database, Fingerprint, State, Upload }
 import ./supervision
 import ./test_paths { NamedTest }
 import ./views { DiagnosisView, Paging, RunView }
@@ -29,26 +30,28 @@ type Results = List<Result> where it.size <= 5_000, "can list at most 5,000 resu
 data Build is Json { name: Label, revision: Label, setup: Label, machine: Label, results: Results }
 data Receipt is Json { recorded: Int }
 
+// Fingerprints are saved, so if this JSON changed, a retry of an older build would look different.
+fn Build.fingerprint(self) -> Fingerprint { sha256.sha256(json.encode(self)) }
+
 fn upload(farm: SignedIn<Text>, request: Request, build: Build) -> Response {
+  fingerprint = build.fingerprint()  // outside the change, so that other writers don't wait for it
   database.write(request, farm, (state, tx) => {
-    record_build(edit state, build, tx.now)
+    record_build(edit state, build, fingerprint, tx.now)
     http.json_of(201, Receipt { recorded: build.results.size })
   })
 }
 
 // This keeps the results of tests that aren't in the catalog too, as evidence for when they are.
-fn record_build(edit state: State, build: Build, now: Moment) {
-  // A build is refused only if it's a repeat.
+fn record_build(edit state: State, build: Build, fingerprint: Fingerprint, now: Moment) {
+  // A build is refused only if its name has been used.
   claim fails == ((old state).builds.row(build.name) is not none)
 
   // Each of its results is stored once, under its test and as it was sent, and no other run is.
   claim if succeeds { adds_just(old state, state, build, build.results, now) }
 
-  if state.builds.has(build.name) {
-    fail error.conflict("A build of this name is already recorded.", code: "already_uploaded")
-  }
+  if state.builds.get(build.name) is some(earlier) { fail refusal_after(earlier, fingerprint) }
 
-  state.builds.insert(build.name, now)
+  state.builds.insert(build.name, Upload { at: now, fingerprint })
   revision = number_revision(edit state, build.revision)
   for done, attempt in build.results {
     invariant every name: Text {
@@ -69,6 +72,17 @@ fn record_build(edit state: State, build: Build, now: Moment) {
     }
 
     record_run(edit state, attempt.test, run)
+  }
+}
+
+fn refusal_after(earlier: Upload, fingerprint: Fingerprint) -> error.Error {
+  if earlier.fingerprint is none or earlier.fingerprint == fingerprint {
+    error.conflict("A build of this name is already recorded.", code: "already_uploaded")
+  } else {
+    error.conflict(
+      "A different build has this name, so nothing was stored. Send it under a new name.",
+      code: "name_in_use",
+    )
   }
 }
 

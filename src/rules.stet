@@ -56,6 +56,11 @@ pub State is saved_state.Stored {
       tx.keeps_rule("the runs that a change adds belong to one new build", of_one_new_build)
     proved require kept_of_one_new_build
 
+    // Without one, anything that's sent under its name would be taken for a retry.
+    fingerprinted = builds.all_new_values(before.builds, it => it.fingerprint, it => it is not none)
+    kept_fingerprinted = tx.keeps_rule("a new build has a fingerprint", fingerprinted)
+    proved require kept_fingerprinted
+
     // Verdicts and probations go by these numbers and times to tell which run is newer.
     in_order = last_serial >= before.last_serial
       and revisions.all_changes(

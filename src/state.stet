@@ -54,11 +54,22 @@ spec fn is_check_of(test: Test, feature: Str) -> Bool {
   test.stage.blocks_builds() and test.features.any(listed => listed == feature)
 }
 
+// A hash of all that the farm sent for a build.
+pub type Fingerprint = [u8; 32]
+
+// Only a build that was saved at version 1, as just its time, has no fingerprint.
+pub data Upload { at: Moment, fingerprint: Fingerprint? }
+
+pub Upload is store.Row {
+  version = 2
+  fn upgrade(take at: Moment) -> Upload { Upload { at, fingerprint: none } }
+}
+
 pub type State {
   pub people: store.Table<Text, Person> = store.Table(),  // by account id
   pub tests: store.Table<Text, Test, store.InMemory, TestIndexes> = store.Table(),  // by name
   pub revisions: store.Table<Text, Size> = store.Table(),  // the number of each, by name
-  pub builds: store.Table<Text, Moment, store.OnDisk> = store.Table(),  // when each was uploaded
+  pub builds: store.Table<Text, Upload, store.OnDisk> = store.Table(),  // by name
   pub runs: store.Table<(Text, Int), Run, store.OnDisk> = store.Table(),  // by test and serial
   pub history: store.Table<(Text, Int), Event, store.OnDisk> = store.Table(),  // likewise
   // For each test, the number of the newest revision at which it has failed.

@@ -41,11 +41,13 @@ fn run(outcome: Outcome) -> Run {
   Run { build: "b", revision, setup: "linux", machine: "m1", outcome, uploaded_at: Moment.epoch() }
 }
 
+const upload = Upload { at: Moment.epoch(), fingerprint: [0; 32] }
+
 // The staff, and a build of r1 in which "pay" passed and failed.
 fn with_runs() -> State {
   var state = staffed()
   for number in 0..3 { state.revisions.put("r{number}", number) }
-  state.builds.put("b", Moment.epoch())
+  state.builds.put("b", upload)
   for outcome in Outcome.all { state.runs.put(("pay", state.take_serial()), run(outcome)) }
   state
 }
@@ -54,7 +56,7 @@ fn new_run(outcome: Outcome) -> Run { Run { ..run(outcome), build: "new" } }
 
 // Stores a run and its build, and does nothing else that an upload should.
 fn State.add_run(edit self, name: Str, added: Run) {
-  if not @builds.has(added.build) { @builds.put(added.build, Moment.epoch()) }
+  if not @builds.has(added.build) { @builds.put(added.build, upload) }
   @runs.put((name, @take_serial()), added)
 }
 
@@ -64,7 +66,7 @@ test "results come from the farm, and are final" {
     ("only the build farm supplies results", "results are never changed or removed")
   expect broken_rule(before, "key:1", state => state.add_run("pay", pass)) is none
   expect broken_rule(before, "ann", state => state.runs.put(("pay", 3), pass)) == not_farm
-  expect broken_rule(before, "ann", state => state.builds.put("new", Moment.epoch())) == not_farm
+  expect broken_rule(before, "ann", state => state.builds.put("new", upload)) == not_farm
   expect broken_rule(before, "ann", state => state.revisions.put("r3", 3)) == not_farm
   expect broken_rule(before, "key:1", state => state.runs.put(("pay", 2), run(:passed)))
     == not_final
@@ -82,6 +84,12 @@ test "a run can't be added to an old build, to none, or beside another build's" 
   expect broken_rule(before, "key:1", state => {
     for build in ["new", "newer"] { state.add_run("pay", Run { ..pass, build }) }
   }) == stray
+}
+
+test "a new build can't pass for one from before fingerprints" {
+  unmarked = Upload { ..upload, fingerprint: none }
+  expect broken_rule(with_runs(), "key:1", state => state.builds.put("new", unmarked))
+    == "a new build has a fingerprint"
 }
 
 test "a run or a revision can't be made to look older or newer than it is" {
@@ -105,7 +113,7 @@ test "a run or a revision can't be made to look older or newer than it is" {
 
   for serial in [0, 3] {
     expect broken_rule(before, "key:1", state => {
-      state.builds.put("new", Moment.epoch())
+      state.builds.put("new", upload)
       state.runs.put(("pay", serial), pass)
     }) == misplaced
   }
