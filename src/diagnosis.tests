@@ -1,8 +1,8 @@
 import ./runs { Outcome, Revision }
 
-fn new_run(revision: Size, setup: Str, machine: Str, outcome: Outcome) -> Run {
+fn new_run(build: Int, revision: Size, setup: Str, machine: Str, outcome: Outcome) -> Run {
   Run {
-    build: "b",
+    build: "{machine} {build}",
     revision: Revision { name: "r{revision}", number: revision },
     setup,
     machine,
@@ -28,11 +28,13 @@ fn describe(diagnosis: Diagnosis) -> Text {
 // Each build is a revision's number, a setup, a machine, and a P or an F for each attempt.
 fn verdict(builds: [Str]) -> Text {
   var history = List<Run>()
-  for build in builds {
-    [revision, setup, machine, outcomes] = build.words().list() else panic("four words")
+  for build, line in builds {
+    [revision, setup, machine, outcomes] = line.words().list() else panic("four words")
     number = revision.to_int() else panic("a number")
     for letter in outcomes.bytes {
-      history.push(new_run(number, setup, machine, if letter == 'P' { :passed } else { :failed }))
+      history.push(
+        new_run(build, number, setup, machine, if letter == 'P' { :passed } else { :failed })
+      )
     }
   }
 
@@ -103,18 +105,47 @@ test "a breakage that only a bad machine has seen isn't taken for flakiness" {
   expect verdict(failing + ["3 linux b P"]) == "flaky linux 1/19"
 }
 
+test "three machines that each failed one build aren't bad" {
+  two: List<Str> = ["1 linux m1 FFF", "1 linux m2 P", "2 linux m3 FFF", "2 linux m4 P"]
+  expect verdict(two) == "bad m1 m3"
+
+  three = two + ["3 linux m5 FFF", "3 linux m6 P"]
+  expect verdict(three) == "flaky linux 9/12"
+  expect verdict(three + ["3 mac m1 P"]) == "flaky linux 9/12"
+
+  // One that failed two builds stays bad beside them.
+  expect verdict(three + ["1 linux m7 FFF", "2 linux m7 FFF"]) == "flaky linux 9/12"
+
+  // A machine that wasn't bad doesn't make up the three.
+  expect verdict(two + ["2 linux m5 F"]) == "bad m1 m3 m5"
+
+  // Nor does one that failed another build, even on another setup or where the test never passed.
+  for another in ["1 linux m1 F", "1 mac m1 F", "0 linux m1 F"] {
+    expect verdict(three + ["3 mac m6 P", another]) == "bad m1 m3 m5"
+  }
+}
+
+test "three machines that each failed two builds are bad" {
+  first: List<Str> = ["1 linux m1 FFF", "1 linux m2 FFF", "1 linux m3 FFF", "1 linux m4 P"]
+  second: List<Str> = ["2 linux m1 FFF", "2 linux m2 FFF", "2 linux m3 FFF", "2 linux m4 P"]
+  expect verdict(first + second) == "bad m1 m2 m3"
+}
+
 type Few = Int where 0 <= it <= 2
 data Spell { revision: Few, setup: Few, more_failures: Few, passes: Few }
 
 // This goes by what's wrong with the farm, and not by the rule that the code and the model share.
 test "a sound test isn't flaky, wherever one machine's failures fall" (spells: List<Spell>) {
   var history = List<Run>()
-  for spell in spells {
+  for at, spell in spells {
     (revision, setup, failures) = (spell.revision, "s{spell.setup}", 1 + spell.more_failures)
-    history += List.filled(failures, new_run(revision, setup, "a", :failed))
-    history += List.filled(spell.passes, new_run(revision, setup, "a", :passed))
+    history += List.filled(failures, new_run(at, revision, setup, "a", :failed))
+    history += List.filled(spell.passes, new_run(at, revision, setup, "a", :passed))
     for machine in ["b", "c", "d"] {
-      history += List.filled(failures + spell.passes, new_run(revision, setup, machine, :passed))
+      history += List.filled(
+        failures + spell.passes,
+        new_run(at, revision, setup, machine, :passed),
+      )
     }
 
     if history.count(run => run.outcome is :failed) >= 3 {
@@ -198,13 +229,14 @@ fn model(history: [Run]) -> Text {
 }
 
 test "diagnose agrees with a slow model" (batches: List<Batch>) {
-  history = batches.flat_map(batch => {
+  var history = List<Run>()
+  for at, batch in batches {
     setup = if batch.is_mac { "mac" } else { "linux" }
-    List.filled(
+    history += List.filled(
       batch.repeats + 1,
-      new_run(batch.revision, setup, "m{batch.machine}", batch.outcome),
+      new_run(at, batch.revision, setup, "m{batch.machine}", batch.outcome),
     )
-  })
+  }
 
   expect describe(diagnose(history)) == model(history)
 }

@@ -64,6 +64,23 @@ test "a request without evidence is refused, with the reason" with scenarios {
   })
 }
 
+test "a flaky test can be quarantined when each build gets a new machine" with scenarios {
+  with_server(() => {
+    team = new_team()
+    team.register("pay")
+    for n in 1..=3 {
+      expect ask(team.bo, "pay").status() == 409
+      team.run("pay", "r{n}", "FFF", machine: "m{2 * n - 1}")
+      team.run("pay", "r{n}", "P", machine: "m{2 * n}")
+    }
+
+    asked = ask(team.bo, "pay")
+    expect asked.status() == 201
+    expect asked.json_at("request.evidence.rates") == `[{"setup":"linux","failures":9,"runs":12}]`
+    expect approve(team.ann, "pay").text_at("status") == "quarantined"
+  })
+}
+
 test "a test that breaks while its request waits can't be approved" with scenarios {
   with_server(() => {
     team = new_team()
