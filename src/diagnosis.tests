@@ -154,6 +154,31 @@ test "a sound test isn't flaky, wherever one machine's failures fall" (spells: L
   }
 }
 
+data Job { revision: Few, setup: Few, flakes: Bool }
+type Tries = Int where 1 <= it <= 6
+
+// This goes by the cause too. Here the machines are sound, and a job that fails is run again.
+test "a test that has flaked in three jobs is flaky, though no machine is used twice" (
+  jobs: List<Job>,
+  tries: Tries,
+) {
+  var history = List<Run>()
+  for at, job in jobs {
+    (revision, setup) = (job.revision, "s{job.setup}")
+    if job.flakes {
+      history += List.filled(tries, new_run(at, revision, setup, "first{at}", :failed))
+    }
+
+    history.push(new_run(at, revision, setup, "last{at}", :passed))
+    flakes = jobs[..at + 1].count(it => it.flakes)
+    if flakes >= 3 {
+      found = diagnose(history)
+      expect describe(found).starts_with("flaky")
+      expect found is :flaky(evidence) and evidence.rates.sum(it => it.failures) == flakes * tries
+    }
+  }
+}
+
 data Batch { revision: Few, is_mac: Bool, machine: Few, outcome: Outcome, repeats: Few }
 
 fn has_pass_like(history: [Run], run: Run) -> Bool {
@@ -168,7 +193,7 @@ fn split_peers(history: [Run], setup: Str, machine: Str) -> (List<Run>, List<Run
   (peers.filter(it => it.machine == machine), peers.filter(it => it.machine != machine))
 }
 
-fn is_machines_fault(history: [Run], run: Run) -> Bool {
+fn is_on_outlier(history: [Run], run: Run) -> Bool {
   if run.outcome is :passed { return false }
 
   var all_mine = 0, all_theirs = 0
@@ -191,6 +216,19 @@ fn is_machines_fault(history: [Run], run: Run) -> Bool {
   all_mine >= 3 * (all_theirs + 1)
 }
 
+fn failed_one_build(history: [Run], failure: Run) -> Bool {
+  history.all(
+    it => it.outcome is :passed or it.machine != failure.machine or it.build == failure.build
+  )
+}
+
+fn faults_of_machines(history: [Run]) -> List<Run> {
+  blamed = history.filter(run => is_on_outlier(history, run))
+  lone = blamed.filter(run => failed_one_build(history, run))
+  if Set.of(lone.map(run => run.machine)).size < 3 { return blamed }
+  blamed.filter(run => not lone.has(run))
+}
+
 fn is_unfixed(history: [Run], run: Run) -> Bool {
   not history.any(it => {
     it.outcome is :passed and it.setup == run.setup and it.revision.number >= run.revision.number
@@ -201,7 +239,8 @@ fn is_unfixed(history: [Run], run: Run) -> Bool {
 fn model(history: [Run]) -> Text {
   if history.is_empty() { return "no results" }
 
-  rest = history.filter(run => not is_machines_fault(history, run))
+  faults = faults_of_machines(history)
+  rest = history.filter(run => not faults.has(run))
   unfixed = rest.filter(run => is_unfixed(rest, run))
   if unfixed.map(run => run.revision.number).min() is some(first) {
     return if unfixed.size == 1 { "rerun r{first}" } else { "broken r{first}" }
@@ -223,8 +262,7 @@ fn model(history: [Run]) -> Text {
     return text
   }
 
-  blamed =
-    Set.of((history.filter(run => is_machines_fault(history, run)) + odd).map(run => run.machine))
+  blamed = Set.of((faults + odd).map(run => run.machine))
   if blamed.is_empty() { "passing" } else { "bad {blamed.keys().sorted().join(" ")}" }
 }
 
@@ -239,4 +277,25 @@ test "diagnose agrees with a slow model" (batches: List<Batch>) {
   }
 
   expect describe(diagnose(history)) == model(history)
+}
+
+type Machine = Int where 0 <= it <= 7
+data FailedBuild { revision: Few, is_mac: Bool, machine: Machine, failures: Tries }
+
+// The histories above seldom have three bad machines.
+test "diagnose agrees with the model when many machines fail" (builds: List<FailedBuild>) {
+  // It never passes at r0, so failures there aren't compared, but their builds still count.
+  var history = List<Run>()
+  for revision in 1..=2 {
+    for setup in ["linux", "mac"] {
+      history.push(new_run(history.size, revision, setup, "good", :passed))
+    }
+  }
+
+  for at, build in builds {
+    setup = if build.is_mac { "mac" } else { "linux" }
+    failure = new_run(at, build.revision, setup, "m{build.machine}", :failed)
+    history += List.filled(build.failures, failure)
+    expect describe(diagnose(history)) == model(history)
+  }
 }
