@@ -10,8 +10,7 @@
   README.md tells the farm how to avoid that. The alternative is for uploads to give the order.
 - **How much does it take to blame a machine?** README.md has the rule, which ignores the order of
   runs. A machine that passes once and then fails 200 times at that revision leaves the test `flaky`
-  until others have passed four times. And any number of machines can be bad at once, so a test
-  whose retries all fail together is never `flaky` if each build gets a new machine and three tries.
+  until others have passed four times.
 - **Should a breakage outlast a verdict's 30 days and 10,000 runs?** It doesn't, so a test that's
   broken on a setup that's seldom run can become `flaky`. The alternative is a limit for each setup.
 - **Can a test be quarantined when only a bad machine has run its newest revision, and failed?** No,

@@ -52,7 +52,7 @@ pub fn diagnose(runs: [Run]) -> Diagnosis {
 
   if runs.is_empty() { return :no_results }
 
-  bad = bad_machines(where_able_to_pass(runs))
+  bad = bad_machines(runs)
   trusted = without_failures_on(bad, runs)
 
   // This comes first, or a history of flakiness would be an excuse to silence a real breakage.
@@ -266,19 +266,41 @@ fn Comparison.has_enough_failures(self) -> Bool {
 // Returns pairs of a setup and a machine. Rates are only compared within a setup, so that the
 // farm's only Mac isn't blamed for a test that's flaky on any Mac. But a machine's failures add up
 // over the setups where it's suspect.
-fn bad_machines(sample: [Run]) -> Set<(Text, Text)> {
-  var bad = Set<(Text, Text)>()
+fn outliers(sample: [Run]) -> Set<(Text, Text)> {
+  var found = Set<(Text, Text)>()
   for _, suspect in compare_machines(sample)
       .filter(it => it.is_suspect())
       .group_by(it => it.machine) {
     has_enough_in_all =
       suspect.sum(it => it.own.failures) >= far_more_than(suspect.sum(it => it.others.failures))
     for one in suspect {
-      if has_enough_in_all or one.has_enough_failures() { bad.add((one.setup, one.machine)) }
+      if has_enough_in_all or one.has_enough_failures() { found.add((one.setup, one.machine)) }
     }
   }
 
+  found
+}
+
+// A build's tries may all fail together by chance. If this many outliers have each failed just one
+// build, that's likelier than that they're all bad.
+const min_one_offs = 3
+
+// Returns the outliers that get the blame, as pairs of a setup and a machine.
+fn bad_machines(runs: [Run]) -> Set<(Text, Text)> {
+  var bad = outliers(where_able_to_pass(runs))
+  one_offs = with_one_failed_build(Set.of(bad.map(((_, machine)) => machine)), runs)
+  if one_offs.size >= min_one_offs { bad.retain(((_, machine)) => not one_offs.has(machine)) }
   bad
+}
+
+fn with_one_failed_build(machines: Set<Text>, runs: [Run]) -> Set<Text> {
+  failures = runs.filter(run => run.outcome is :failed and machines.has(run.machine))
+  var found = Set<Text>()
+  for machine, own in failures.group_by(run => run.machine) {
+    if own.all(run => run.build == own[0].build) { found.add(machine) }
+  }
+
+  found
 }
 
 // Returns whether only this machine failed, and it never passed under the same conditions. Nothing
