@@ -1,5 +1,7 @@
-import server/scenarios
-import ./helpers { new_team, sign_up, with_server }
+import json
+import tasks
+import server/scenarios { Reply, TestClient }
+import ./helpers { approve, hire, new_team, sign_up, with_server }
 
 test "only a quality lead keeps the catalog" with scenarios {
   with_server(() => {
@@ -36,5 +38,65 @@ test "tests are listed in pages, and a name may have a slash" with scenarios {
     first = team.ann.get("/tests?limit=1")
     expect first.text_at("tests.0.name") == "cart/total"
     expect team.ann.get("/tests?from={first.text_at("next")}").text_at("tests.0.name") == "pay"
+  })
+}
+
+fn give(lead: TestClient, test: Str, owner: Str, features: List<Text> = []) -> Reply {
+  lead.put("/tests/{test}", json.object().put("owner", owner).put("features", features).finish())
+}
+
+test "a lead can't take a test, but can be given one, keep it and give it away" with scenarios {
+  with_server(() => {
+    team = new_team()
+    (lee, liz) = (hire(team.admin, "lee", "quality_lead"), hire(team.admin, "liz", "quality_lead"))
+    team.register("pay")
+    refused = give(lee, "pay", "lee")
+    expect refused.status() == 403 and refused.text_at("error") == "needs_another_lead"
+    expect team.bo.get("/tests/pay").text_at("owner") == "ann"
+    expect team.bo.get("/tests/pay/history").int_at("events.size") == 1
+
+    for (lead, test, owner, feature) in [
+      (liz, "pay", "lee", "cart"),
+      (lee, "pay", "lee", "checkout"),
+      (lee, "pay", "bo", "checkout"),
+      (lee, "find", "lee", "search"),
+    ] {
+      edited = give(lead, test, owner, [feature])
+      expect edited.status() == 200 and edited.text_at("owner") == owner
+      expect edited.text_at("features.0") == feature
+    }
+  })
+}
+
+test "a lead can't take a test in any status, or from an owner with no role" with scenarios {
+  is_dismissed = each(false, true)
+  with_server(() => {
+    team = new_team()
+    team.register("active")
+    for test in ["requested", "quarantined"] { team.add_request(test) }
+    expect approve(team.ann, "quarantined").status() == 200
+    for test in ["on_probation", "recommended"] { team.add_probation(test) }
+    team.run("recommended", "r2", "P".repeat(10))
+    if is_dismissed { team.dismiss("ann") }
+
+    for test in ["active", "requested", "quarantined", "on_probation", "recommended"] {
+      before = team.bo.get("/tests/{test}")
+      expect before.text_at("status") == test
+      expect give(team.lead, test, "lead", ["cart"]).text_at("error") == "needs_another_lead"
+      expect team.bo.get("/tests/{test}").body == before.body
+    }
+  })
+}
+
+test "a lead's edit can't take back a test that's given away at the same time" with scenarios {
+  with_server(() => {
+    team = new_team()
+    liz = hire(team.admin, "liz", "quality_lead")
+    team.register("pay", owner: "lead")
+    _ = simulate(only: [], () => {
+      tasks.all(() => give(team.lead, "pay", "lead", ["cart"]), () => give(liz, "pay", "ann"))
+    })
+
+    expect team.bo.get("/tests/pay").text_at("owner") == "ann"
   })
 }
