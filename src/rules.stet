@@ -31,6 +31,14 @@ pub State is saved_state.Stored {
     kept_catalog_by_lead = tx.keeps_rule("only a quality lead edits the catalog", catalog_by_lead)
     proved require kept_catalog_by_lead
 
+    none_taken = tests.all_changes(before.tests, (_, was, now) => {
+      test = was else return true
+      test.owner_id == tx.user_id or now?.owner_id != tx.user_id
+    })
+
+    kept_none_taken = tx.keeps_rule("nobody takes another's test for themselves", none_taken)
+    proved require kept_none_taken
+
     // The library gives a key this kind of id, and the farm's are the only keys.
     is_farm = tx.user_id.starts_with("key:")
     results_by_farm = runs.all_changes(before.runs, (_, _, _) => is_farm)

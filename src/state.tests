@@ -36,6 +36,20 @@ test "only a quality lead edits the catalog" {
     == "only a quality lead edits the catalog"
 }
 
+test "nobody takes another's test for themselves" {
+  (from, to) = (each("ann", "lead"), each("bo", "lead"))
+  var before = staffed()
+  before.tests.put("pay", Test { owner_id: from, features: [] })
+  moved = Test { owner_id: to, features: ["cart"] }
+  expect broken_rule(before, "lead", state => state.tests.put("new", moved)) is none
+  broken = broken_rule(before, "lead", state => state.tests.put("pay", moved))
+  if from == "ann" and to == "lead" {
+    expect broken == "nobody takes another's test for themselves"
+  } else {
+    expect broken is none
+  }
+}
+
 fn run(outcome: Outcome) -> Run {
   revision = Revision { name: "r1", number: 1 }
   Run { build: "b", revision, setup: "linux", machine: "m1", outcome, uploaded_at: Moment.epoch() }
