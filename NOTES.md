@@ -1,9 +1,6 @@
 # Notes
 
 ## Open questions
-- **May a quality lead quarantine a test alone?** Outside a freeze, they can. Leads are trusted with
-  the catalog, so one can take over a flaky test, empty its features, approve, and put both back. The
-  test's history shows it. The alternative is a second person's consent to such edits.
 - **Which revision is newer?** The service can't see version control, so it takes revisions to be one
   line of history, in the order that they're first uploaded. If an older one arrives late, as in a
   bisect, its passes can get a broken test quarantined, or complete a probation without the fix.
@@ -40,8 +37,11 @@
    quarantine.
 8. If the farm is told `already_uploaded`, exactly what it sent is stored, once. That leaves out a
    build saved by a release without this rule, whose name gets `already_uploaded` whatever is sent.
+9. Nobody takes my test for themselves, whatever its status, and even if I've lost my role.
 
 ## Other rules
+- Apart from rule 9, leads are trusted with the catalog. One can empty a test's features, even their
+  own test's, or give it to someone else who'll approve. The test's history shows it.
 - An approval counts only while its giver has their role, and for an owner, the test. It counts again
   if they get that back. `approved_by` shows it either way, so go by `waiting_for`.
 - A lead's approval covers just the features that were at risk when they gave it.

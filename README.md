@@ -60,7 +60,7 @@ in the query, as in `/tests/-/diagnosis?name=./spec/pay_spec.rb`.
 | `POST`, `GET /farm-keys`, `DELETE /farm-keys/:id` | admin | A new key takes a `label`, and ten minutes after logging in, the `password` |
 | `POST /builds` | farm | Up to 5,000 results. List each retry, and leave out skipped tests. A repeated `name` gets 409, as below |
 | `GET /quarantine` | farm, any role | The names of the tests that don't block builds |
-| `PUT /tests/:name` | lead | Sets its `owner` and `features` |
+| `PUT /tests/:name` | lead | Sets its `owner` and `features`. Naming yourself the owner of someone else's test gets 403 `needs_another_lead` |
 | `GET /tests`, `/tests/:name` | any role | Its status, whom it's `waiting_for`, and its probation. Filter as in `?status=recommended` |
 | `GET /tests/:name/diagnosis`, `/runs`, `/history` | any role | The verdict, the results, and who did what |
 | `POST /tests/:name/request` | any role | Takes a `reason`. The verdict has to be `flaky` |
@@ -123,6 +123,7 @@ Proved, for every route, given that sign-in and the store work:
   can edit it first (NOTES.md).
 - In a freeze, only a release manager starts a quarantine. Only they start or end a freeze, and only
   a quality lead changes a test's owner or features.
+- Nobody makes themselves the owner of a test that someone else owns.
 - A quarantine keeps the rates that it started with. A probation's fix is an uploaded revision, and
   its counts start at 0. Each then grows by exactly the passes that are stored for that test on that
   setup, at the fix or a newer revision.

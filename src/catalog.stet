@@ -53,6 +53,11 @@ fn register(caller: SignedIn<Text>, request: Request, name: NamedTest, entry: En
     if state.role_of(owner.id) is none { fail unknown_owner() }
 
     test = match state.tests.get(test_name) {
+      some(known) if owner.id == tx.user_id and known.owner_id != tx.user_id =>
+        fail error.forbidden(
+          "Another quality lead has to give you this test.",
+          code: "needs_another_lead",
+        )
       some(known) => Test { ..known, owner_id: owner.id, features: entry.features }
       none => Test { owner_id: owner.id, features: entry.features }
     }

@@ -55,9 +55,10 @@ test "a lead who owns the test needs another lead" with scenarios {
     team = new_team()
     team.add_request("pay", ["checkout"])
     expect approve(team.lead, "pay").status() == 200
-    team.register("pay", ["checkout"], owner: "lead")
+    cy = hire(team.admin, "cy", "quality_lead")
+    expect cy.put("/tests/pay", `{"owner":"lead","features":["checkout"]}`).status() == 200
     expect approve(team.lead, "pay").json_at("request.waiting_for") == `["quality_lead"]`
-    expect approve(hire(team.admin, "cy", "quality_lead"), "pay").text_at("status") == "quarantined"
+    expect approve(cy, "pay").text_at("status") == "quarantined"
   })
 }
 
