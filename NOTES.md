@@ -1,30 +1,5 @@
 # Notes
 
-## Open questions
-- **Which revision is newer?** The service can't see version control, so it takes revisions to be one
-  line of history, in the order that they're first uploaded. If an older one arrives late, as in a
-  bisect, its passes can get a broken test quarantined, or complete a probation without the fix.
-  README.md tells the farm how to avoid that. The alternative is for uploads to give the order.
-- **How much does it take to blame a machine?** README.md has the rule, which ignores the order of
-  runs. A machine that passes once and then fails 200 times at that revision leaves the test `flaky`
-  until others have passed four times.
-- **Should a breakage outlast a verdict's 30 days and 10,000 runs?** It doesn't, so a test that's
-  broken on a setup that's seldom run can become `flaky`. The alternative is a limit for each setup.
-- **Can a test be quarantined when only a bad machine has run its newest revision, and failed?** No,
-  since a change may have broken it too. It has to pass there or at a newer revision first.
-- **In a freeze, does the release manager replace the other approvers, or join them?** They join
-  them. The owner, and a quality lead if one is needed, approve first. The manager has the last word.
-- **May one person approve as both owner and quality lead?** No. "Join" is read as a second person.
-- **Does a failure on probation restart the count, or end the probation?** It ends it, and another
-  fix has to be reported. Otherwise a test that's still flaky would get out on a lucky streak.
-  That goes for a bad machine's failure too, so one can keep a fixed test out until it's mended.
-- **What if a test or its setup is retired during quarantine?** It stays in quarantine, since the
-  spec gives no way back but probation.
-- **How long are results kept?** For good, on disk. Nothing removes them yet. The name of each
-  revision, and of each test that has ever failed, also stays in memory.
-- **Who looks after accounts?** Anyone who can reach the service can join, with no role. No route
-  changes a password, or removes an account or an admin. An admin can give themselves any role.
-
 ## Rules that must always hold
 1. My test is never called flaky, or quarantined, unless it both passed and failed on the same
    revision and setup. A test broken by a change, or by one bad machine, goes on blocking builds.
@@ -44,6 +19,8 @@
   own test's, or give it to someone else who'll approve. The test's history shows it.
 - An approval counts only while its giver has their role, and for an owner, the test. It counts again
   if they get that back. `approved_by` shows it either way, so go by `waiting_for`.
+- The lead who joins an approval is a second person, so a lead who owns the test needs another.
+- In a freeze, the release manager joins the other approvers, and approves last.
 - A lead's approval covers just the features that were at risk when they gave it.
 - A lead's or a manager's approval is refused while it isn't needed.
 - If a request stops needing its last approver, as when a freeze ends, the owner approves it again.
@@ -54,11 +31,18 @@
 - A fix has to be a revision that the farm has uploaded, and newer than every one where the test failed.
 - Only passes uploaded after the fix is reported count. Reporting another fix starts again from 0.
 - A failure ends probation on any setup and any machine, even a bad one, and even once it's recommended.
+  Another fix then has to be reported, so a bad machine can keep a fixed test out until it's mended.
+- Probation is the only way back, so a test stays in quarantine if it's retired, or if a setup that it
+  has to pass on is. That includes an added setup.
 - Probation's length comes from the evidence at the last approval.
 - Passes on an added setup count from the fix's report, even if they came before the setup was added.
 - A later quarantine starts with no added setups. Failures saved by a release without rule 7 add none.
 - Adding a setup puts nothing in the history, which has `recommended` each time probation is completed.
 , runs of revisions older than the fix are no longer evidence.
+- Results are kept for good, on disk. The name of each revision, and of each test that has ever failed,
+  also stays in memory.
+- Anyone who can reach the service can join, with no role. No route changes a password, or removes an
+  account or an admin. An admin can give themselves any role.
 - A test's name may have 1,000 bytes, other names 200 and a reason 4,000. A test may have 100 features.
 - An upload is saved whole or not at all. One that would rewrite over 64 MiB gets 413, and should be
   sent as smaller builds.

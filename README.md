@@ -7,8 +7,9 @@ letting them fail a build, since their passes are their only way back.
     active -> requested -> quarantined -> on_probation -> recommended -> active
 
 Revisions are ordered by when they're first uploaded. So the farm should upload only the shared
-branch, and send a build with no results for each revision as it lands there. Each upload needs its
-own name, including every setup, shard and rerun of a job.
+branch, and send a build with no results for each revision as it lands there. If an older one
+arrives late, as in a bisect, its passes can get a broken test quarantined, or complete a probation
+without the fix. Each upload needs its own name, including every setup, shard and rerun of a job.
 
 ## Running it
 
@@ -97,6 +98,10 @@ Then the first of these applies:
 | `flaky` | It passed and failed on the same revision and setup. Either one machine did both, or such failures came from two machines. But while a bad machine has failed at a revision newer than any that passed on its setup, it's `needs_rerun` |
 | `bad_machine` | A machine was set aside, or only one machine failed where others passed |
 | `passing` | Otherwise |
+
+Blame ignores the order of runs, so a machine that passes once and then fails 200 times at that
+revision leaves the test `flaky` until others have passed four times. A breakage doesn't outlast the
+30 days and 10,000 runs, so a test that's broken on a setup that's seldom run can become `flaky`.
 
 ## Probation
 
