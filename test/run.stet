@@ -49,14 +49,25 @@ fn longest_name(number: Int) -> Text { "{number}".pad_end(1_000, 'x') }
 
 data Result is json.Json { test: Text, outcome: Text }
 
-fn upload_largest(farm: web.Client, name: Str, revision: Str, result_at: fn(Int) -> Result) {
-  build = json.object()
+fn largest_build(name: Str, revision: Str, result_at: fn(Int) -> Result) -> Text {
+  json.object()
     .put("name", longest_label(name))
     .put("revision", longest_label(revision))
     .put("setup", longest_label("linux"))
     .put("machine", longest_label("m1"))
     .put("results", List.filled_by(5_000, i => result_at(i)))
-  _ = send(farm, "POST", "/builds", build.finish())
+    .finish()
+}
+
+fn upload_largest(farm: web.Client, name: Str, revision: Str, result_at: fn(Int) -> Result) {
+  _ = send(farm, "POST", "/builds", largest_build(name, revision, result_at))
+}
+
+// Returns the code that an upload is refused with.
+fn refusal_of(farm: web.Client, build: Str) -> Text {
+  request = web.Request { method: "POST", body: :bytes("application/json", build.bytes) }
+  :response(reply) = farm.send("/builds", request) else panic("an upload got no reply")
+  json.parse(reply.body).at("error").text()
 }
 
 fn main() {
@@ -87,6 +98,16 @@ fn main() {
   server = start()
   listed = json.parse(farm.get("/quarantine").body)
   if listed.at("tests").item(0).text() != name { panic("the quarantine is lost") }
+
+  // The second of these differs from the saved build in just its last result.
+  for (last, code) in [("failed", "already_uploaded"), ("passed", "name_in_use")] {
+    repeat = largest_build("wide", "r0", i => Result {
+      test: longest_name(i),
+      outcome: if i == 4_999 { last } else { "failed" },
+    })
+
+    if refusal_of(farm, repeat) != code { panic("a used name got the wrong answer") }
+  }
 
   // One failure in 2,000 takes exactly two more full builds.
   upload_largest(farm, "fixed", "r2", _ => Result { test: name, outcome: "passed" })
