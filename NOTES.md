@@ -38,7 +38,7 @@
 - Passes on an added setup count from the fix's report, even if they came before the setup was added.
 - A later quarantine starts with no added setups. Failures saved by a release without rule 7 add none.
 - Adding a setup puts nothing in the history, which has `recommended` each time probation is completed.
-, runs of revisions older than the fix are no longer evidence.
+- After reinstatement, runs of revisions older than the fix are no longer evidence.
 - Results are kept for good, on disk. The name of each revision, and of each test that has ever failed,
   also stays in memory.
 - Anyone who can reach the service can join, with no role. No route changes a password, or removes an

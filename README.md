@@ -85,8 +85,8 @@ set aside first. Machines are compared within a setup, on the revisions where th
 One is suspect there if it never passed, or if it fails at three times the others' rate. A suspect is
 bad if it has three times their failures, there or over all the setups where it's suspect, or if it
 failed three times there and never passed. The others are always given one more failure than they
-had. But if three or more such machines have each failed in just one build, among all of the verdict's
-runs, then those aren't bad, and their failures count. Any others stay bad. So three machines that go
+had. But if three or more bad machines have each failed in just one build, among all of the verdict's
+runs, then those are cleared, and their failures count. Any others stay bad. So three machines that go
 bad together look like flakiness until one fails another build.
 
 Then the first of these applies:
