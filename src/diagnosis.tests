@@ -282,8 +282,11 @@ test "diagnose agrees with a slow model" (batches: List<Batch>) {
 type Machine = Int where 0 <= it <= 7
 data FailedBuild { revision: Few, is_mac: Bool, machine: Machine, failures: Tries }
 
+// The model is slow, and after this many builds few machines have failed just one.
+type FailedBuilds = List<FailedBuild> where it.size <= 16
+
 // The histories above seldom have three bad machines.
-test "diagnose agrees with the model when many machines fail" (builds: List<FailedBuild>) {
+test "diagnose agrees with the model when many machines fail" (builds: FailedBuilds) {
   // It never passes at r0, so failures there aren't compared, but their builds still count.
   var history = List<Run>()
   for revision in 1..=2 {
