@@ -1,18 +1,26 @@
 # Notes
 
 ## Rules that must always hold
+Here and below, the rules about evidence, probation and fixes mean the runs of shared builds alone.
+
 1. My test is never called flaky, or quarantined, unless it both passed and failed on the same
    revision and setup. A test broken by a change, or by one bad machine, goes on blocking builds.
 2. Nobody quarantines my test without my approval.
 3. Quarantine never takes a feature's last check unless a quality lead has agreed to that.
 4. During a release freeze, only the release manager can put a test in quarantine.
 5. A test returns only after a fix and an unbroken run of passes, which is longer for rarer failures.
-6. Only the build farm supplies results. None is changed, lost or counted twice.
+6. Only the build farm supplies results. None, shared or branch, is changed, lost or counted twice.
 7. My test never returns until it has passed, since its fix, on every setup where it failed in
    quarantine.
 8. If the farm is told `already_uploaded`, exactly what it sent is stored, once. That leaves out a
-   build saved by a release without this rule, whose name gets `already_uploaded` whatever is sent.
+   build saved by a release without this rule, whose name gets `already_uploaded` for any shared
+   build. It had no base, so a branch build gets `name_in_use`.
 9. Nobody takes my test for themselves, whatever its status, and even if I've lost my role.
+10. Nothing uploaded for a branch changes my test's verdict, status or probation, or which fixes can
+    be reported.
+11. A build gets `pass` exactly when every test that failed it was excused at its upload, and its
+    ruling never changes.
+12. A build saved by a release without branch builds still gets `already_uploaded` when it's sent again.
 
 ## Other rules
 - Apart from rule 9, leads are trusted with the catalog. One can empty a test's features, even their
@@ -39,6 +47,13 @@
 - A later quarantine starts with no added setups. Failures saved by a release without rule 7 add none.
 - Adding a setup puts nothing in the history, which has `recommended` each time probation is completed.
 - After reinstatement, runs of revisions older than the fix are no longer evidence.
+- A `base` of null makes a shared build, and a blank one gets 400. A build with a base is a branch
+  build even if its revision is a shared one, or the base itself.
+- A test that isn't in the catalog isn't in quarantine, so its failure blocks.
+- A report orders names by their bytes, so `Z` comes before `a`. Each page has its causes as they are
+  when that page is asked for.
+- A bad machine's failures count toward a baseline, so a branch gets `already_failing` if only a bad
+  machine ran the test there.
 - Results are kept for good, on disk. The name of each revision, and of each test that has ever failed,
   also stays in memory.
 - Anyone who can reach the service can join, with no role. No route changes a password, or removes an
