@@ -16,6 +16,8 @@ fn set_up_team(name: Str) -> Customer {
   team.run(refixed, "r3", "")
   expect report_fix(team.ann, refixed, "r3").status() == 200
 
+  expect team.upload("{name}-branch", "c1 on r1 linux m1", ["{name}-new F"]).status() == 201
+
   // Each of these goes round once, and is left ready for its last step to be sent again.
   (waiting, fixed) = ("{name}-waiting", "{name}-fixed")
   team.add_request(waiting, [name])

@@ -7,7 +7,7 @@ import server/verbs { Verbs }
 import ./access
 import ./diagnosis { diagnose }
 import ./names { Label, TestName }
-import ./runs { Outcome, Revision, Run }
+import ./runs { BranchRun, Outcome, Revision, Run }
 import ./state { counts_on, database, Fingerprint, State, Upload }
 import ./supervision
 import ./test_paths { NamedTest }
@@ -27,10 +27,19 @@ data Result { test: TestName, outcome: Outcome }
 type Results = List<Result> where it.size <= 5_000, "can list at most 5,000 results"
 
 // A test that was retried is listed once for each attempt, in order.
-data Build is Json { name: Label, revision: Label, setup: Label, machine: Label, results: Results }
+data Build is Json {
+  name: Label,
+  revision: Label,
+  base: Label? = none,  // for a branch build, the shared revision that its change was made on
+  setup: Label,
+  machine: Label,
+  results: Results,
+}
+
 data Receipt is Json { recorded: Int }
 
 // Fingerprints are saved, so if this JSON changed, a retry of an older build would look different.
+// A shared build's JSON has no `base`, not even a null.
 fn Build.fingerprint(self) -> Fingerprint { sha256.sha256(json.encode(self)) }
 
 fn upload(farm: SignedIn<Text>, request: Request, build: Build) -> Response {
@@ -43,15 +52,59 @@ fn upload(farm: SignedIn<Text>, request: Request, build: Build) -> Response {
 
 // This keeps the results of tests that aren't in the catalog too, as evidence for when they are.
 fn record_build(edit state: State, build: Build, fingerprint: Fingerprint, now: Moment) {
-  // A build is refused only if its name has been used.
-  claim fails == ((old state).builds.row(build.name) is not none)
+  // A build is refused only if its name has been used, or its base isn't a shared revision.
+  claim fails
+    == ((old state).builds.row(build.name) is not none
+      or (build.base is some(name) and (old state).revisions.row(name) is none))
 
   // Each of its results is stored once, under its test and as it was sent, and no other run is.
-  claim if succeeds { adds_just(old state, state, build, build.results, now) }
+  claim if succeeds and build.base is none {
+    adds_just(old state, state, build, build.results, now)
+      and identical(state.branch_runs, (old state).branch_runs)
+  }
 
-  if state.builds.get(build.name) is some(earlier) { fail refusal_after(earlier, fingerprint) }
+  claim if succeeds and build.base is not none {
+    adds_just_branch_runs(old state, state, build, build.results, now)
+      and identical(state.runs, (old state).runs)
+  }
 
+  if state.builds.get(build.name) is some(earlier) {
+    fail refusal_after(earlier, build, fingerprint)
+  }
+
+  base = find_base(state, build)
   state.builds.insert(build.name, Upload { at: now, fingerprint })
+  match base {
+    some(revision) => record_branch_runs(edit state, build, revision.name, now)
+    none => record_shared_runs(edit state, build, now)
+  }
+}
+
+// Returns none for a shared build.
+fn find_base(state: State, build: Build) -> Revision? {
+  name = try build.base
+  number = state.revisions.get(name) else fail error.conflict(
+    "No shared build has had that base as its revision.",
+    code: "unknown_base",
+  )
+  Revision { name, number }
+}
+
+fn record_branch_runs(edit state: State, build: Build, base: Str, now: Moment) {
+  for attempt in build.results {
+    state.branch_runs.insert((attempt.test, state.take_serial()), BranchRun {
+      build: build.name,
+      revision: build.revision,
+      base,
+      setup: build.setup,
+      machine: build.machine,
+      outcome: attempt.outcome,
+      uploaded_at: now,
+    })
+  }
+}
+
+fn record_shared_runs(edit state: State, build: Build, now: Moment) {
   revision = number_revision(edit state, build.revision)
   for done, attempt in build.results {
     invariant every name: Text {
@@ -75,8 +128,9 @@ fn record_build(edit state: State, build: Build, fingerprint: Fingerprint, now: 
   }
 }
 
-fn refusal_after(earlier: Upload, fingerprint: Fingerprint) -> error.Error {
-  if earlier.fingerprint is none or earlier.fingerprint == fingerprint {
+fn refusal_after(earlier: Upload, build: Build, fingerprint: Fingerprint) -> error.Error {
+  // All that's known of a build with no fingerprint is that it had no base.
+  if (earlier.fingerprint is none and build.base is none) or earlier.fingerprint == fingerprint {
     error.conflict("A build of this name is already recorded.", code: "already_uploaded")
   } else {
     error.conflict(
@@ -113,6 +167,33 @@ spec fn copies_of(state: State, name: Str, run: Run) -> Int {
   state.runs.entries().count(row => row.0.0 == name and row.1 == run)
 }
 
+spec fn adds_just_branch_runs(
+  before: State,
+  after: State,
+  build: Build,
+  results: [Result],
+  now: Moment,
+) -> Bool {
+  every name: Text {
+    every run: BranchRun {
+      is_from_build = run.build == build.name
+        and run.revision == build.revision
+        and build.base is some(base)
+        and run.base == base
+        and run.setup == build.setup
+        and run.machine == build.machine
+        and run.uploaded_at == now
+      sent = results.count(attempt => attempt.test == name and attempt.outcome == run.outcome)
+      branch_copies_of(after, name, run) - branch_copies_of(before, name, run)
+        == if is_from_build { sent } else { 0 }
+    }
+  }
+}
+
+spec fn branch_copies_of(state: State, name: Str, run: BranchRun) -> Int {
+  state.branch_runs.entries().count(row => row.0.0 == name and row.1 == run)
+}
+
 fn number_revision(edit state: State, name: Str) -> Revision {
   if state.revisions.get(name) is some(number) { return Revision { name, number } }
 
@@ -128,13 +209,27 @@ fn record_run(edit state: State, name: Str, run: Run) {
   supervision.observe(edit state, name, run)
 }
 
+data RunFilter is http.Query { branches: Bool = false }
 data RunList is Json { runs: List<RunView>, next: Text? }
 
-fn list_runs(caller: SignedIn<Text>, request: Request, name: NamedTest, paging: Paging) -> RunList {
+fn list_runs(
+  caller: SignedIn<Text>,
+  request: Request,
+  name: NamedTest,
+  filter: RunFilter,
+  paging: Paging,
+) -> RunList {
   database.read(request, state => {
     access.check_has_role(state, caller.id)
-    newest_first = state.runs.all().under(error.found(TestName.of(name.text))).reversed()
-    page = newest_first.page(paging.from, paging.limit, (_, run) => views.of_run(run))
+    test = error.found(TestName.of(name.text))
+    page = if filter.branches {
+      newest_first = state.branch_runs.all().under(test).reversed()
+      newest_first.page(paging.from, paging.limit, (_, run) => views.of_branch_run(run))
+    } else {
+      newest_first = state.runs.all().under(test).reversed()
+      newest_first.page(paging.from, paging.limit, (_, run) => views.of_run(run))
+    }
+
     RunList { runs: page.items, next: page.next }
   })
 }

@@ -14,6 +14,7 @@ pub State is saved_state.Stored {
       revisions,
       builds,
       runs,
+      branch_runs,
       history,
       newest_failures,
       frozen_release,
@@ -42,11 +43,13 @@ pub State is saved_state.Stored {
     // The library gives a key this kind of id, and the farm's are the only keys.
     is_farm = tx.user_id.starts_with("key:")
     results_by_farm = runs.all_changes(before.runs, (_, _, _) => is_farm)
+      and branch_runs.all_changes(before.branch_runs, (_, _, _) => is_farm)
       and builds.all_changes(before.builds, (_, _, _) => is_farm)
       and revisions.all_changes(before.revisions, (_, _, _) => is_farm)
     tx.guard_rule("only the build farm supplies results", results_by_farm)
 
     results_are_final = runs.all_old_rows(before.runs, _ => false)
+      and branch_runs.all_old_rows(before.branch_runs, _ => false)
       and builds.all_old_rows(before.builds, _ => false)
       and revisions.all_old_rows(before.revisions, _ => false)
     kept_results_are_final =
@@ -56,6 +59,10 @@ pub State is saved_state.Stored {
     // A build's row is final, so no later change can add to its runs.
     of_one_new_build = builds.total_change(before.builds, _ => 1) <= 1
       and runs.all_changes(before.runs, (_, _, now) => {
+        run = now else return true
+        builds.has(run.build) and not before.builds.has(run.build)
+      })
+      and branch_runs.all_changes(before.branch_runs, (_, _, now) => {
         run = now else return true
         builds.has(run.build) and not before.builds.has(run.build)
       })

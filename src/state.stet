@@ -6,7 +6,7 @@ import server/store
 import ./diagnosis { diagnose, Evidence }
 import ./events { Action, Event }
 import ./names { Features }
-import ./runs { Revision, Run }
+import ./runs { BranchRun, Revision, Run }
 import ./stages { Approvals, Case, Stage }
 
 pub type Role = developer | quality_lead | release_manager
@@ -71,6 +71,7 @@ pub type State {
   pub revisions: store.Table<Text, Size> = store.Table(),  // the number of each, by name
   pub builds: store.Table<Text, Upload, store.OnDisk> = store.Table(),  // by name
   pub runs: store.Table<(Text, Int), Run, store.OnDisk> = store.Table(),  // by test and serial
+  pub branch_runs: store.Table<(Text, Int), BranchRun, store.OnDisk> = store.Table(),  // likewise
   pub history: store.Table<(Text, Int), Event, store.OnDisk> = store.Table(),  // likewise
   // For each test, the number of the newest revision at which it has failed.
   pub newest_failures: store.Table<Text, Size> = store.Table(),

@@ -100,6 +100,34 @@ test "a run can't be added to an old build, to none, or beside another build's" 
   }) == stray
 }
 
+const branch_run = BranchRun {
+  build: "new",
+  revision: "c1",
+  base: "r1",
+  setup: "linux",
+  machine: "m1",
+  outcome: :failed,
+  uploaded_at: Moment.epoch(),
+}
+
+fn State.add_branch_build(edit self) {
+  @builds.put("new", upload)
+  @branch_runs.put(("pay", @take_serial()), branch_run)
+}
+
+test "a branch's results come from the farm with their build, and are final too" {
+  expect broken_rule(with_runs(), "key:1", state => state.add_branch_build()) is none
+
+  var before = with_runs()
+  before.add_branch_build()
+  expect broken_rule(before, "ann", state => state.branch_runs.put(("pay", 4), branch_run))
+    == "only the build farm supplies results"
+  expect broken_rule(before, "key:1", state => state.branch_runs.put(("pay", 4), branch_run))
+    == "the runs that a change adds belong to one new build"
+  expect broken_rule(before, "key:1", state => state.branch_runs.remove(("pay", 3)))
+    == "results are never changed or removed"
+}
+
 test "a new build can't pass for one from before fingerprints" {
   unmarked = Upload { ..upload, fingerprint: none }
   expect broken_rule(with_runs(), "key:1", state => state.builds.put("new", unmarked))

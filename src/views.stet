@@ -4,7 +4,7 @@ import server/http
 import ./diagnosis { Diagnosis, Evidence, Rate }
 import ./probation { passes_needed, passes_on_added_setup }
 import ./review { Approver }
-import ./runs { Outcome, Run }
+import ./runs { BranchRun, Outcome, Run }
 import ./stages { Case, Stage, Status }
 import ./state { State, Test }
 
@@ -87,6 +87,7 @@ pub fn name_of(state: State, person_id: Str) -> Text {
 pub data RunView is Json {
   build: Text,
   revision: Text,
+  base: Text?,
   setup: Text,
   machine: Text,
   outcome: Outcome,
@@ -95,7 +96,12 @@ pub data RunView is Json {
 
 pub fn of_run(run: Run) -> RunView {
   Run { build, revision, setup, machine, outcome, uploaded_at } = run
-  RunView { build, revision: revision.name, setup, machine, outcome, uploaded_at }
+  RunView { build, revision: revision.name, base: none, setup, machine, outcome, uploaded_at }
+}
+
+pub fn of_branch_run(run: BranchRun) -> RunView {
+  BranchRun { build, revision, base, setup, machine, outcome, uploaded_at } = run
+  RunView { build, revision, base, setup, machine, outcome, uploaded_at }
 }
 
 pub data EvidenceView { pass: RunView, failure: RunView, rates: List<Rate> }

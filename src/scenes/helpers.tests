@@ -60,6 +60,13 @@ pub fn Team.register(self, name: Str, features: List<Text> = [], owner: Str = "a
 data Result is json.Json { test: Text, outcome: Text }
 
 // `outcomes` has a P for each pass and an F for each failure.
+fn results_of(test: Str, outcomes: Str) -> List<Result> {
+  outcomes.bytes.map(letter => Result {
+    test,
+    outcome: if letter == 'P' { "passed" } else { "failed" },
+  })
+}
+
 pub fn build(
   name: Str,
   test: Str,
@@ -68,17 +75,12 @@ pub fn build(
   setup: Str = "linux",
   machine: Str = "m1",
 ) -> Text {
-  results = outcomes.bytes.map(letter => Result {
-    test,
-    outcome: if letter == 'P' { "passed" } else { "failed" },
-  })
-
   json.object()
     .put("name", name)
     .put("revision", revision)
     .put("setup", setup)
     .put("machine", machine)
-    .put("results", results)
+    .put("results", results_of(test, outcomes))
     .finish()
 }
 
@@ -93,6 +95,32 @@ pub fn Team.run(
   body = build(codec.hex(Random.bytes(8)), test, revision, outcomes, setup, machine)
   expect @farm.post("/builds", body).status() == 201
 }
+
+// `place` is as in "r1 linux m1", or for a branch build "c1 on r1 linux m1". Each of `tests` is a
+// test's name, a space and its outcomes.
+pub fn Team.upload(self, name: Str, place: Str, tests: [Str]) -> Reply {
+  words = place.words().list()
+  results = tests.flat_map(line => {
+    (test, outcomes) = line.cut_last(' ')
+    results_of(test, outcomes else panic("a test needs outcomes"))
+  })
+
+  var body = json.object()
+    .put("name", name)
+    .put("revision", words[0])
+    .put("setup", words[words.size - 2])
+    .put("machine", words[words.size - 1])
+    .put("results", results)
+  if words[1] == "on" { body = body.put("base", words[2]) }
+  @farm.post("/builds", body.finish())
+}
+
+// Uploads a build that has to be accepted, under a name of its own.
+pub fn Team.add_build(self, place: Str, tests: [Str]) {
+  expect @upload(codec.hex(Random.bytes(8)), place, tests).status() == 201
+}
+
+pub fn refusal_in(reply: Reply) -> Text { "{reply.status()} {reply.text_at("error")}" }
 
 pub fn ask(person: TestClient, test: Str) -> Reply {
   person.post("/tests/{test}/request", `{"reason":"It keeps failing my builds."}`)

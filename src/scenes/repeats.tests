@@ -61,6 +61,7 @@ data Result { test: Word, outcome: Outcome }
 data Sent is json.Json {
   name: Word,
   revision: Word,
+  base: Word?,
   setup: Word,
   machine: Word,
   results: List<Result>,
@@ -74,6 +75,9 @@ fn Word.other(self) -> Word {
 fn Sent.near_misses(self) -> List<Sent> {
   var near: List<Sent> = [
     Sent { ..self, revision: @revision.other() },
+    Sent { ..self, base: none },
+    Sent { ..self, base: :x },
+    Sent { ..self, base: :xx },
     Sent { ..self, setup: @setup.other() },
     Sent { ..self, machine: @machine.other() },
     Sent { ..self, revision: @setup, setup: @revision },
@@ -99,7 +103,15 @@ fn Sent.near_misses(self) -> List<Sent> {
   near
 }
 
-data Stored { build: Word, revision: Word, setup: Word, machine: Word, outcome: Outcome }
+data Stored {
+  build: Word,
+  revision: Word,
+  base: Word?,
+  setup: Word,
+  machine: Word,
+  outcome: Outcome,
+}
+
 data StoredList is json.Json { runs: List<Stored> }
 
 fn Sent.runs_of(self, test: Word) -> List<Stored> {
@@ -107,6 +119,7 @@ fn Sent.runs_of(self, test: Word) -> List<Stored> {
     Stored {
       build: @name,
       revision: @revision,
+      base: @base,
       setup: @setup,
       machine: @machine,
       outcome: it.outcome,
@@ -118,6 +131,7 @@ test "the farm is told that a build is stored just when it is, exactly and once"
     with scenarios {
   with_server(() => {
     team = new_team()
+    for base in Word.all { team.run("x", base.name, "") }
     var accepted = List<Sent>()
     for sent in [drawn] + drawn.near_misses() + [drawn] {
       answer = answer_to(team, json.encode(sent))
@@ -132,8 +146,12 @@ test "the farm is told that a build is stored just when it is, exactly and once"
     }
 
     for test in Word.all {
-      listed = json.decode<StoredList>(team.ann.get("/tests/{test}/runs?limit=1000").body)
-      expect listed.runs.reversed() == accepted.flat_map(sent => sent.runs_of(test))
+      for branches in [false, true] {
+        reply = team.ann.get("/tests/{test}/runs?limit=1000&branches={branches}")
+        of_kind = accepted.filter(sent => (sent.base is not none) == branches)
+        expect json.decode<StoredList>(reply.body).runs.reversed()
+          == of_kind.flat_map(sent => sent.runs_of(test))
+      }
     }
   })
 }
