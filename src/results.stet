@@ -7,6 +7,7 @@ import server/verbs { Verbs }
 import ./access
 import ./diagnosis { diagnose }
 import ./names { Label, TestName }
+import ./rulings { Failure, Ruling, Summary }
 import ./runs { BranchRun, Outcome, Revision, Run }
 import ./state { counts_on, database, Fingerprint, State, Upload }
 import ./supervision
@@ -36,7 +37,7 @@ data Build is Json {
   results: Results,
 }
 
-data Receipt is Json { recorded: Int }
+data Receipt is Json { recorded: Int, ruling: Ruling, blocking: Int, excused: Int }
 
 // Fingerprints are saved, so if this JSON changed, a retry of an older build would look different.
 // A shared build's JSON has no `base`, not even a null.
@@ -45,13 +46,18 @@ fn Build.fingerprint(self) -> Fingerprint { sha256.sha256(json.encode(self)) }
 fn upload(farm: SignedIn<Text>, request: Request, build: Build) -> Response {
   fingerprint = build.fingerprint()  // outside the change, so that other writers don't wait for it
   database.write(request, farm, (state, tx) => {
-    record_build(edit state, build, fingerprint, tx.now)
-    http.json_of(201, Receipt { recorded: build.results.size })
+    summary = record_build(edit state, build, fingerprint, tx.now)
+    http.json_of(201, Receipt {
+      recorded: build.results.size,
+      ruling: summary.ruling(),
+      blocking: summary.blocking,
+      excused: summary.excused,
+    })
   })
 }
 
 // This keeps the results of tests that aren't in the catalog too, as evidence for when they are.
-fn record_build(edit state: State, build: Build, fingerprint: Fingerprint, now: Moment) {
+fn record_build(edit state: State, build: Build, fingerprint: Fingerprint, now: Moment) -> Summary {
   // A build is refused only if its name has been used, or its base isn't a shared revision.
   claim fails
     == ((old state).builds.row(build.name) is not none
@@ -73,11 +79,43 @@ fn record_build(edit state: State, build: Build, fingerprint: Fingerprint, now: 
   }
 
   base = find_base(state, build)
-  state.builds.insert(build.name, Upload { at: now, fingerprint })
+  failures = failures_in(state, build.results)
+  summary = Summary {
+    revision: build.revision,
+    base,
+    setup: build.setup,
+    machine: build.machine,
+    blocking: failures.count(failure => failure.blocks),
+    excused: failures.count(failure => not failure.blocks),
+  }
+
+  state.builds.insert(build.name, Upload { at: now, fingerprint, summary })
+  for place, failure in failures { state.failures.insert((build.name, place), failure) }
   match base {
     some(revision) => record_branch_runs(edit state, build, revision.name, now)
     none => record_shared_runs(edit state, build, now)
   }
+
+  summary
+}
+
+// Returns the blocking failures and then the excused ones, each in order of name.
+fn failures_in(state: State, results: [Result]) -> List<Failure> {
+  var last_outcomes = Map<Text, Outcome>()
+  for attempt in results { last_outcomes[attempt.test] = attempt.outcome }
+
+  var failures = List<Failure>()
+  for test, outcome in last_outcomes {
+    if outcome is :failed {
+      failures.push(Failure {
+        test,
+        blocks: state.tests.get(test)?.stage.blocks_builds() else true,
+      })
+    }
+  }
+
+  failures.sort_by(failure => (not failure.blocks, failure.test[..]))
+  failures
 }
 
 // Returns none for a shared build.

@@ -16,6 +16,7 @@ pub State is saved_state.Stored {
       runs,
       branch_runs,
       history,
+      failures,
       newest_failures,
       frozen_release,
       last_serial,
@@ -75,6 +76,16 @@ pub State is saved_state.Stored {
     fingerprinted = builds.all_new_values(before.builds, it => it.fingerprint, it => it is not none)
     kept_fingerprinted = tx.keeps_rule("a new build has a fingerprint", fingerprinted)
     proved require kept_fingerprinted
+
+    // The ruling itself is in the build's row, which is final.
+    ruled_once = builds.all_new_values(before.builds, it => it.summary, it => it is not none)
+      and failures.all_changes(before.failures, ((build, _), _, _) => {
+        builds.has(build) and not before.builds.has(build)
+      })
+
+    kept_ruled_once =
+      tx.keeps_rule("a build is ruled on at its upload, and never again", ruled_once)
+    proved require kept_ruled_once
 
     // Verdicts and probations go by these numbers and times to tell which run is newer.
     in_order = last_serial >= before.last_serial

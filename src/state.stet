@@ -6,6 +6,7 @@ import server/store
 import ./diagnosis { diagnose, Evidence }
 import ./events { Action, Event }
 import ./names { Features }
+import ./rulings { Failure, Summary }
 import ./runs { BranchRun, Revision, Run }
 import ./stages { Approvals, Case, Stage }
 
@@ -57,8 +58,9 @@ spec fn is_check_of(test: Test, feature: Str) -> Bool {
 // A hash of all that the farm sent for a build.
 pub type Fingerprint = [u8; 32]
 
-// Only a build that was saved at version 1, as just its time, has no fingerprint.
-pub data Upload { at: Moment, fingerprint: Fingerprint? }
+// Only a build that was saved at version 1, as just its time, has no fingerprint. Only one that was
+// saved before there were rulings has no summary.
+pub data Upload { at: Moment, fingerprint: Fingerprint?, summary: Summary? = none }
 
 pub Upload is store.Row {
   version = 2
@@ -73,6 +75,8 @@ pub type State {
   pub runs: store.Table<(Text, Int), Run, store.OnDisk> = store.Table(),  // by test and serial
   pub branch_runs: store.Table<(Text, Int), BranchRun, store.OnDisk> = store.Table(),  // likewise
   pub history: store.Table<(Text, Int), Event, store.OnDisk> = store.Table(),  // likewise
+  // Each build's failures, by its name and their place in its report.
+  pub failures: store.Table<(Text, Int), Failure, store.OnDisk> = store.Table(),
   // For each test, the number of the newest revision at which it has failed.
   pub newest_failures: store.Table<Text, Size> = store.Table(),
   pub frozen_release: Text? = none,

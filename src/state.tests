@@ -55,7 +55,16 @@ fn run(outcome: Outcome) -> Run {
   Run { build: "b", revision, setup: "linux", machine: "m1", outcome, uploaded_at: Moment.epoch() }
 }
 
-const upload = Upload { at: Moment.epoch(), fingerprint: [0; 32] }
+const summary = Summary {
+  revision: "r1",
+  base: none,
+  setup: "linux",
+  machine: "m1",
+  blocking: 0,
+  excused: 0,
+}
+
+const upload = Upload { at: Moment.epoch(), fingerprint: [0; 32], summary }
 
 // The staff, and a build of r1 in which "pay" passed and failed.
 fn with_runs() -> State {
@@ -132,6 +141,31 @@ test "a new build can't pass for one from before fingerprints" {
   unmarked = Upload { ..upload, fingerprint: none }
   expect broken_rule(with_runs(), "key:1", state => state.builds.put("new", unmarked))
     == "a new build has a fingerprint"
+}
+
+test "a ruling can't be left out, or changed afterwards" {
+  ruled_once = "a build is ruled on at its upload, and never again"
+  failure = Failure { test: "pay", blocks: true }
+  var before = with_runs()
+  before.failures.put(("b", 0), failure)
+  expect broken_rule(before, "key:1", state => {
+    state.builds.put("new", upload)
+    state.failures.put(("new", 0), failure)
+  }) is none
+
+  unruled = Upload { ..upload, summary: none }
+  expect broken_rule(before, "key:1", state => state.builds.put("new", unruled)) == ruled_once
+  expect broken_rule(before, "key:1", state => state.failures.remove(("b", 0))) == ruled_once
+
+  excused = Failure { ..failure, blocks: false }
+  for place in 0..2 {
+    expect broken_rule(before, "key:1", state => state.failures.put(("b", place), excused))
+      == ruled_once
+  }
+
+  overruled = Upload { ..upload, summary: Summary { ..summary, blocking: 1 } }
+  expect broken_rule(before, "key:1", state => state.builds.put("b", overruled))
+    == "results are never changed or removed"
 }
 
 test "a run or a revision can't be made to look older or newer than it is" {

@@ -122,6 +122,11 @@ pub fn Team.add_build(self, place: Str, tests: [Str]) {
 
 pub fn refusal_in(reply: Reply) -> Text { "{reply.status()} {reply.text_at("error")}" }
 
+// Returns a build's ruling, and how many of its failures block and are excused.
+pub fn ruling_in(reply: Reply) -> (Text, Int, Int) {
+  (reply.text_at("ruling"), reply.int_at("blocking"), reply.int_at("excused"))
+}
+
 pub fn ask(person: TestClient, test: Str) -> Reply {
   person.post("/tests/{test}/request", `{"reason":"It keeps failing my builds."}`)
 }
