@@ -87,6 +87,18 @@ pub State is saved_state.Stored {
       tx.keeps_rule("a build is ruled on at its upload, and never again", ruled_once)
     proved require kept_ruled_once
 
+    // Verdicts, statuses, probations and fixes go by these four tables alone.
+    adds_no_branch = branch_runs.all_changes(before.branch_runs, (_, _, _) => false)
+      and builds.all_changes(before.builds, (_, _, now) => now?.summary?.base is none)
+    branch_apart = adds_no_branch
+      or (tests.all_changes(before.tests, (_, _, _) => false)
+        and runs.all_changes(before.runs, (_, _, _) => false)
+        and revisions.all_changes(before.revisions, (_, _, _) => false)
+        and newest_failures.all_changes(before.newest_failures, (_, _, _) => false))
+    kept_branch_apart =
+      tx.keeps_rule("a branch build changes nothing that a test is judged by", branch_apart)
+    proved require kept_branch_apart
+
     // Verdicts and probations go by these numbers and times to tell which run is newer.
     in_order = last_serial >= before.last_serial
       and revisions.all_changes(

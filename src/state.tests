@@ -137,6 +137,25 @@ test "a branch's results come from the farm with their build, and are final too"
     == "results are never changed or removed"
 }
 
+test "a branch build can't touch a test, its runs, its failures or the order of revisions" {
+  (table_number, has_runs) = (each(0..4), each(false, true))
+  on_r1 = Summary { ..summary, base: Revision { name: "r1", number: 1 } }
+  expect broken_rule(with_test(:active), "key:1", state => {
+    if has_runs {
+      state.add_branch_build()
+    } else {
+      state.builds.put("new", Upload { ..upload, summary: on_r1 })
+    }
+
+    match table_number {
+      0 => state.set_stage(:requested(case(Approvals {})))
+      1 => state.add_run("pay", new_run(:passed))
+      2 => state.newest_failures.put("pay", 1)
+      else => state.revisions.put("c1", 3)
+    }
+  }) == "a branch build changes nothing that a test is judged by"
+}
+
 test "a new build can't pass for one from before fingerprints" {
   unmarked = Upload { ..upload, fingerprint: none }
   expect broken_rule(with_runs(), "key:1", state => state.builds.put("new", unmarked))
