@@ -8,7 +8,7 @@ import ./access
 import ./names { Features, TestName }
 import ./stages { Status }
 import ./state { database, Test }
-import ./test_paths { NamedTest }
+import ./paths { Named }
 import ./views { Paging, TestView }
 
 pub fn add_routes(edit router: http.Router<Text>) {
@@ -36,7 +36,7 @@ fn list(caller: SignedIn<Text>, request: Request, filter: Filter, paging: Paging
   })
 }
 
-fn show(caller: SignedIn<Text>, request: Request, name: NamedTest) -> TestView {
+fn show(caller: SignedIn<Text>, request: Request, name: Named) -> TestView {
   database.read(request, state => {
     access.check_has_role(state, caller.id)
     views.of_test(state, name.text, error.found(state.tests.get(name.text)))
@@ -45,7 +45,7 @@ fn show(caller: SignedIn<Text>, request: Request, name: NamedTest) -> TestView {
 
 data Entry is Json { owner: Text, features: Features }
 
-fn register(caller: SignedIn<Text>, request: Request, name: NamedTest, entry: Entry) -> Response {
+fn register(caller: SignedIn<Text>, request: Request, name: Named, entry: Entry) -> Response {
   test_name = error.check_field("name", TestName.of(name.text), "must have 1 to 1,000 bytes")
   database.write(request, caller, (state, tx) => {
     access.check_is(state, tx.user_id, :quality_lead)

@@ -6,7 +6,7 @@ import server/verbs { Verbs }
 import ./access
 import ./events { Action }
 import ./state { database }
-import ./test_paths { NamedTest }
+import ./paths { Named }
 import ./views { Paging }
 
 pub fn add_routes(edit router: http.Router<Text>) { router.read("GET /tests/:name*/history", list) }
@@ -14,7 +14,7 @@ pub fn add_routes(edit router: http.Router<Text>) { router.read("GET /tests/:nam
 data EventView { at: Moment, action: Action, by: Text?, detail: Text? }
 data History is Json { events: List<EventView>, next: Text? }
 
-fn list(caller: SignedIn<Text>, request: Request, name: NamedTest, paging: Paging) -> History {
+fn list(caller: SignedIn<Text>, request: Request, name: Named, paging: Paging) -> History {
   database.read(request, state => {
     access.check_has_role(state, caller.id)
     _ = error.found(state.tests.get(name.text))

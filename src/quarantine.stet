@@ -9,7 +9,7 @@ import ./names { Label, Reason }
 import ./review
 import ./state { database, State }
 import ./supervision
-import ./test_paths { NamedTest }
+import ./paths { Named }
 import ./views
 
 pub fn add_routes(edit router: http.Router<Text>) {
@@ -39,7 +39,7 @@ data Explanation is Json { reason: Reason }
 fn request_quarantine(
   caller: SignedIn<Text>,
   request: Request,
-  name: NamedTest,
+  name: Named,
   body: Explanation,
 ) -> Response {
   database.write(request, caller, (state, tx) => {
@@ -50,7 +50,7 @@ fn request_quarantine(
   })
 }
 
-fn approve(caller: SignedIn<Text>, request: Request, name: NamedTest) -> Response {
+fn approve(caller: SignedIn<Text>, request: Request, name: Named) -> Response {
   database.write(request, caller, (state, tx) => {
     access.check_has_role(state, tx.user_id)
     review.approve(edit state, name.text, tx.user_id, tx.now)
@@ -61,7 +61,7 @@ fn approve(caller: SignedIn<Text>, request: Request, name: NamedTest) -> Respons
   })
 }
 
-fn reject(caller: SignedIn<Text>, request: Request, name: NamedTest) -> Response {
+fn reject(caller: SignedIn<Text>, request: Request, name: Named) -> Response {
   database.write(request, caller, (state, tx) => {
     access.check_has_role(state, tx.user_id)
     review.reject(edit state, name.text, tx.user_id)
@@ -72,7 +72,7 @@ fn reject(caller: SignedIn<Text>, request: Request, name: NamedTest) -> Response
 
 data Fix is Json { revision: Label }
 
-fn report_fix(caller: SignedIn<Text>, request: Request, name: NamedTest, fix: Fix) -> Response {
+fn report_fix(caller: SignedIn<Text>, request: Request, name: Named, fix: Fix) -> Response {
   database.write(request, caller, (state, tx) => {
     access.check_is_owner_or_lead(state, tx.user_id, name.text)
     supervision.report_fix(edit state, name.text, fix.revision)
@@ -81,7 +81,7 @@ fn report_fix(caller: SignedIn<Text>, request: Request, name: NamedTest, fix: Fi
   })
 }
 
-fn reinstate(caller: SignedIn<Text>, request: Request, name: NamedTest) -> Response {
+fn reinstate(caller: SignedIn<Text>, request: Request, name: Named) -> Response {
   database.write(request, caller, (state, tx) => {
     access.check_is_owner_or_lead(state, tx.user_id, name.text)
     supervision.reinstate(edit state, name.text)

@@ -11,7 +11,7 @@ import ./rulings { Failure, Ruling, Summary }
 import ./runs { BranchRun, Outcome, Revision, Run }
 import ./state { counts_on, database, Fingerprint, State, Upload }
 import ./supervision
-import ./test_paths { NamedTest }
+import ./paths { Named }
 import ./views { DiagnosisView, Paging, RunView }
 
 pub fn add_routes(edit router: http.Router<Text>) {
@@ -253,7 +253,7 @@ data RunList is Json { runs: List<RunView>, next: Text? }
 fn list_runs(
   caller: SignedIn<Text>,
   request: Request,
-  name: NamedTest,
+  name: Named,
   filter: RunFilter,
   paging: Paging,
 ) -> RunList {
@@ -272,7 +272,7 @@ fn list_runs(
   })
 }
 
-fn show_diagnosis(caller: SignedIn<Text>, request: Request, name: NamedTest) -> DiagnosisView {
+fn show_diagnosis(caller: SignedIn<Text>, request: Request, name: Named) -> DiagnosisView {
   now = Clock.now()
   database.read(request, state => {
     access.check_has_role(state, caller.id)
