@@ -1,0 +1,107 @@
+import ./runs { Outcome }
+
+type Number = Int where 0 <= it <= 3
+type Setup = linux | mac
+type Machine = m1 | m2
+data Seen { number: Number, setup: Setup, machine: Machine, outcome: Outcome }
+
+fn revision(number: Number) -> Revision { Revision { name: "r{number}", number } }
+
+fn Seen.run(self) -> Run {
+  Run {
+    build: "b",
+    revision: revision(@number),
+    setup: @setup.name,
+    machine: @machine.name,
+    outcome: @outcome,
+    uploaded_at: Moment.epoch(),
+  }
+}
+
+// Each build is a revision's number, a setup, a machine, and a P or an F for each attempt.
+fn runs_in(builds: [Str]) -> List<Run> {
+  builds.flat_map(line => {
+    [number, setup, machine, outcomes] = line.words().list() else panic("four words")
+    outcomes.bytes.map(
+      letter => Seen {
+        number: number.to_int() else panic("a number"),
+        setup: Setup.from_name(setup) else panic("a setup"),
+        machine: Machine.from_name(machine) else panic("a machine"),
+        outcome: if letter == 'P' { :passed } else { :failed },
+      }.run()
+    )
+  })
+}
+
+const shared_build = Summary {
+  revision: "c1",
+  base: none,
+  setup: "linux",
+  machine: "m1",
+  blocking: 1,
+  excused: 0,
+}
+
+fn branch_on(base: Number) -> Summary { Summary { ..shared_build, base: revision(base) } }
+
+// Returns the cause for a branch of r2 that failed on linux and m1.
+fn cause_after(builds: [Str], last_fix: Size = 0) -> Cause {
+  cause_of(branch_on(2), runs_in(builds), last_fix)
+}
+
+test "a shared build's cause is the verdict" {
+  expect cause_of(shared_build, [], 0) == :no_results
+  expect cause_of(shared_build, runs_in(["1 linux m1 P"]), 1) == :passing
+  expect cause_of(shared_build, runs_in(["1 linux m1 F"]), 0) == :needs_rerun
+  expect cause_of(shared_build, runs_in(["1 linux m1 FF"]), 0) == :broken
+  expect cause_of(shared_build, runs_in(["1 mac m2 FP"]), 0) == :flaky
+  expect cause_of(shared_build, runs_in(["1 linux m1 P", "1 linux m2 F"]), 0) == :bad_machine
+}
+
+test "only a base that's older than the last fix needs a rebase" {
+  expect cause_after(["3 linux m1 FP"], last_fix: 3) == :needs_rebase
+  expect cause_after(["2 linux m1 P"], last_fix: 2) == :this_change
+}
+
+test "the baseline is the setup's newest revision up to the base, whenever it was run" {
+  expect cause_after([]) == :no_baseline
+  expect cause_after(["3 linux m1 P", "2 mac m1 P"]) == :no_baseline
+  expect cause_after(["2 linux m1 P", "1 linux m1 F", "3 linux m1 FF"]) == :this_change
+  expect cause_after(["1 linux m1 F", "0 linux m1 P", "3 linux m1 P"]) == :already_failing
+  expect cause_after(["1 linux m1 F", "1 mac m1 P", "2 mac m1 P"]) == :already_failing
+}
+
+test "flakiness or a bad machine explains only its own failures, and no failing baseline" {
+  expect cause_after(["3 linux m2 FP"]) == :flaky
+  expect cause_after(["1 mac m1 FP", "1 linux m1 P"]) == :this_change
+  expect cause_after(["2 linux m1 F", "3 linux m1 FP"]) == :already_failing
+  expect cause_after(["1 mac m1 FFF", "1 mac m2 P"]) == :bad_machine
+  expect cause_after(["1 linux m2 FFF", "1 linux m1 P"]) == :this_change
+  expect cause_after(["1 linux m1 FFF", "1 linux m2 P", "2 linux m1 F"]) == :already_failing
+}
+
+test "a branch's cause is the first that applies in README.md's table" (
+  seen: List<Seen>,
+  base: Number,
+  last_fix: Number,
+) {
+  runs = seen.map(one => one.run())
+  verdict = diagnose(runs)
+  var at_baseline = List<Seen>()
+  for number in 0..=base {
+    at_number = seen.filter(one => one.setup is :linux and one.number == number)
+    if not at_number.is_empty() { at_baseline = at_number }
+  }
+
+  has_baseline = not at_baseline.is_empty()
+  rows: List<(Cause, Bool)> = [
+    (:needs_rebase, base < last_fix),
+    (:already_failing, has_baseline and at_baseline.all(one => one.outcome is :failed)),
+    (:bad_machine, verdict is :bad_machine(machines) and machines.has("m1")),
+    (:flaky, verdict is :flaky(evidence) and evidence.rates.any(rate => rate.setup == "linux")),
+    (:this_change, has_baseline),
+    (:no_baseline, true),
+  ]
+
+  expect cause_of(branch_on(base), runs, last_fix) == rows.filter(row => row.1)[0].0
+}
