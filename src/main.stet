@@ -16,6 +16,7 @@ import ./farm_keys
 import ./freeze
 import ./history
 import ./quarantine
+import ./reports
 import ./results
 import ./state { admin_role, database }
 
@@ -26,6 +27,7 @@ fn add_routes(edit router: http.Router<Text>) {
   freeze.add_routes(edit router)
   history.add_routes(edit router)
   quarantine.add_routes(edit router)
+  reports.add_routes(edit router)
   results.add_routes(edit router)
   router.health("/healthz", () => true)
 }

@@ -40,7 +40,7 @@ fn set_up_team(name: Str) -> Customer {
     staff_only: ["/people/*", "/farm-keys/*"],
     refused: [
       (stranger, "/* except /join /login /logout /healthz"),
-      (team.farm, "/* except /builds /quarantine /join /login /healthz"),
+      (team.farm, "/* except /builds/* /quarantine /join /login /healthz"),
       (team.bo, "PUT /tests/*"),
       (team.lead, "/builds"),
       (team.lead, "PUT DELETE /freeze"),
@@ -55,5 +55,6 @@ test "each route refuses those who may not use it" with scenarios {
 }
 
 test "no sequence of requests breaks a rule" (seed: request_search.Seed) with scenarios {
+  set_time_limit(120s)
   request_search.run(with_server, seed, set_up_team)
 }

@@ -127,6 +127,15 @@ pub fn ruling_in(reply: Reply) -> (Text, Int, Int) {
   (reply.text_at("ruling"), reply.int_at("blocking"), reply.int_at("excused"))
 }
 
+data Failure is json.Json { test: Text, blocks: Bool, cause: Text }
+
+// Returns a report's failures, as in "pay blocks flaky" or "pay excused flaky".
+pub fn failures_in(report: Reply) -> List<Text> {
+  json.decode<List<Failure>>(report.json_at("failures")).map(failure => {
+    "{failure.test} {if failure.blocks { "blocks" } else { "excused" }} {failure.cause}"
+  })
+}
+
 pub fn ask(person: TestClient, test: Str) -> Reply {
   person.post("/tests/{test}/request", `{"reason":"It keeps failing my builds."}`)
 }

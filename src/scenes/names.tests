@@ -1,7 +1,7 @@
 import json
 import server/scenarios
-import ../names { TestName }
-import ./helpers { new_team, with_server }
+import ../names { Label, TestName }
+import ./helpers { failures_in, new_team, with_server }
 
 test "a test whose name can't be in a path is named in the query" with scenarios {
   name = each(
@@ -55,5 +55,19 @@ test "any test that the farm can upload can go through quarantine and back" (
     expect team.bo.get("/tests/-{query}").text_at("status") == "recommended"
     expect team.ann.post("/tests/-/reinstate{query}", "").text_at("status") == "active"
     expect team.bo.get("/tests/-/history{query}").int_at("events.size") == 9
+  })
+}
+
+test "any build that the farm can upload has a report" (pieces: List<Piece>, ending: Text)
+    with scenarios {
+  name = Label.of(pieces.map(piece => awkward[piece]).join("") + ending) else return
+  with_server(() => {
+    team = new_team()
+    expect team.upload(name, "r1 linux m1", ["a F", "Z F"]).status() == 201
+    path = "/builds/-?name={name.percent_encode()}&limit=1"
+    first = team.ann.get(path)
+    expect first.text_at("name") == name and failures_in(first) == ["Z blocks needs_rerun"]
+    expect failures_in(team.ann.get("{path}&from={first.text_at("next")}"))
+      == ["a blocks needs_rerun"]
   })
 }
