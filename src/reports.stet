@@ -12,8 +12,8 @@ import ./rulings { Failure, Ruling, Summary }
 import ./state { database, State }
 
 pub fn add_routes(edit router: http.Router<Text>) {
-  // A full page may diagnose a million runs, which takes longer than the usual limit on CPU time.
-  reports = http.Options { caller_kinds: ["_", "team_key"], slow: :finish }
+  // A full page may diagnose a million runs. Setting a time limit lifts the one on total CPU time.
+  reports = http.Options { caller_kinds: ["_", "team_key"], time_limit: 5m }
   router.with(reports, group => group.read("GET /builds/:name*", show))
 }
 
@@ -39,18 +39,20 @@ data Report is Json {
 fn show(caller: SignedIn<Text>, request: Request, name: Named, paging: Paging) -> Report {
   now = Clock.now()
   is_farm = api_keys.team_of(database.members(), caller) is not none
-  database.read(request, state => {
+  (summary, page) = database.read(request, state => {
     if not is_farm { access.check_has_role(state, caller.id) }
-    report_of(state, error.found(Label.of(name.text)), paging, now)
+    found = find_summary(state, name.text)
+    (found, state.failures.all().under(name.text).page(paging.from, paging.limit, (_, it) => it))
   })
-}
 
-fn report_of(state: State, name: Str, paging: Paging, now: Moment) -> Report {
-  summary = error.found(state.builds.get(name)).summary
-    else fail error.conflict("This build was saved before builds were ruled on.", code: "no_ruling")
-  page = state.failures.all().under(name).page(paging.from, paging.limit, (_, failure) => failure)
+  // Each test gets a read of its own, since the store may end one that lasts 10 seconds.
+  var failures = List<FailureView>()
+  for failure in page.items {
+    failures.push(database.read(request, state => explain(state, summary, failure, now)))
+  }
+
   Report {
-    name,
+    name: name.text,
     revision: summary.revision,
     base: summary.base?.name,
     setup: summary.setup,
@@ -58,9 +60,15 @@ fn report_of(state: State, name: Str, paging: Paging, now: Moment) -> Report {
     ruling: summary.ruling(),
     blocking: summary.blocking,
     excused: summary.excused,
-    failures: page.items.map(failure => explain(state, summary, failure, now)),
+    failures,
     next: page.next,
   }
+}
+
+fn find_summary(state: State, name: Str) -> Summary {
+  upload = error.found(state.builds.get(error.found(Label.of(name))))
+  upload.summary
+    else fail error.conflict("This build was saved before builds were ruled on.", code: "no_ruling")
 }
 
 fn explain(state: State, build: Summary, failure: Failure, now: Moment) -> FailureView {

@@ -9,7 +9,7 @@ import web
 const password = "a long password"
 
 // Starts the server, and waits until it says that it's ready.
-fn start() -> exec.Child {
+pub fn start() -> exec.Child {
   program = settings.program("PROGRAM") else panic("PROGRAM isn't set")
   options = exec.Start {
     output: :pipe,
@@ -34,23 +34,34 @@ fn client(token: Text?) -> web.Client {
 }
 
 // Fails unless the reply is a 2xx.
-fn send(api: web.Client, method: Str, path: Url, body: Str) -> json.Doc {
+pub fn send(api: web.Client, method: Str, path: Url, body: Str) -> json.Doc {
   request = web.Request { method, body: :bytes("application/json", body.bytes) }
   json.parse(api.request(path, request).body)
 }
 
-fn enter(path: Url, name: Str) -> web.Client {
+pub fn enter(path: Url, name: Str) -> web.Client {
   login = json.object().put("name", name).put("password", password).finish()
   client(send(client(none), "POST", path, login).at("token").text())
 }
 
-fn longest_label(start_with: Str) -> Text { start_with.pad_end(200, 'x') }
-fn longest_name(number: Int) -> Text { "{number}".pad_end(1_000, 'x') }
+pub fn new_farm(admin: web.Client) -> web.Client {
+  client(send(admin, "POST", "/farm-keys", `{"label":"farm"}`).at("key").text())
+}
 
-data Result is json.Json { test: Text, outcome: Text }
+pub fn longest_label(start_with: Str) -> Text { start_with.pad_end(200, 'x') }
+pub fn longest_name(number: Int) -> Text { "{number}".pad_end(1_000, 'x') }
 
-fn largest_build(name: Str, revision: Str, result_at: fn(Int) -> Result) -> Text {
-  json.object()
+pub data Result is json.Json { test: Text, outcome: Text }
+
+pub fn largest_build(
+  name: Str,
+  revision: Str,
+  base: Str? = none,
+  result_at: fn(Int) -> Result,
+) -> Text {
+  var build = json.object()
+  if base is some(shared) { build = build.put("base", longest_label(shared)) }
+  build
     .put("name", longest_label(name))
     .put("revision", longest_label(revision))
     .put("setup", longest_label("linux"))
@@ -59,7 +70,7 @@ fn largest_build(name: Str, revision: Str, result_at: fn(Int) -> Result) -> Text
     .finish()
 }
 
-fn upload_largest(farm: web.Client, name: Str, revision: Str, result_at: fn(Int) -> Result) {
+pub fn upload_largest(farm: web.Client, name: Str, revision: Str, result_at: fn(Int) -> Result) {
   _ = send(farm, "POST", "/builds", largest_build(name, revision, result_at))
 }
 
@@ -75,7 +86,7 @@ fn main() {
   (admin, ann, lead) = (enter("/login", "root"), enter("/join", "ann"), enter("/join", "lead"))
   _ = send(admin, "PUT", "/people/ann", `{"role":"developer"}`)
   _ = send(admin, "PUT", "/people/lead", `{"role":"quality_lead"}`)
-  farm = client(send(admin, "POST", "/farm-keys", `{"label":"farm"}`).at("key").text())
+  farm = new_farm(admin)
 
   name = longest_name(0)
   features = List.filled_by(100, i => longest_label("{i}"))
@@ -108,6 +119,26 @@ fn main() {
 
     if refusal_of(farm, repeat) != code { panic("a used name got the wrong answer") }
   }
+
+  branch =
+    largest_build("branch", "c1", "r1", i => Result { test: longest_name(i), outcome: "failed" })
+  receipt = send(farm, "POST", "/builds", branch)
+  if receipt.at("blocking").int() != 4_999 or receipt.at("excused").int() != 1 {
+    panic("the branch has the wrong counts")
+  }
+
+  var from = "", failed = List<Text>()
+  loop {
+    page = json.parse(farm.get("/builds/{longest_label("branch")}?from={from}").body)
+    for failure in page.at("failures").items() { failed.push(failure.at("test").text()) }
+    from = page.at("next").opt_text() else break
+  }
+
+  if failed != List.filled_by(4_999, i => longest_name(i + 1)).sorted() + [name] {
+    panic("the report doesn't have each failure in order")
+  }
+
+  _ = ann.get("/tests/{name}/runs?branches=true")
 
   // One failure in 2,000 takes exactly two more full builds.
   upload_largest(farm, "fixed", "r2", _ => Result { test: name, outcome: "passed" })
