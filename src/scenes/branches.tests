@@ -1,6 +1,7 @@
 // Builds of unmerged changes are kept, and count for nothing else.
+import tasks
 import server/scenarios
-import ./helpers { approve, ask, new_team, refusal_in, report_fix, with_server }
+import ./helpers { approve, ask, failures_in, new_team, refusal_in, report_fix, with_server }
 
 test "a branch's runs are listed apart, and are no evidence" with scenarios {
   with_server(() => {
@@ -101,5 +102,38 @@ test "branch runs take no place among the latest 10,000" with scenarios {
     diagnosis = team.ann.get("/tests/pay/diagnosis")
     expect diagnosis.text_at("verdict") == "flaky"
     expect diagnosis.json_at("rates") == `[{"setup":"linux","failures":1,"runs":2}]`
+  })
+}
+
+test "a branch that races the first build of its base is stored whole or not at all"
+    with scenarios {
+  with_server(() => {
+    team = new_team()
+    places = ["r1 linux m1", "c1 on r1 linux m1"]
+    replies =
+      simulate(only: [], () => tasks.map_index(2, i => team.upload("b{i}", places[i], ["pay P"])))
+    kept = team.ann.get("/tests/pay/runs?branches=true").int_at("runs.size")
+    expect replies[0].status() == 201
+    expect if replies[1].status() == 201 {
+      kept == 1
+    } else {
+      kept == 0 and refusal_in(replies[1]) == "409 unknown_base"
+    }
+  })
+}
+
+test "whatever fails, a branch build is kept with its ruling, and counted once" with scenarios {
+  with_server(() => {
+    team = new_team()
+    team.add_build("r1 linux m1", ["pay P"])
+    first = simulate(() => team.upload("job", "c1 on r1 linux m1", ["pay PFF"]))
+
+    kept = team.ann.get("/tests/pay/runs?branches=true").int_at("runs.size")
+    expect kept == 3 or (kept == 0 and first.end is not :status(201))
+    expect team.ann.get("/builds/job").status() == if kept == 0 { 404 } else { 200 }
+    expect team.upload("job", "c1 on r1 linux m1", ["pay PFF"]).status()
+      == if kept == 0 { 201 } else { 409 }
+    expect team.ann.get("/tests/pay/runs?branches=true").int_at("runs.size") == 3
+    expect failures_in(team.ann.get("/builds/job")) == ["pay blocks this_change"]
   })
 }

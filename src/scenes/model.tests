@@ -3,7 +3,9 @@
 import json
 import random
 import server/scenarios { kill, start, TestClient }
-import ./helpers { approve, ask, new_team, reinstate, reject, report_fix, Team, with_server }
+import ./helpers {
+  approve, ask, failures_in, new_team, reinstate, reject, report_fix, ruling_in, Team, with_server,
+}
 
 // Ann owns both tests, and Bo is the other developer.
 type Person = ann | bo | lead | manager
@@ -62,6 +64,32 @@ fn Row.status(self) -> Text {
 }
 
 fn Row.blocks_builds(self) -> Bool { @phase is :active | :requested }
+
+// A shared build has no base.
+fn Row.cause(self, base: Int?, setup: Setup) -> Str {
+  runs = @seen.filter(run => run.revision >= @last_fix)
+  needed = @passes_needed()
+  newest = base else {
+    unfixed = runs.count(run => {
+      not runs.any(it => it.passed and it.setup == run.setup and it.revision >= run.revision)
+    })
+
+    if runs.is_empty() { return "no_results" }
+    if unfixed > 0 {
+      return if unfixed == 1 { "needs_rerun" } else { "broken" }
+    }
+
+    return if needed is none { "passing" } else { "flaky" }
+  }
+
+  if newest < @last_fix { return "needs_rebase" }
+  earlier = runs
+    .filter(run => run.setup == setup and run.revision <= newest)
+    .sorted_by(run => (run.revision, run.passed))
+  if earlier.last()?.passed == false { return "already_failing" }
+  if needed is some(counts) and counts[Int(setup)] > 0 { return "flaky" }
+  if earlier.is_empty() { "no_baseline" } else { "this_change" }
+}
 
 // Each of the methods below takes a step, and returns the status that the server should give it.
 fn Row.ask(edit self, person: Person) -> Int {
@@ -139,7 +167,14 @@ fn Row.likely_steps(self) -> List<Step> {
   }
 }
 
-data Board { rows: List<Row>, newest: Int = 0, is_frozen: Bool = false }
+// A build has the results of the test at `at`, and is named by its place in the board's list.
+data Built { at: Size, base: Int?, setup: Setup, failed: Bool, excused: Bool }
+
+fn Built.ruling(self) -> (Text, Int, Int) {
+  if not @failed { ("pass", 0, 0) } else if @excused { ("pass", 0, 1) } else { ("fail", 1, 0) }
+}
+
+data Board { rows: List<Row>, builds: List<Built> = [], newest: Int = 0, is_frozen: Bool = false }
 
 fn client_of(team: Team, person: Person) -> TestClient {
   match person {
@@ -148,6 +183,54 @@ fn client_of(team: Team, person: Person) -> TestClient {
     :lead => team.lead
     :manager => team.manager
   }
+}
+
+fn Board.upload(
+  edit self,
+  team: Team,
+  at: Size,
+  revision: Int,
+  base: Int?,
+  setup: Setup,
+  outcomes: Str,
+) {
+  row = @rows[at]
+  built = Built {
+    at,
+    base,
+    setup,
+    failed: outcomes.ends_with("F"),
+    excused: not row.blocks_builds(),
+  }
+
+  on_base = base.map(number => "on r{number}") else ""
+  receipt =
+    team.upload("b{@builds.size}", "r{revision} {on_base} {setup} m1", ["{row.name} {outcomes}"])
+  expect receipt.status() == 201 and ruling_in(receipt) == built.ruling()
+  @builds.push(built)
+}
+
+// No row sees its results. Its revision may be a shared one already, or become one later.
+fn Board.upload_branch(edit self, team: Team, edit rng: random.Rng) {
+  (revision, base) = (rng.below(@newest + 3), rng.below(@newest + 1))
+  outcomes = ["F", "PF", "FP", "PPPPPPPPPP"][rng.below(4)]
+  @upload(team, rng.below(2), revision, base, Setup.all[rng.below(2)], outcomes)
+}
+
+fn Board.compare_report(self, team: Team, number: Size) {
+  built = @builds[number]
+  row = @rows[built.at]
+  report = team.bo.get("/builds/b{number}")
+  expect ruling_in(report) == built.ruling()
+
+  effect = if built.excused { "excused" } else { "blocks" }
+  expected: List<Text> = if built.failed {
+    ["{row.name} {effect} {row.cause(built.base, built.setup)}"]
+  } else {
+    []
+  }
+
+  expect failures_in(report) == expected
 }
 
 fn Board.take_step(edit self, team: Team, edit rng: random.Rng) {
@@ -170,8 +253,8 @@ fn Board.take_step(edit self, team: Team, edit rng: random.Rng) {
         "F"
       }
 
-      team.run(row.name, "r{revision}", outcomes, setup: setup.name)
       for letter in outcomes.bytes { row.see(Seen { revision, setup, passed: letter == 'P' }) }
+      @upload(team, at, revision, none, setup, outcomes)
     }
     :commit => {
       @newest += 1
@@ -230,6 +313,8 @@ test "the server agrees with a plain model of the board" (seed: u32) with scenar
     for row in board.rows { team.register(row.name, row.features) }
     for _ in 0..150 {
       board.take_step(team, edit rng)
+      if rng.below(3) == 0 { board.upload_branch(team, edit rng) }
+      if not board.builds.is_empty() { board.compare_report(team, rng.below(board.builds.size)) }
       for row in board.rows { row.compare_with(team) }
       silenced = board.rows.filter(row => not row.blocks_builds()).map(row => row.name)
       expect team.quarantine() == json.encode(silenced)
