@@ -129,7 +129,11 @@ fn find_base(state: State, build: Build) -> Revision? {
 }
 
 fn record_branch_runs(edit state: State, build: Build, base: Str, now: Moment) {
-  for attempt in build.results {
+  require build.base == base
+
+  for done, attempt in build.results {
+    invariant adds_just_branch_runs(old state, state, build, build.results[..done], now)
+
     state.branch_runs.insert((attempt.test, state.take_serial()), BranchRun {
       build: build.name,
       revision: build.revision,
