@@ -18,6 +18,15 @@ pub type Cause =
 
 // `last_fix` is the number of the revision whose fix last got the test reinstated.
 pub fn cause_of(build: Summary, runs: [Run], last_fix: Size) -> Cause {
+  // Nobody's change is blamed unless the test has passed on that setup without it, and has no runs
+  // there between that revision and the base.
+  claim if result is :this_change {
+    build.base is some(shared) and runs.any(run => is_latest_pass(runs, run, build.setup, shared))
+  }
+
+  // A rebase is advised just when it would bring in the test's fix.
+  claim (result is :needs_rebase) == (build.base is some(shared) and shared.number < last_fix)
+
   base = build.base else return of_verdict(diagnose(runs))
   if base.number < last_fix { return :needs_rebase }
 
@@ -29,6 +38,15 @@ pub fn cause_of(build: Summary, runs: [Run], last_fix: Size) -> Cause {
     :flaky(evidence) if evidence.rates.any(rate => rate.setup == build.setup) => :flaky
     else => if passed is none { :no_baseline } else { :this_change }
   }
+}
+
+spec fn is_latest_pass(runs: [Run], pass: Run, setup: Str, base: Revision) -> Bool {
+  pass.outcome is :passed
+    and pass.setup == setup
+    and pass.revision.number <= base.number
+    and not runs.any(
+      run => run.setup == setup and pass.revision.number < run.revision.number <= base.number
+    )
 }
 
 fn of_verdict(verdict: Diagnosis) -> Cause {

@@ -71,8 +71,24 @@ fn record_build(edit state: State, build: Build, fingerprint: Fingerprint, now: 
 
   claim if succeeds and build.base is not none {
     adds_just_branch_runs(old state, state, build, build.results, now)
-      and identical(state.runs, (old state).runs)
   }
+
+  // A branch changes nothing that a verdict, a status, a probation or a fix goes by.
+  claim if build.base is not none {
+    identical(state.tests, (old state).tests)
+      and identical(state.runs, (old state).runs)
+      and identical(state.revisions, (old state).revisions)
+      and identical(state.newest_failures, (old state).newest_failures)
+  }
+
+  // It passes exactly when every test that failed it was in quarantine, and that ruling is stored.
+  claim if succeeds {
+    (result.ruling() is :passed) == every test: Text {
+      if fails_in(build.results, test) { is_in_quarantine(old state, test) }
+    }
+  }
+
+  claim if succeeds { state.builds.row(build.name)?.summary == result }
 
   if state.builds.get(build.name) is some(earlier) {
     fail refusal_after(earlier, build, fingerprint)
@@ -80,6 +96,11 @@ fn record_build(edit state: State, build: Build, fingerprint: Fingerprint, now: 
 
   base = find_base(state, build)
   failures = failures_in(state, build.results)
+  prove every test: Text {
+    failures.has(Failure { test, blocks: true })
+      == (fails_in(build.results, test) and not is_in_quarantine(state, test))
+  }
+
   summary = Summary {
     revision: build.revision,
     base,
@@ -101,11 +122,30 @@ fn record_build(edit state: State, build: Build, fingerprint: Fingerprint, now: 
 
 // Returns the blocking failures and then the excused ones, each in order of name.
 fn failures_in(state: State, results: [Result]) -> List<Failure> {
+  claim every failure: Failure {
+    result.has(failure)
+      == (fails_in(results, failure.test)
+        and failure.blocks != is_in_quarantine(state, failure.test))
+  }
+
   var last_outcomes = Map<Text, Outcome>()
-  for attempt in results { last_outcomes[attempt.test] = attempt.outcome }
+  for done, attempt in results {
+    invariant every test: Text {
+      last_outcomes.get(test) == results[..done].last_where(it => it.test == test)?.outcome
+    }
+
+    last_outcomes[attempt.test] = attempt.outcome
+  }
 
   var failures = List<Failure>()
   for test, outcome in last_outcomes {
+    invariant every failure: Failure {
+      failures.has(failure)
+        == (not _rest.has(failure.test)
+          and last_outcomes.get(failure.test) == :failed
+          and failure.blocks != is_in_quarantine(state, failure.test))
+    }
+
     if outcome is :failed {
       failures.push(Failure {
         test,
@@ -116,6 +156,14 @@ fn failures_in(state: State, results: [Result]) -> List<Failure> {
 
   failures.sort_by(failure => (not failure.blocks, failure.test[..]))
   failures
+}
+
+spec fn fails_in(results: [Result], test: Str) -> Bool {
+  results.last_where(attempt => attempt.test == test)?.outcome == :failed
+}
+
+spec fn is_in_quarantine(state: State, test: Str) -> Bool {
+  state.tests.row(test)?.stage is some(:quarantined(_) | :on_probation(_, _))
 }
 
 // Returns none for a shared build.
@@ -130,6 +178,7 @@ fn find_base(state: State, build: Build) -> Revision? {
 
 fn record_branch_runs(edit state: State, build: Build, base: Str, now: Moment) {
   require build.base == base
+  claim adds_just_branch_runs(old state, state, build, build.results, now)
 
   for done, attempt in build.results {
     invariant adds_just_branch_runs(old state, state, build, build.results[..done], now)
@@ -147,6 +196,8 @@ fn record_branch_runs(edit state: State, build: Build, base: Str, now: Moment) {
 }
 
 fn record_shared_runs(edit state: State, build: Build, now: Moment) {
+  claim adds_just(old state, state, build, build.results, now)
+
   revision = number_revision(edit state, build.revision)
   for done, attempt in build.results {
     invariant every name: Text {
