@@ -50,8 +50,9 @@ Here and below, the rules about evidence, probation and fixes mean the runs of s
 - A `base` of null makes a shared build, and a blank one gets 400. A build with a base is a branch
   build even if its revision is a shared one, or the base itself.
 - A test that isn't in the catalog isn't in quarantine, so its failure blocks.
-- A report orders names by their bytes, so `Z` comes before `a`. Each page has its causes as they are
-  when that page is asked for.
+- A report orders names by their bytes, so `Z` comes before `a`. Its causes are worked out one after
+  another, so an upload that arrives meanwhile may count toward just the later ones.
+- A page of a report may take 5 minutes. If too many slow ones are under way, the next gets 429.
 - A bad machine's failures count toward a baseline, so a branch gets `already_failing` if only a bad
   machine ran the test there.
 - Results are kept for good, on disk. The name of each revision, and of each test that has ever failed,
@@ -60,4 +61,5 @@ Here and below, the rules about evidence, probation and fixes mean the runs of s
   account or an admin. An admin can give themselves any role.
 - A test's name may have 1,000 bytes, other names 200 and a reason 4,000. A test may have 100 features.
 - An upload is saved whole or not at all. One that would rewrite over 64 MiB gets 413, and should be
-  sent as smaller builds. It rewrites each of its tests that is on probation or gains a setup.
+  sent as smaller builds. It rewrites each of its tests that is on probation or gains a setup, and
+  adds a row for each that failed it.

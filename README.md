@@ -1,13 +1,14 @@
 # Flaky Test Quarantine Board
 
 An HTTP service that reviews requests to stop unreliable tests from blocking builds. The build farm
-uploads its results, and asks which tests are in quarantine. It should go on running those, without
-letting them fail a build, since their passes are their only way back.
+uploads each build's results, and is told whether it passes. It should go on running the tests in
+quarantine, whose failures are excused, since their passes are their only way back.
 
     active -> requested -> quarantined -> on_probation -> recommended -> active
 
-Revisions are ordered by when they're first uploaded. So the farm should upload only the shared
-branch, and send a build with no results for each revision as it lands there. If an older one
+A build of an unmerged change has to give a `base` (see Branch builds). Any other is a shared build.
+Revisions are ordered by their first shared build. So the farm should send a shared build with no
+results for each revision as it lands on the shared branch, to keep them in order. If an older one
 arrives late, as in a bisect, its passes can get a broken test quarantined, or complete a probation
 without the fix. Each upload needs its own name, including every setup, shard and rerun of a job.
 
@@ -47,6 +48,17 @@ for n in $(seq 10); do upload probation-$n r2 passed; done
 call $ann POST /tests/pay/reinstate
 ```
 
+This goes on to upload a branch build, and ask why it's blocked:
+
+```sh
+call $farm POST /builds '{"name":"pr-7","revision":"c1","base":"r2","setup":"linux","machine":"m1",
+  "results":[{"test":"pay","outcome":"failed"}]}'
+# {"recorded":1,"ruling":"fail","blocking":1,"excused":0}
+call $ann GET /builds/pr-7
+# {"name":"pr-7","revision":"c1","base":"r2","setup":"linux","machine":"m1","ruling":"fail",
+#  "blocking":1,"excused":0,"failures":[{"test":"pay","blocks":true,"cause":"this_change"}]}
+```
+
 ## Routes
 
 The roles are `developer`, `quality_lead` and `release_manager`. Anyone with a role sees the whole
@@ -59,11 +71,12 @@ in the query, as in `/tests/-/diagnosis?name=./spec/pay_spec.rb`.
 | `POST /join`, `/login`, `/logout` | anyone | The first two take `name` and `password`, and give a `token` |
 | `PUT /people/:name` | admin | Sets their `role`. Null takes it away |
 | `POST`, `GET /farm-keys`, `DELETE /farm-keys/:id` | admin | A new key takes a `label`, and ten minutes after logging in, the `password` |
-| `POST /builds` | farm | Up to 5,000 results. List each retry, and leave out skipped tests. A repeated `name` gets 409, as below |
+| `POST /builds` | farm | Up to 5,000 results. List each retry, and leave out skipped tests. Gives the `ruling`. A repeated `name` gets 409, as below |
+| `GET /builds/:name` | farm, any role | The ruling, and each failure's cause. A build saved before there were rulings gets 409 `no_ruling` |
 | `GET /quarantine` | farm, any role | The names of the tests that don't block builds |
 | `PUT /tests/:name` | lead | Sets its `owner` and `features`. Naming yourself the owner of someone else's test gets 403 `needs_another_lead` |
 | `GET /tests`, `/tests/:name` | any role | Its status, whom it's `waiting_for`, and its probation. Filter as in `?status=recommended` |
-| `GET /tests/:name/diagnosis`, `/runs`, `/history` | any role | The verdict, the results, and who did what |
+| `GET /tests/:name/diagnosis`, `/runs`, `/history` | any role | The verdict, the results, and who did what. `/runs` lists shared runs, or with `?branches=true` branch runs |
 | `POST /tests/:name/request` | any role | Takes a `reason`. The verdict has to be `flaky` |
 | `POST /tests/:name/approve` | owner, and lead or manager if needed | Checks the verdict again. The last approval starts the quarantine |
 | `POST /tests/:name/reject` | requester, owner, lead, manager | Closes an open request |
@@ -71,17 +84,18 @@ in the query, as in `/tests/-/diagnosis?name=./spec/pay_spec.rb`.
 | `POST /tests/:name/reinstate` | owner, lead | The test has to be `recommended` |
 | `PUT`, `DELETE /freeze` | manager | Starts a freeze for a `release`, or ends it. Any role can `GET` it |
 
-The lists of tests, runs and history take `limit`, and `from`, which is the last page's `next`. A
-refusal has an `error` code and a `message`. `GET /healthz` says whether the server is ready.
+The lists of tests, runs and history take `limit`, and `from`, which is the last page's `next`. So do
+a build's failures, where `limit` is at most 100. A refusal has an `error` code and a `message`.
+`GET /healthz` says whether the server is ready.
 
-An upload under a used `name` stores nothing. It gets `already_uploaded` if its revision, setup,
+An upload under a used `name` stores nothing. It gets `already_uploaded` if its revision, base, setup,
 machine and results, in order, are the same as the first time, however its JSON is spaced or its keys
 are ordered. Otherwise it gets `name_in_use`, and should be sent under a new name.
 
 ## Verdicts
 
-A verdict rests on the test's latest 10,000 runs of the last 30 days. A bad machine's failures are
-set aside first. Machines are compared within a setup, on the revisions where the test has passed.
+A verdict rests on the test's latest 10,000 shared runs of the last 30 days. A bad machine's failures
+are set aside first. Machines are compared within a setup, on the revisions where the test has passed.
 One is suspect there if it never passed, or if it fails at three times the others' rate. A suspect is
 bad if it has three times their failures, there or over all the setups where it's suspect, or if it
 failed three times there and never passed. The others are always given one more failure than they
@@ -114,7 +128,39 @@ began, at any revision and on any machine. A failure at a revision older than th
 probation, but it adds its setup, which can take `recommended` back to `on_probation`.
 `probation.setups` shows the flaky setups, and then the added ones.
 
+## Branch builds
+
+A branch build's `base` is the shared revision that its change was made on. If no shared build has had
+that revision, the upload gets 409 `unknown_base`, and nothing is stored. Branch results are kept, but
+count toward no verdict, probation or fix, even if a shared build later has their revision.
+
+## Rulings and causes
+
+A test fails a build, of either kind, if its last attempt there failed. That's excused if the test is
+in quarantine at the upload, and otherwise it blocks. The `ruling` is `fail` if any failure blocks, and
+else `pass`. It never changes, and nor do the counts `blocking` and `excused`.
+
+A report lists the blocking failures and then the excused ones, each by name. Their causes are worked
+out when it's asked for, and never affect the ruling. In a shared build, the cause is the test's
+verdict. In a branch build, take the runs that the verdict rests on, on the build's setup. The baseline
+is their newest revision that's no newer than the base. The first of these applies:
+
+| Cause | When |
+|-|-|
+| `needs_rebase` | The base is older than the fix that last reinstated the test |
+| `already_failing` | There's a baseline, and none of those runs passed at it |
+| `bad_machine` | That's the verdict, and it names the build's machine |
+| `flaky` | That's the verdict, and it has a rate for the build's setup |
+| `this_change` | There's a baseline |
+| `no_baseline` | Otherwise |
+
+So a change that breaks a flaky test still gets `flaky`, and is excused if that test is in quarantine.
+
+A page of 100 tests with 10,000 runs each and the longest names takes about 10 seconds.
+
 ## How it's checked
+
+Here a run, a pass or a failure is a shared build's, unless the line is about branches or rulings.
 
 Proved, for every route, given that sign-in and the store work:
 - A request opens, and a quarantine starts, only on a `flaky` verdict at that moment, with the
@@ -139,6 +185,10 @@ Proved, for every route, given that sign-in and the store work:
 - A run is only added along with its build, which is new and the only one in that change. Its runs,
   and its revision if that's new, are numbered after those of earlier builds. The order within a
   build is only tested. Results and history are never changed or removed.
+- A branch run too is only added along with its new build, and is never changed or removed.
+- A change that stores a branch build or a branch run edits no test, shared run, revision or record of
+  shared failures. Those are all that verdicts, statuses, probations and fixes go by.
+- Each new build is stored with a ruling. Neither that nor its list of failures changes afterwards.
 
 Proved of single functions:
 - A `flaky` verdict has a pass and a failure on the same revision and setup. Either one machine did
@@ -149,8 +199,13 @@ Proved of single functions:
   no more failures than there were at revisions where it also passed. That it leaves out a bad
   machine's, and that each other flaky setup has a rate, are only tested.
 - Probation has the lengths above, so on a flaky setup it's never shorter for a rarer failure.
-- Recording a build stores each of its results once, as it was sent, and no other run. That step
-  refuses only a repeated name. Reading the upload's JSON and passing it on are only tested.
+- Recording a build stores each of its results once, as it was sent, and no other run. They're branch
+  runs just if it has a base. That step refuses only a repeated name or an unknown base. Reading the
+  upload's JSON and passing it on are only tested.
+- The ruling that it stores is `pass` exactly when every test whose last attempt failed was in
+  quarantine then. The two counts, and which failures a report lists, in what order, are only tested.
+- Given a verdict's runs, the cause is `this_change` only if the test passed at the baseline. Given its
+  last fix, it's `needs_rebase` exactly when the base is older. Passing those in is only tested.
 
 The proofs about routes cover each change from now on, and don't look back at data that's already
 saved. They stop at the store, so they say nothing of replies, including the list in `GET /quarantine`.
@@ -161,9 +216,11 @@ advances a probation.
 Only tested:
 - Against a slow model of the verdicts: that a flaky test is called `flaky`, which machines are bad,
   and which of the other verdicts applies.
+- On drawn runs: that a branch's cause is the first in the table that applies.
 - Against a model of the whole server: that good requests succeed, who may reject, report a fix and
-  reinstate, and the statuses, counts and quarantine list that callers are shown.
+  reinstate, and the statuses, counts, quarantine list, rulings and reports that callers are shown.
 - On drawn builds: that a used name gets `already_uploaded` for just the same build, and otherwise
   `name_in_use`. Builds are compared by a SHA-256 fingerprint.
-- On drawn names: that every test that the farm can upload can be named in each route.
-- By example: who may read, the other replies, the history, and what happens in races and crashes.
+- On drawn names: that every test or build that the farm can upload can be named in each route.
+- By example: who may read, the other replies, the history, the last release's data, and what happens
+  in races and crashes. slow/full_report.stet, which the gate doesn't run, asks for the largest report.
