@@ -70,6 +70,7 @@ pub fn diagnose(runs: [Run]) -> Diagnosis {
       doubted = failures_since_last_good_revision(runs)
       if doubted.min_by(run => run.revision.number) is some(first) { return :needs_rerun(first) }
 
+      // What the sample shows is true of the runs that it was taken from.
       prove shows_chance(sample, failure.machine)
       prove shows_chance(runs, failure.machine)
 
