@@ -1,5 +1,11 @@
 # Notes
 
+## Open question
+How should a test return if every setup that it has to pass on is retired? The ticket lets a lead drop
+any of them, but with none left, a fix would be recommended without one pass, against rule 5. So
+dropping the last gets 409 `last_setup`, and such a test stays in quarantine. The one that's left may
+be an added setup, whose 10 passes are then enough, however rare the failures on the dropped ones were.
+
 ## Rules that must always hold
 Here and below, the rules about evidence, probation and fixes mean the runs of shared builds alone.
 
@@ -11,7 +17,7 @@ Here and below, the rules about evidence, probation and fixes mean the runs of s
 5. A test returns only after a fix and an unbroken run of passes, which is longer for rarer failures.
 6. Only the build farm supplies results. None, shared or branch, is changed, lost or counted twice.
 7. My test never returns until it has passed, since its fix, on every setup where it failed in
-   quarantine.
+   quarantine, unless a lead dropped that setup after its last failure there.
 8. If the farm is told `already_uploaded`, exactly what it sent is stored, once. That leaves out a
    build saved by a release without this rule, whose name gets `already_uploaded` for any shared
    build. It had no base, so a branch build gets `name_in_use`.
@@ -21,6 +27,7 @@ Here and below, the rules about evidence, probation and fixes mean the runs of s
 11. A build gets `pass` exactly when every test that failed it was excused at its upload, and its
     ruling never changes.
 12. A build saved by a release without branch builds still gets `already_uploaded` when it's sent again.
+13. Only a quality lead can drop one of my test's setups.
 
 ## Other rules
 - Apart from rule 9, leads are trusted with the catalog. One can empty a test's features, even their
@@ -32,7 +39,7 @@ Here and below, the rules about evidence, probation and fixes mean the runs of s
 - A lead's approval covers just the features that were at risk when they gave it.
 - A lead's or a manager's approval is refused while it isn't needed.
 - If a request stops needing its last approver, as when a freeze ends, the owner approves it again.
-- A freeze doesn't hold up fixes or reinstatement, or end a quarantine.
+- A freeze doesn't hold up fixes, drops or reinstatement, or end a quarantine.
 - A feature's checks are the cataloged tests that list it and block builds, whether or not they've
   run lately. When a test is deleted, a lead should empty its features.
 - Results are kept for tests that aren't in the catalog, but only a cataloged test can be quarantined.
@@ -40,12 +47,16 @@ Here and below, the rules about evidence, probation and fixes mean the runs of s
 - Only passes uploaded after the fix is reported count. Reporting another fix starts again from 0.
 - A failure ends probation on any setup and any machine, even a bad one, and even once it's recommended.
   Another fix then has to be reported, so a bad machine can keep a fixed test out until it's mended.
-- Probation is the only way back, so a test stays in quarantine if it's retired, or if a setup that it
-  has to pass on is. That includes an added setup.
+- Probation is the only way back, so a test stays in quarantine if it's retired, or if the last setup
+  that it has to pass on is.
+- The last setup can't be dropped even once it has all its passes, since a later fix would need none.
+- A lead may drop a setup of their own test. No route undoes a drop.
+- A dropped setup comes back on any shared failure there, even a bad machine's or one whose retry passed.
 - Probation's length comes from the evidence at the last approval.
 - Passes on an added setup count from the fix's report, even if they came before the setup was added.
 - A later quarantine starts with no added setups. Failures saved by a release without rule 7 add none.
-- Adding a setup puts nothing in the history, which has `recommended` each time probation is completed.
+- Adding a setup, or bringing one back, puts nothing in the history, which has `recommended` each time
+  probation is completed. If a drop completed it, that event has no `by` or `detail`.
 - After reinstatement, runs of revisions older than the fix are no longer evidence.
 - A `base` of null makes a shared build, and a blank one gets 400. A build with a base is a branch
   build even if its revision is a shared one, or the base itself.
