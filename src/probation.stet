@@ -22,9 +22,16 @@ pub proof fn rarer_failures_take_longer(rare: Rate, common: Rate) {
 }
 
 // Whatever the rates were, reporting a fix is never enough.
-pub proof fn no_return_without_passes(probation: Probation, rates: [Rate], added_setups: [Text]) {
-  claim if probation.is_complete(rates, added_setups) {
-    every rate in rates { probation.passes_on(rate.setup) >= 5 }
+pub proof fn no_return_without_passes(
+  probation: Probation,
+  rates: [Rate],
+  added: [Text],
+  dropped: Set<Text>,
+) {
+  claim if probation.is_complete(rates, added, dropped) {
+    every rate in rates {
+      dropped.has(rate.setup) or probation.passes_on(rate.setup) >= 5
+    }
   }
 }
 
@@ -39,13 +46,14 @@ pub fn Probation.passes_on(self, setup: Str) -> Int {
 }
 
 // Passes on one setup say nothing about failures on another, so each has its own count to reach.
-pub fn Probation.is_complete(self, rates: [Rate], added_setups: [Text]) -> Bool {
+pub fn Probation.is_complete(self, rates: [Rate], added: [Text], dropped: Set<Text>) -> Bool {
   claim result
-    == (every rate in rates { @passes_on(rate.setup) * rate.failures >= 5 * rate.runs }
-      and every setup in added_setups { @passes_on(setup) >= 10 })
+    == (every rate in rates {
+      dropped.has(rate.setup) or @passes_on(rate.setup) * rate.failures >= 5 * rate.runs
+    } and every setup in added { dropped.has(setup) or @passes_on(setup) >= 10 })
 
-  rates.all(rate => @passes_on(rate.setup) >= passes_needed(rate))
-    and added_setups.all(setup => @passes_on(setup) >= passes_on_added_setup)
+  rates.all(rate => dropped.has(rate.setup) or @passes_on(rate.setup) >= passes_needed(rate))
+    and added.all(setup => dropped.has(setup) or @passes_on(setup) >= passes_on_added_setup)
 }
 
 // Returns none if the run ends the probation. A revision from before the fix counts neither way.

@@ -273,12 +273,32 @@ pub State is saved_state.Stored {
     })
       and tests.all_changes(before.tests, (_, was, now) => {
         case = was?.stage.case() else return true
-        now?.stage.case() is none or case.added_setups.all(setup => has_to_pass_on(now, setup))
+        later = now?.stage.case() else return true
+        case.added_setups.all(setup => is_flaky_or_added(later, setup))
       })
 
     kept_failed_setups_count =
       tx.keeps_rule("a test has to pass wherever it failed in quarantine", failed_setups_count)
     proved require kept_failed_setups_count
+
+    // By the rule above, no setup is left dropped by a change that stores a failure on it. So one
+    // that's dropped now was dropped by a lead, after its last failure.
+    drops_by_lead = tests.all_changes(before.tests, (_, was, now) => {
+      case = now?.stage.case() else return true
+      before.role_of(tx.user_id) == :quality_lead
+        or (was?.stage.case()?.dropped_setups else Set()).has_all(case.dropped_setups)
+    })
+
+    kept_drops_by_lead = tx.keeps_rule("only a quality lead drops a setup", drops_by_lead)
+    proved require kept_drops_by_lead
+
+    // With none, a probation would be complete without a single pass.
+    setup_left = tests.all_changes(
+      before.tests,
+      (_, was, now) => has_dropped_all(was) or not has_dropped_all(now),
+    )
+    kept_setup_left = tx.keeps_rule("a test's last setup is never dropped", setup_left)
+    proved require kept_setup_left
 
     // This decides which runs are still evidence.
     last_fix_served = tests.all_changes(before.tests, (_, was, now) => {
@@ -356,10 +376,22 @@ fn is_waived(state: State, test: Test, feature: Str) -> Bool {
     and waiver.lead_id != test.owner_id
 }
 
-fn case_as_granted(test: Test?) -> Case? { Case { ..try test?.stage.case(), added_setups: [] } }
+fn case_as_granted(test: Test?) -> Case? {
+  Case { ..try test?.stage.case(), added_setups: [], dropped_setups: Set() }
+}
 
 fn has_to_pass_on(test: Test?, setup: Str) -> Bool {
   case = test?.stage.case() else return false
+  is_flaky_or_added(case, setup) and not case.dropped_setups.has(setup)
+}
+
+fn has_dropped_all(test: Test?) -> Bool {
+  case = test?.stage.case() else return false
+  case.evidence.rates.all(rate => case.dropped_setups.has(rate.setup))
+    and case.added_setups.all(setup => case.dropped_setups.has(setup))
+}
+
+fn is_flaky_or_added(case: Case, setup: Str) -> Bool {
   case.evidence.rates.any(rate => rate.setup == setup) or case.added_setups.any(it => it == setup)
 }
 

@@ -15,14 +15,17 @@ pub data Case {
   evidence: Evidence,
   approvals: Approvals = Approvals {},
   added_setups: List<Text> = [],  // where it has failed in quarantine, but wasn't flaky
+  // These stay in the rates or in `added_setups`, so that each can come back as it was.
+  dropped_setups: Set<Text> = Set(),
 }
 
 pub fn Case.is_served_by(self, probation: Probation) -> Bool {
-  probation.is_complete(@evidence.rates, @added_setups)
+  probation.is_complete(@evidence.rates, @added_setups, @dropped_setups)
 }
 
 // Returns false if the test already has to pass there.
 fn Case.add_setup(edit self, setup: Str) -> Bool {
+  if @dropped_setups.swap_remove(setup) { return true }
   if @evidence.rates.any(rate => rate.setup == setup) or @added_setups.has(setup) { return false }
   @added_setups.push(setup)
   true
@@ -51,7 +54,8 @@ pub fn Stage.blocks_builds(self) -> Bool {
   }
 }
 
-// A test has to pass wherever it fails in quarantine. Returns whether that adds this setup.
+// A test has to pass wherever it fails in quarantine. Returns whether that adds this setup, or
+// brings it back.
 pub fn Stage.note_failure_on(edit self, setup: Str) -> Bool {
   match edit self {
     :active | :requested(_) => false
@@ -66,7 +70,7 @@ pub type Status = active | requested | quarantined | on_probation | recommended
 pub fn Stage.status(self) -> Status {
   claim (result is :recommended)
     == (self is :on_probation(granted, served)
-      and served.is_complete(granted.evidence.rates, granted.added_setups))
+      and served.is_complete(granted.evidence.rates, granted.added_setups, granted.dropped_setups))
 
   match self {
     :active => :active

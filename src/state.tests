@@ -430,6 +430,40 @@ test "a setup where a test fails in quarantine can't be overlooked, or dropped l
     == overlooked
 }
 
+// It was flaky on linux, and has failed in quarantine on mac.
+fn quarantined_without(dropped: List<Text>) -> Stage {
+  granted = case(Approvals { owner_id: "ann" })
+  :quarantined(Case { ..granted, added_setups: ["mac"], dropped_setups: Set.of(dropped) })
+}
+
+test "only a quality lead drops a setup, and never the last" {
+  (whole, less) = (quarantined_without([]), quarantined_without([each("linux", "mac")]))
+  expect rule_against("lead", whole, less) is none
+  for user_id in ["ann", "manager", "key:1"] {
+    expect rule_against(user_id, whole, less) == "only a quality lead drops a setup"
+  }
+
+  for from in [whole, less] {
+    expect rule_against("lead", from, quarantined_without(["linux", "mac"]))
+      == "a test's last setup is never dropped"
+  }
+}
+
+test "a setup can't stay dropped once the test has failed there again" {
+  (setup, stays_dropped) = (each("linux", "mac"), each(false, true))
+  broken = broken_rule(with_test(quarantined_without([setup])), "key:1", state => {
+    state.add_run("pay", Run { ..new_run(:failed), setup })
+    state.newest_failures.put("pay", 1)
+    if not stays_dropped { state.set_stage(quarantined_without([])) }
+  })
+
+  expect if stays_dropped {
+    broken == "a test has to pass wherever it failed in quarantine"
+  } else {
+    broken is none
+  }
+}
+
 test "a fix can't be made up" {
   granted = case(Approvals { owner_id: "ann" })
   fix = Revision { name: each("r2", "r3"), number: each(1, 2, 3) }
