@@ -51,6 +51,7 @@ Here and below, the rules about evidence, probation and fixes mean the runs of s
   that it has to pass on is.
 - The last setup can't be dropped even once it has all its passes, since a later fix would need none.
 - A lead may drop a setup of their own test. No route undoes a drop.
+- The farm's key isn't a sign-in on the routes for people, so it gets 401 there, even for a drop.
 - A dropped setup comes back on any shared failure there, even a bad machine's or one whose retry passed.
 - Probation's length comes from the evidence at the last approval.
 - Passes on an added setup count from the fix's report, even if they came before the setup was added.

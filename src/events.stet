@@ -10,6 +10,7 @@ pub type Action =
   | probation_failed
   | recommended
   | reinstated
+  | setup_dropped
 
 // `person_id` is none for what the service did by itself.
 pub data Event { at: Moment, action: Action, person_id: Text? = none, detail: Text? = none }

@@ -3,7 +3,7 @@ import server/access_test { Customer }
 import server/request_search
 import server/scenarios
 import ./scenes/helpers {
-  approve, ask, new_team, reinstate, reject, report_fix, sign_up, with_server,
+  approve, ask, drop_setup, new_team, reinstate, reject, report_fix, sign_up, with_server,
 }
 
 // If a test below can't make a route work, send that route a good request here.
@@ -15,6 +15,11 @@ fn set_up_team(name: Str) -> Customer {
   team.add_probation(refixed)
   team.run(refixed, "r3", "")
   expect report_fix(team.ann, refixed, "r3").status() == 200
+
+  // Nor can a drop, until a failure brings its setup back.
+  team.run(refixed, "r1", "F", setup: "mac")
+  expect drop_setup(team.lead, refixed, "mac").status() == 200
+  team.run(refixed, "r1", "F", setup: "mac")
 
   expect team.upload("{name}-branch", "c1 on r1 linux m1", ["{name}-new F"]).status() == 201
 
@@ -42,6 +47,7 @@ fn set_up_team(name: Str) -> Customer {
       (stranger, "/* except /join /login /logout /healthz"),
       (team.farm, "/* except /builds/* /quarantine /join /login /healthz"),
       (team.bo, "PUT /tests/*"),
+      (team.ann, "/tests/:name*/drop-setup"),
       (team.lead, "/builds"),
       (team.lead, "PUT DELETE /freeze"),
     ],

@@ -5,6 +5,7 @@ import server/api_keys
 import server/http { Request, Response, SignedIn }
 import server/verbs { Verbs }
 import ./access
+import ./events { Event }
 import ./names { Label, Reason }
 import ./review
 import ./state { database, State }
@@ -17,6 +18,7 @@ pub fn add_routes(edit router: http.Router<Text>) {
   router.write("POST /tests/:name*/approve", approve)
   router.write("POST /tests/:name*/reject", reject)
   router.write("POST /tests/:name*/fix", report_fix)
+  router.write("POST /tests/:name*/drop-setup", drop_setup)
   router.write("POST /tests/:name*/reinstate", reinstate)
 
   people_and_farm = http.Options { caller_kinds: ["_", "team_key"] }
@@ -77,6 +79,21 @@ fn report_fix(caller: SignedIn<Text>, request: Request, name: Named, fix: Fix) -
     access.check_is_owner_or_lead(state, tx.user_id, name.text)
     supervision.report_fix(edit state, name.text, fix.revision)
     state.note(tx, name.text, :fix_reported, fix.revision)
+    http.json_of(200, show(state, name.text))
+  })
+}
+
+data SetupDrop is Json { setup: Label, reason: Reason }
+
+fn drop_setup(caller: SignedIn<Text>, request: Request, name: Named, body: SetupDrop) -> Response {
+  database.write(request, caller, (state, tx) => {
+    access.check_is(state, tx.user_id, :quality_lead)
+    completes_probation = supervision.drop_setup(edit state, name.text, body.setup)
+    state.note(tx, name.text, :setup_dropped, "{body.setup}: {body.reason}")
+    if completes_probation {
+      state.add_event(name.text, Event { at: tx.now, action: :recommended })
+    }
+
     http.json_of(200, show(state, name.text))
   })
 }

@@ -23,6 +23,11 @@ pub fn Case.is_served_by(self, probation: Probation) -> Bool {
   probation.is_complete(@evidence.rates, @added_setups, @dropped_setups)
 }
 
+pub fn Case.setups_to_pass(self) -> List<Text> {
+  setups = @evidence.rates.map(rate => rate.setup) + @added_setups
+  setups.filter(setup => not @dropped_setups.has(setup))
+}
+
 // Returns false if the test already has to pass there.
 fn Case.add_setup(edit self, setup: Str) -> Bool {
   if @dropped_setups.swap_remove(setup) { return true }

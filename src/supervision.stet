@@ -3,6 +3,7 @@ import error
 import ./events { Event }
 import ./probation { Probation }
 import ./runs { Revision, Run }
+import ./stages { Case, Stage }
 import ./state { State, Test }
 
 // Starts a probation. Reporting another fix during one starts it again.
@@ -12,8 +13,7 @@ pub fn report_fix(edit state: State, name: Str, revision: Str) {
     :on_probation(_, current) if current.fix.name == revision =>
       fail error.conflict("That fix is already on probation.", code: "already_reported")
     :quarantined(granted) | :on_probation(granted, _) => granted
-    :active | :requested(_) =>
-      fail error.conflict("This test isn't in quarantine.", code: "not_quarantined")
+    :active | :requested(_) => fail not_quarantined()
   }
 
   number = state.revisions.get(revision)
@@ -24,6 +24,37 @@ pub fn report_fix(edit state: State, name: Str, revision: Str) {
 
   probation = Probation { fix: Revision { name: revision, number } }
   state.tests.put(name, Test { ..test, stage: :on_probation(case, probation) })
+}
+
+fn not_quarantined() -> error.Error {
+  error.conflict("This test isn't in quarantine.", code: "not_quarantined")
+}
+
+// Returns whether that completes the test's probation.
+pub fn drop_setup(edit state: State, name: Str, setup: Str) -> Bool {
+  test = error.found(state.tests.get(name))
+  stage: Stage = match test.stage {
+    :quarantined(case) => :quarantined(without_setup(case, setup))
+    :on_probation(case, probation) => :on_probation(without_setup(case, setup), probation)
+    :active | :requested(_) => fail not_quarantined()
+  }
+
+  state.tests.put(name, Test { ..test, stage })
+  stage.status() is :recommended and test.stage.status() is not :recommended
+}
+
+fn without_setup(take case: Case, setup: Str) -> Case {
+  setups = case.setups_to_pass()
+  if not setups.has(setup) {
+    fail error.conflict("This test doesn't have to pass on that setup.", code: "unknown_setup")
+  }
+
+  if setups.all(it => it == setup) {
+    fail error.conflict("A test has to pass on at least one setup to return.", code: "last_setup")
+  }
+
+  case.dropped_setups.add(setup)
+  case
 }
 
 // Every run comes through here, in the change that records it.

@@ -77,7 +77,8 @@ fn of_probation(stage: Stage) -> ProbationView? {
     Progress { setup, passes: probation.passes_on(setup), needed: passes_on_added_setup }
   })
 
-  ProbationView { fix: probation.fix.name, setups: flaky + added }
+  setups = (flaky + added).filter(progress => not case.dropped_setups.has(progress.setup))
+  ProbationView { fix: probation.fix.name, setups }
 }
 
 pub fn name_of(state: State, person_id: Str) -> Text {

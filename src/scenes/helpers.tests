@@ -163,6 +163,11 @@ pub fn report_fix(person: TestClient, test: Str, revision: Str) -> Reply {
   person.post("/tests/{test}/fix", json.object().put("revision", revision).finish())
 }
 
+pub fn drop_setup(person: TestClient, test: Str, setup: Str, reason: Str = "Retired.") -> Reply {
+  body = json.object().put("setup", setup).put("reason", reason).finish()
+  person.post("/tests/{test}/drop-setup", body)
+}
+
 pub fn reinstate(person: TestClient, test: Str) -> Reply {
   person.post("/tests/{test}/reinstate", "")
 }

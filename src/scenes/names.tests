@@ -49,12 +49,16 @@ test "any test that the farm can upload can go through quarantine and back" (
     expect team.ann.post("/tests/-/approve{query}", "").status() == 200
     expect json.decode<List<Text>>(team.quarantine()) == [name]
 
+    team.run(name, "r1", "F", setup: "mac")
+    retired = `{"setup":"mac","reason":"Retired."}`
+    expect team.lead.post("/tests/-/drop-setup{query}", retired).status() == 200
+
     team.run(name, "r2", "")
     expect team.ann.post("/tests/-/fix{query}", `{"revision":"r2"}`).status() == 200
     team.run(name, "r2", "P".repeat(10))
     expect team.bo.get("/tests/-{query}").text_at("status") == "recommended"
     expect team.ann.post("/tests/-/reinstate{query}", "").text_at("status") == "active"
-    expect team.bo.get("/tests/-/history{query}").int_at("events.size") == 9
+    expect team.bo.get("/tests/-/history{query}").int_at("events.size") == 10
   })
 }
 

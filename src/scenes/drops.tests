@@ -1,0 +1,199 @@
+import json
+import server/scenarios { kill, Reply, start }
+import ./helpers {
+  approve, ask, drop_setup, hire, new_team, refusal_in, reinstate, report_fix, sign_up, Team,
+  with_server,
+}
+
+// Ann's test "pay" is in quarantine, and needs 20 passes on linux and 15 on win. r2 can be its fix.
+fn team_with_pay() -> Team {
+  team = new_team()
+  team.register("pay")
+  team.add_build("r1 linux m1", ["pay FPPP"])
+  team.add_build("r1 win m2", ["pay FPP"])
+  expect ask(team.ann, "pay").status() == 201 and approve(team.ann, "pay").status() == 200
+  team.add_build("r2 linux m1", ["pay P"])
+  team
+}
+
+data Progress is json.Json { setup: Text, passes: Int, needed: Int }
+
+// Returns a test's status and setups, as in "on_probation: linux 5/20, win 0/15".
+fn probation_in(reply: Reply) -> Text {
+  setups = json.decode<List<Progress>>(reply.json_at("probation.setups"))
+  counts = setups.map(it => "{it.setup} {it.passes}/{it.needed}")
+  "{reply.text_at("status")}: {counts.join(", ")}"
+}
+
+fn probation(team: Team) -> Text { probation_in(team.bo.get("/tests/pay")) }
+
+data Line is json.Json { action: Text, by: Text = "the service", detail: Text = "-" }
+
+fn history(team: Team) -> List<Text> {
+  lines = json.decode<List<Line>>(team.bo.get("/tests/pay/history").json_at("events"))
+  lines.map(line => "{line.action} by {line.by}: {line.detail}")
+}
+
+fn fix_and_pass_on_linux(team: Team) {
+  expect report_fix(team.ann, "pay", "r2").status() == 200
+  team.run("pay", "r2", "P".repeat(20))
+  expect probation(team) == "on_probation: linux 20/20, win 0/15"
+}
+
+test "a drop can complete a probation, and a later quarantine has none dropped" with scenarios {
+  with_server(() => {
+    team = team_with_pay()
+    fix_and_pass_on_linux(team)
+    dropped = drop_setup(team.lead, "pay", "win")
+    expect dropped.status() == 200 and probation_in(dropped) == "recommended: linux 20/20"
+    expect team.ann.get("/tests?status=recommended").text_at("tests.0.name") == "pay"
+    expect team.quarantine() == `["pay"]`
+    expect history(team).last_items(2)
+      == ["setup_dropped by lead: win: Retired.", "recommended by the service: -"]
+    expect reinstate(team.ann, "pay").text_at("status") == "active"
+
+    expect refusal_in(drop_setup(team.lead, "pay", "win")) == "409 not_quarantined"
+    for place in ["r3 linux m1", "r3 win m2"] { team.add_build(place, ["pay FP"]) }
+    expect ask(team.ann, "pay").status() == 201
+    expect refusal_in(drop_setup(team.lead, "pay", "win")) == "409 not_quarantined"
+    expect approve(team.ann, "pay").status() == 200
+    team.add_build("r4 linux m1", ["pay P"])
+    expect probation_in(report_fix(team.ann, "pay", "r4")) == "on_probation: linux 0/115, win 0/10"
+  })
+}
+
+test "a setup that's dropped before a fix stays dropped through later ones" with scenarios {
+  with_server(() => {
+    team = team_with_pay()
+    before = team.bo.get("/tests/pay")
+    dropped = drop_setup(team.lead, "pay", "win")
+    expect dropped.text_at("status") == "quarantined" and dropped.body == before.body
+    expect dropped.int_at("request.evidence.rates.size") == 2
+
+    kill()
+    start([])
+    expect probation_in(report_fix(team.ann, "pay", "r2")) == "on_probation: linux 0/20"
+    team.add_build("r2 linux m1", ["pay F"])
+    team.add_build("r3 linux m1", ["pay P"])
+    expect probation_in(report_fix(team.ann, "pay", "r3")) == "on_probation: linux 0/20"
+  })
+}
+
+test "dropping a mistyped setup changes neither the other counts nor the verdict" with scenarios {
+  with_server(() => {
+    team = team_with_pay()
+    team.add_build("r1 lnux m1", ["pay F"])
+    expect report_fix(team.ann, "pay", "r2").status() == 200
+    team.add_build("r2 linux m1", ["pay PPPPP"])
+    expect probation(team) == "on_probation: linux 5/20, win 0/15, lnux 0/10"
+    diagnosis = team.bo.get("/tests/pay/diagnosis")
+    expect diagnosis.text_at("verdict") == "needs_rerun"
+
+    dropped = team.lead.post("/tests/-/drop-setup?name=pay", `{"setup":"lnux","reason":"A typo."}`)
+    expect probation_in(dropped) == "on_probation: linux 5/20, win 0/15"
+    expect history(team).last() == "setup_dropped by lead: lnux: A typo."
+    expect team.bo.get("/tests/pay/diagnosis").body == diagnosis.body
+  })
+}
+
+test "only a shared failure brings a setup back, and its passes meanwhile count" with scenarios {
+  with_server(() => {
+    team = team_with_pay()
+    fix_and_pass_on_linux(team)
+    expect drop_setup(team.lead, "pay", "win").status() == 200
+    team.add_build("c1 on r2 win m2", ["pay F"])
+    team.add_build("r2 win m2", ["pay PP"])
+    expect probation(team) == "recommended: linux 20/20"
+
+    expect team.upload("late", "r1 win m2", ["pay F"]).status() == 201
+    expect probation(team) == "on_probation: linux 20/20, win 2/15"
+    expect drop_setup(team.lead, "pay", "win").text_at("status") == "recommended"
+    expect refusal_in(team.upload("late", "r1 win m2", ["pay F"])) == "409 already_uploaded"
+    expect team.status_of("pay") == "recommended"
+
+    team.add_build("r2 win m2", ["pay F"])
+    expect team.status_of("pay") == "quarantined"
+    team.add_build("r3 linux m1", ["pay P"])
+    expect probation_in(report_fix(team.ann, "pay", "r3")) == "on_probation: linux 0/20, win 0/15"
+  })
+}
+
+test "each setup comes back by itself, in its old place" with scenarios {
+  with_server(() => {
+    team = team_with_pay()
+    for setup in ["mac", "bsd"] { team.run("pay", "r1", "F", setup: setup) }
+    for setup in ["linux", "mac"] { expect drop_setup(team.lead, "pay", setup).status() == 200 }
+    expect probation_in(report_fix(team.ann, "pay", "r2")) == "on_probation: win 0/15, bsd 0/10"
+    team.add_build("r1 mac m1", ["pay FP"])
+    expect probation(team) == "on_probation: win 0/15, mac 0/10, bsd 0/10"
+    team.add_build("r1 linux m1", ["pay FF"])
+    expect probation(team) == "on_probation: linux 0/20, win 0/15, mac 0/10, bsd 0/10"
+  })
+}
+
+test "a drop takes a lead, a reason and a setup that the test has to pass on" with scenarios {
+  with_server(() => {
+    team = team_with_pay()
+    before = history(team)
+    for person in [team.ann, team.bo, team.manager, team.admin, sign_up("eve")] {
+      expect drop_setup(person, "pay", "win").status() == 403
+    }
+
+    expect drop_setup(team.farm, "pay", "win").status() == 401  // as on every route for people
+    for reason in ["", " ", "x".repeat(4_001)] {
+      expect drop_setup(team.lead, "pay", "win", reason).status() == 400
+    }
+
+    for setup in [" ", "x".repeat(201)] {
+      expect drop_setup(team.lead, "pay", setup).status() == 400
+    }
+
+    expect drop_setup(team.lead, "zip", "win").status() == 404
+    expect refusal_in(drop_setup(team.lead, "pay", "mac")) == "409 unknown_setup"
+    expect history(team) == before
+
+    expect drop_setup(team.lead, "pay", "win").status() == 200
+    expect refusal_in(drop_setup(team.lead, "pay", "win")) == "409 unknown_setup"
+  })
+}
+
+test "the last setup can't be dropped, so a test never returns without passes" with scenarios {
+  (last, needed) = each(("linux", 20), ("mac", 10))
+  with_server(() => {
+    team = team_with_pay()
+    team.add_build("r1 mac m3", ["pay F"])
+    for setup in ["linux", "win", "mac"].filter(it => it != last) {
+      expect drop_setup(team.lead, "pay", setup).status() == 200
+    }
+
+    expect refusal_in(drop_setup(team.lead, "pay", last)) == "409 last_setup"
+    expect probation_in(report_fix(team.ann, "pay", "r2")) == "on_probation: {last} 0/{needed}"
+    expect refusal_in(drop_setup(team.lead, "pay", last)) == "409 last_setup"
+    expect refusal_in(reinstate(team.lead, "pay")) == "409 probation_incomplete"
+
+    team.run("pay", "r2", "P".repeat(needed), setup: last)
+    expect refusal_in(drop_setup(team.lead, "pay", last)) == "409 last_setup"
+    expect reinstate(team.lead, "pay").status() == 200
+  })
+}
+
+test "a drop doesn't recommend a test a second time" with scenarios {
+  with_server(() => {
+    team = team_with_pay()
+    fix_and_pass_on_linux(team)
+    team.run("pay", "r2", "P".repeat(15), setup: "win")
+    expect probation_in(drop_setup(team.lead, "pay", "linux")) == "recommended: win 15/15"
+    expect history(team).last() == "setup_dropped by lead: linux: Retired."
+  })
+}
+
+test "a lead can drop a setup of their own test, even in a freeze" with scenarios {
+  with_server(() => {
+    team = team_with_pay()
+    lee = hire(team.admin, "lee", "quality_lead")
+    team.register("pay", owner: "lee")
+    team.freeze()
+    expect drop_setup(lee, "pay", "win").status() == 200
+    expect history(team).last() == "setup_dropped by lee: win: Retired."
+  })
+}
