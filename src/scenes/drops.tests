@@ -1,4 +1,5 @@
 import json
+import tasks
 import server/scenarios { kill, Reply, start }
 import ./helpers {
   approve, ask, drop_setup, hire, new_team, refusal_in, reinstate, report_fix, sign_up, Team,
@@ -195,5 +196,43 @@ test "a lead can drop a setup of their own test, even in a freeze" with scenario
     team.freeze()
     expect drop_setup(lee, "pay", "win").status() == 200
     expect history(team).last() == "setup_dropped by lee: win: Retired."
+  })
+}
+
+test "two leads can't drop both setups at the same time" with scenarios {
+  with_server(() => {
+    team = team_with_pay()
+    (leads, setups) = ([team.lead, hire(team.admin, "lee", "quality_lead")], ["linux", "win"])
+    replies =
+      simulate(only: [], () => tasks.map_index(2, i => drop_setup(leads[i], "pay", setups[i])))
+    loser = if replies[0].status() == 200 { 1 } else { 0 }
+    expect replies[1 - loser].status() == 200 and refusal_in(replies[loser]) == "409 last_setup"
+    expect probation_in(report_fix(team.ann, "pay", "r2"))
+      == ["on_probation: linux 0/20", "on_probation: win 0/15"][loser]
+  })
+}
+
+test "a failure that races a drop keeps its setup just if it's stored second" with scenarios {
+  with_server(() => {
+    team = team_with_pay()
+    expect report_fix(team.ann, "pay", "r2").status() == 200
+    _ = simulate(only: [], () => {
+      tasks.all(
+        () => drop_setup(team.lead, "pay", "win"),
+        () => team.upload("late", "r2 win m2", ["pay F"]),
+      )
+    })
+
+    (dropped, failed) =
+      ("setup_dropped by lead: win: Retired.", "probation_failed by the service: late")
+    events = history(team)
+    expect events.has(dropped) and events.has(failed)
+    team.add_build("r3 linux m1", [])
+    expect probation_in(report_fix(team.ann, "pay", "r3"))
+      == if events.last() == failed {
+        "on_probation: linux 0/20, win 0/15"
+      } else {
+        "on_probation: linux 0/20"
+      }
   })
 }

@@ -4,7 +4,8 @@ import json
 import random
 import server/scenarios { kill, start, TestClient }
 import ./helpers {
-  approve, ask, failures_in, new_team, reinstate, reject, report_fix, ruling_in, Team, with_server,
+  approve, ask, drop_setup, failures_in, new_team, reinstate, reject, report_fix, ruling_in, Team,
+  with_server,
 }
 
 // Ann owns both tests, and Bo is the other developer.
@@ -14,6 +15,7 @@ type Phase = active | requested | quarantined | on_probation
 
 // There's one machine, since diagnosis.tests has a model of the bad ones.
 data Seen { revision: Int, setup: Setup, passed: Bool }
+data Drop { setup: Setup, seen_before: Size }
 
 data Row {
   name: Text,
@@ -25,6 +27,7 @@ data Row {
   waived: List<Text> = [],
   needed: List<Int> = [],  // by setup, and 0 where it wasn't flaky
   seen_before_quarantine: Size = 0,
+  drops: List<Drop> = [],
   fix: Int = 0,
   seen_before_fix: Size = 0,
   last_fix: Int = 0,
@@ -51,10 +54,14 @@ fn Row.passes_on(self, setup: Setup) -> Int {
   @seen[@seen_before_fix..].count(run => run.setup == setup and run.revision >= @fix)
 }
 
+fn Row.has_failed_on(self, setup: Setup, since: Size) -> Bool {
+  @seen[since..].any(run => run.setup == setup and not run.passed)
+}
+
 fn Row.needed_on(self, setup: Setup) -> Int {
+  if @drops.any(it => it.setup == setup and not @has_failed_on(setup, it.seen_before)) { return 0 }
   if @needed[Int(setup)] > 0 { return @needed[Int(setup)] }
-  has_failed = @seen[@seen_before_quarantine..].any(run => run.setup == setup and not run.passed)
-  if has_failed { 10 } else { 0 }
+  if @has_failed_on(setup, @seen_before_quarantine) { 10 } else { 0 }
 }
 
 fn Row.status(self) -> Text {
@@ -132,10 +139,18 @@ fn Row.report_fix(edit self, person: Person, fix: Int) -> Int {
   200
 }
 
+fn Row.drop_setup(edit self, person: Person, setup: Setup) -> Int {
+  if person is not :lead { return 403 }
+  if @blocks_builds() or @needed_on(setup) == 0 { return 409 }
+  if Setup.all.count(it => @needed_on(it) > 0) == 1 { return 409 }
+  @drops.push(Drop { setup, seen_before: @seen.size })
+  200
+}
+
 fn Row.reinstate(edit self, person: Person) -> Int {
   if person is :bo | :manager { return 403 }
   if @status() != "recommended" { return 409 }
-  self = Row { ..self, phase: :active, last_fix: @fix }
+  self = Row { ..self, phase: :active, last_fix: @fix, drops: [] }
   200
 }
 
@@ -153,6 +168,7 @@ type Step =
   | approve
   | reject
   | fix
+  | drop_setup
   | reinstate
   | freeze
   | crash
@@ -162,8 +178,8 @@ fn Row.likely_steps(self) -> List<Step> {
   match @phase {
     :active => [:flake, :ask]
     :requested => [:approve]
-    :quarantined => [:flake, :commit, :commit, :fix, :fix, :fix]
-    :on_probation => [:pass, :pass, :reinstate]
+    :quarantined => [:flake, :commit, :commit, :fix, :fix, :fix, :drop_setup]
+    :on_probation => [:pass, :pass, :reinstate, :drop_setup]
   }
 }
 
@@ -265,6 +281,13 @@ fn Board.take_step(edit self, team: Team, edit rng: random.Rng) {
     :reject => expect reject(client, row.name).status() == row.reject(person)
     :fix => expect report_fix(client, row.name, "r{revision}").status()
       == row.report_fix(person, revision)
+    :drop_setup => {
+      setup = Setup.all[rng.below(2)]
+      for caller in [person, :lead] {
+        expect drop_setup(client_of(team, caller), row.name, setup.name).status()
+          == row.drop_setup(caller, setup)
+      }
+    }
     :reinstate => expect reinstate(client, row.name).status() == row.reinstate(person)
     :freeze => {
       if @is_frozen { team.thaw() } else { team.freeze() }
@@ -295,6 +318,9 @@ fn Row.compare_with(self, team: Team) {
 
   // stet reports an expect that no run reached, so this shows that some test came round again.
   if @last_fix > 0 and not @blocks_builds() { expect shown.json_at("blocks_builds") == "false" }
+
+  // And this shows that some dropped setup came back.
+  if @drops.any(it => @needed_on(it.setup) > 0) { expect shown.json_at("blocks_builds") == "false" }
 }
 
 test "the server agrees with a plain model of the board" (seed: u32) with scenarios {
@@ -311,7 +337,7 @@ test "the server agrees with a plain model of the board" (seed: u32) with scenar
 
     team.run("pay", "r0", "")
     for row in board.rows { team.register(row.name, row.features) }
-    for _ in 0..150 {
+    for _ in 0..170 {
       board.take_step(team, edit rng)
       if rng.below(3) == 0 { board.upload_branch(team, edit rng) }
       if not board.builds.is_empty() { board.compare_report(team, rng.below(board.builds.size)) }
