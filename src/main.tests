@@ -17,9 +17,12 @@ fn set_up_team(name: Str) -> Customer {
   expect report_fix(team.ann, refixed, "r3").status() == 200
 
   // Nor can a drop, until a failure brings its setup back.
-  team.run(refixed, "r1", "F", setup: "mac")
-  expect drop_setup(team.lead, refixed, "mac").status() == 200
-  team.run(refixed, "r1", "F", setup: "mac")
+  narrowed = "{name}-narrowed"
+  team.add_request(narrowed)
+  expect approve(team.ann, narrowed).status() == 200
+  team.run(narrowed, "r1", "F", setup: "mac")
+  expect drop_setup(team.lead, narrowed, "mac").status() == 200
+  team.run(narrowed, "r1", "F", setup: "mac")
 
   expect team.upload("{name}-branch", "c1 on r1 linux m1", ["{name}-new F"]).status() == 201
 
