@@ -152,6 +152,14 @@ fn main() {
     upload_largest(farm, "probation {round}", "r2", _ => Result { test: name, outcome: "passed" })
   }
 
+  // A stray failure adds its setup, and a lead drops that.
+  stray = largest_build("stray", "r0", _ => Result { test: name, outcome: "failed" })
+  _ = send(farm, "POST", "/builds", stray.replace(longest_label("linux"), longest_label("lnux")))
+  drop = json.object().put("setup", longest_label("lnux")).put("reason", "x".repeat(4_000)).finish()
+  if send(lead, "POST", "/tests/{name}/drop-setup", drop).at("status").text() != "recommended" {
+    panic("the drop didn't complete the probation")
+  }
+
   _ = send(ann, "POST", "/tests/{name}/reinstate", "")
   diagnosis = json.parse(ann.get("/tests/{name}/diagnosis").body)
   if diagnosis.at("verdict").text() != "passing" { panic("the test still looks flaky") }
