@@ -292,12 +292,13 @@ pub State is saved_state.Stored {
     kept_drops_by_lead = tx.keeps_rule("only a quality lead drops a setup", drops_by_lead)
     proved require kept_drops_by_lead
 
-    // With none, a probation would be complete without a single pass.
+    // With none left, a probation would be complete without a single pass.
     setup_left = tests.all_changes(
       before.tests,
-      (_, was, now) => has_dropped_all(was) or not has_dropped_all(now),
+      (_, was, now) => has_dropped_too_many(was) or not has_dropped_too_many(now),
     )
-    kept_setup_left = tx.keeps_rule("a test's last setup is never dropped", setup_left)
+    kept_setup_left =
+      tx.keeps_rule("a setup is only dropped in quarantine, and never the last", setup_left)
     proved require kept_setup_left
 
     // This decides which runs are still evidence.
@@ -385,10 +386,18 @@ fn has_to_pass_on(test: Test?, setup: Str) -> Bool {
   is_flaky_or_added(case, setup) and not case.dropped_setups.has(setup)
 }
 
-fn has_dropped_all(test: Test?) -> Bool {
+fn has_dropped_too_many(test: Test?) -> Bool {
   case = test?.stage.case() else return false
+  if test?.stage is some(:requested(_)) { return not case.dropped_setups.is_empty() }
   case.evidence.rates.all(rate => case.dropped_setups.has(rate.setup))
     and case.added_setups.all(setup => case.dropped_setups.has(setup))
+}
+
+// Whichever of its other setups are dropped, reporting a fix is never enough.
+pub proof fn one_setup_left_takes_passes(test: Test) {
+  claim if test.stage.status() is :recommended and not has_dropped_too_many(test) {
+    test.stage.probation() is some(served) and any setup: Text { served.passes_on(setup) >= 5 }
+  }
 }
 
 fn is_flaky_or_added(case: Case, setup: Str) -> Bool {

@@ -23,15 +23,20 @@ pub fn Case.is_served_by(self, probation: Probation) -> Bool {
   probation.is_complete(@evidence.rates, @added_setups, @dropped_setups)
 }
 
-pub fn Case.setups_to_pass(self) -> List<Text> {
-  setups = @evidence.rates.map(rate => rate.setup) + @added_setups
-  setups.filter(setup => not @dropped_setups.has(setup))
+pub fn Case.needs_passes_on(self, setup: Str) -> Bool {
+  (@evidence.rates.any(rate => rate.setup == setup) or @added_setups.has(setup))
+    and not @dropped_setups.has(setup)
+}
+
+pub fn Case.has_setup_left(self) -> Bool {
+  @evidence.rates.any(rate => not @dropped_setups.has(rate.setup))
+    or @added_setups.any(setup => not @dropped_setups.has(setup))
 }
 
 // Returns false if the test already has to pass there.
 fn Case.add_setup(edit self, setup: Str) -> Bool {
-  if @dropped_setups.swap_remove(setup) { return true }
-  if @evidence.rates.any(rate => rate.setup == setup) or @added_setups.has(setup) { return false }
+  was_dropped = @dropped_setups.swap_remove(setup)
+  if @needs_passes_on(setup) { return was_dropped }
   @added_setups.push(setup)
   true
 }

@@ -443,10 +443,13 @@ test "only a quality lead drops a setup, and never the last" {
     expect rule_against(user_id, whole, less) == "only a quality lead drops a setup"
   }
 
+  too_many = "a setup is only dropped in quarantine, and never the last"
   for from in [whole, less] {
-    expect rule_against("lead", from, quarantined_without(["linux", "mac"]))
-      == "a test's last setup is never dropped"
+    expect rule_against("lead", from, quarantined_without(["linux", "mac"])) == too_many
   }
+
+  early = Case { ..case(Approvals {}), dropped_setups: Set.of(["mac"]) }
+  expect rule_against("lead", :active, :requested(early)) == too_many
 }
 
 test "a setup can't stay dropped once the test has failed there again" {

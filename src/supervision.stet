@@ -44,16 +44,22 @@ pub fn drop_setup(edit state: State, name: Str, setup: Str) -> Bool {
 }
 
 fn without_setup(take case: Case, setup: Str) -> Case {
-  setups = case.setups_to_pass()
-  if not setups.has(setup) {
+  // It drops that setup, and no other.
+  claim if succeeds {
+    every other: Text {
+      result.dropped_setups.has(other) == (other == setup or (old case).dropped_setups.has(other))
+    }
+  }
+
+  if not case.needs_passes_on(setup) {
     fail error.conflict("This test doesn't have to pass on that setup.", code: "unknown_setup")
   }
 
-  if setups.all(it => it == setup) {
+  case.dropped_setups.add(setup)
+  if not case.has_setup_left() {
     fail error.conflict("A test has to pass on at least one setup to return.", code: "last_setup")
   }
 
-  case.dropped_setups.add(setup)
   case
 }
 
