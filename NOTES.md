@@ -73,5 +73,5 @@ Here and below, the rules about evidence, probation and fixes mean the runs of s
   account or an admin. An admin can give themselves any role.
 - A test's name may have 1,000 bytes, other names 200 and a reason 4,000. A test may have 100 features.
 - An upload is saved whole or not at all. One that would rewrite over 64 MiB gets 413, and should be
-  sent as smaller builds. It rewrites each of its tests that is on probation or gains a setup, and
-  adds a row for each that failed it.
+  sent as smaller builds. It rewrites each of its tests that is on probation, or gains or regains
+  a setup, and adds a row for each that failed it.

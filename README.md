@@ -81,6 +81,7 @@ in the query, as in `/tests/-/diagnosis?name=./spec/pay_spec.rb`.
 | `POST /tests/:name/approve` | owner, and lead or manager if needed | Checks the verdict again. The last approval starts the quarantine |
 | `POST /tests/:name/reject` | requester, owner, lead, manager | Closes an open request |
 | `POST /tests/:name/fix` | owner, lead | Takes the `revision`, and starts probation |
+| `POST /tests/:name/drop-setup` | lead | Takes a `setup` and a `reason`. Probation stops waiting for that setup |
 | `POST /tests/:name/reinstate` | owner, lead | The test has to be `recommended` |
 | `PUT`, `DELETE /freeze` | manager | Starts a freeze for a `release`, or ends it. Any role can `GET` it |
 
@@ -127,6 +128,21 @@ It also needs 10 passes on each other setup where a failure has been uploaded si
 began, at any revision and on any machine. A failure at a revision older than the fix doesn't end
 probation, but it adds its setup, which can take `recommended` back to `on_probation`.
 `probation.setups` shows the flaky setups, and then the added ones.
+
+If a setup is retired or was mistyped, a quality lead can drop it, before or after a fix is reported:
+
+    call $lee POST /tests/pay/drop-setup '{"setup":"win","reason":"Retired."}'
+
+Probation and `probation.setups` then leave it out, through later fixes too, and the history gets
+`setup_dropped`. The evidence and the verdict don't change. If a shared failure there is uploaded
+afterwards, at any revision, the setup comes back in its old place. It needs as many passes as before,
+and those that it had meanwhile count. A later quarantine starts with none dropped.
+
+| A drop gets 409 | When |
+|-|-|
+| `not_quarantined` | The test isn't in quarantine |
+| `unknown_setup` | It doesn't now have to pass on that setup |
+| `last_setup` | That's the only setup left, so the test could return without a pass |
 
 ## Branch builds
 
@@ -180,8 +196,10 @@ Proved, for every route, given that sign-in and the store work:
   setup, at the fix or a newer revision.
 - A test returns only from a complete probation, and one that's on probation has no recorded failure
   at its fix or a newer revision.
-- If a test fails in quarantine, that setup is one of its flaky or added ones until it returns. That no
-  other setup is added, and that a later quarantine starts with none, are only tested.
+- If a test fails in quarantine, it has to pass on that setup to return, unless the setup is dropped
+  after its last failure there. That no other setup is added, and that a later quarantine starts with
+  none added, are only tested.
+- Only a quality lead drops a setup, and never a test's last. A request has none dropped.
 - A run is only added along with its build, which is new and the only one in that change. Its runs,
   and its revision if that's new, are numbered after those of earlier builds. The order within a
   build is only tested. Results and history are never changed or removed.
@@ -199,6 +217,8 @@ Proved of single functions:
   no more failures than there were at revisions where it also passed. That it leaves out a bad
   machine's, and that each other flaky setup has a rate, are only tested.
 - Probation has the lengths above, so on a flaky setup it's never shorter for a rarer failure.
+  While one setup is left, a test isn't recommended without passes.
+- The step that drops a setup drops just the one that it's given.
 - Recording a build stores each of its results once, as it was sent, and no other run. They're branch
   runs just if it has a base. That step refuses only a repeated name or an unknown base. Reading the
   upload's JSON and passing it on are only tested.
@@ -219,6 +239,7 @@ Only tested:
 - On drawn runs: that a branch's cause is the first in the table that applies.
 - Against a model of the whole server: that good requests succeed, who may reject, report a fix and
   reinstate, and the statuses, counts, quarantine list, rulings and reports that callers are shown.
+  That includes which drops are refused, and that only a shared failure brings a setup back.
 - On drawn builds: that a used name gets `already_uploaded` for just the same build, and otherwise
   `name_in_use`. Builds are compared by a SHA-256 fingerprint.
 - On drawn names: that every test or build that the farm can upload can be named in each route.
