@@ -122,7 +122,9 @@ revision leaves the test `flaky` until others have passed four times. A breakage
 
 On each setup where the test was flaky, it needs 5 × runs ÷ failures passes, rounded up: 10 if it
 failed one run in two, and 500 if one in a hundred. If the fix did nothing and that rate was right,
-it has under a 1% chance. Any failure at the fix or a newer revision sends it back to `quarantined`.
+it has under a 1% chance, as long as its runs fail independently. If its retries fail together, the
+chance is higher: about 15% for a test that fails one build in twenty, on all three tries. Any failure
+at the fix or a newer revision sends it back to `quarantined`.
 
 It also needs 10 passes on each other setup where a failure has been uploaded since this quarantine
 began, at any revision and on any machine. A failure at a revision older than the fix doesn't end
@@ -178,60 +180,66 @@ A page of 100 tests with 10,000 runs each and the longest names takes about 10 s
 
 Here a run, a pass or a failure is a shared build's, unless the line is about branches or rulings.
 
-Proved, for every route, given that sign-in and the store work:
+The proofs take it that sign-in and the store work, and don't look back at data that's already saved.
+They say nothing of replies, including the list in `GET /quarantine`, or that a good call succeeds.
+
+Proved of what any route can save:
 - A request opens, and a quarantine starts, only on a `flaky` verdict at that moment, with the
   evidence and rates that it gave. That verdict is of exactly the test's own runs that Verdicts
   describes, less those from before the fix that last brought it back.
-- A quarantine starts only with the owner's approval, and nobody approves in another's name. That
-  only `POST /tests/:name/approve` records an approval is only tested.
+- A quarantine starts only with the owner's approval, and nobody approves in another's name.
 - Apart from the owner, only a lead or a manager who's needed at that moment approves or starts one.
-- If one leaves a feature with no cataloged test that blocks builds, a quality lead other than the
-  owner has agreed to that feature. Owners and features are as the catalog has them then, and a lead
-  can edit it first (NOTES.md).
-- In a freeze, only a release manager starts a quarantine. Only they start or end a freeze, and only
-  a quality lead changes a test's owner or features.
-- Nobody makes themselves the owner of a test that someone else owns.
-- A quarantine keeps the rates that it started with. A probation's fix is an uploaded revision, and
-  its counts start at 0. Each then grows by exactly the passes that are stored for that test on that
-  setup, at the fix or a newer revision.
-- A test returns only from a complete probation, and one that's on probation has no recorded failure
-  at its fix or a newer revision.
-- If a test fails in quarantine, it has to pass on that setup to return, unless the setup is dropped
-  after its last failure there. That no other setup is added, and that a later quarantine starts with
-  none added, are only tested.
-- Only a quality lead drops a setup, and never a test's last. A request has none dropped.
-- A run is only added along with its build, which is new and the only one in that change. Its runs,
-  and its revision if that's new, are numbered after those of earlier builds. The order within a
-  build is only tested. Results and history are never changed or removed.
-- A branch run too is only added along with its new build, and is never changed or removed.
-- A change that stores a branch build or a branch run edits no test, shared run, revision or record of
-  shared failures. Those are all that verdicts, statuses, probations and fixes go by.
+- If a quarantine leaves a feature with no cataloged test that blocks builds, a quality lead other than
+  the owner has agreed to that feature. Owners and features are as the catalog has them then, and a
+  lead can edit it first (NOTES.md).
+- In a freeze, only a release manager starts a quarantine. Only they start or end a freeze.
+- Only a quality lead changes a test's owner or features, and nobody makes themselves the owner of
+  someone else's test.
+- A quarantine keeps the rates that it started with.
+- A probation's fix is an uploaded revision. Its count on each setup starts at 0, and grows by exactly
+  the test's passes that are then stored there, at the fix or a newer revision.
+- A test returns only from a complete probation, with no failure at its fix or a newer revision.
+- If a test fails on a setup in quarantine, it returns only if it has passed there since its fix, or
+  that setup was dropped after its last failure there. For a failure at a revision older than the fix,
+  the passes may have come before it was uploaded.
+- Only a quality lead drops a setup, and never a test's last, though that needn't be a flaky one. A new
+  request for quarantine starts with none dropped.
+- Results of either kind, and history, are never changed or removed. No run is added to a build after
+  its upload.
+- A build's runs, and its revision if that's new, come after those of earlier builds.
+- Storing a branch build alters no test, shared run, revision or record of shared failures. Those are
+  all that verdicts, statuses, probations and fixes go by.
 - Each new build is stored with a ruling. Neither that nor its list of failures changes afterwards.
 
-Proved of single functions:
+These parts of those rules are only tested:
+- An approval or a drop happens only by its own route, and not as a side effect of another call by
+  the same person.
+- The setup that's dropped is the one that the lead named, and it stays dropped until a failure there.
+- Only a failure adds a setup, and a later quarantine starts with none added.
+- A build's runs keep the order that they were sent in.
+
+Proved of single functions. That the routes pass them what was sent or stored is only tested, except
+as above:
 - A `flaky` verdict has a pass and a failure on the same revision and setup. Either one machine did
-  both, or such failures came from two machines. It's never given if the test has failed on some
-  setup at a revision newer than any that passed there. Telling that a machine is bad although it
-  passes some of its retries is only tested.
-- It has a rate for the setup of that pass and failure. Each rate counts every pass on its setup, and
-  no more failures than there were at revisions where it also passed. That it leaves out a bad
-  machine's, and that each other flaky setup has a rate, are only tested.
-- Probation has the lengths above, so on a flaky setup it's never shorter for a rarer failure.
-  While one setup is left, a test isn't recommended without passes.
-- The step that drops a setup drops just the one that it's given.
+  both, or such failures came from two machines. Telling that a machine is bad although it passes
+  some of its retries is only tested.
+- The verdict is never `flaky` if the test has failed on some setup at a revision newer than any that
+  passed there. That covers just the runs that the verdict rests on, so an older breakage is missed.
+- A `flaky` verdict has a rate for the setup of its pass and failure. Each rate counts every pass on its
+  setup, and no more failures than there were at revisions where it also passed. That it leaves out a
+  bad machine's, and that each other flaky setup has a rate, are only tested.
+- Probation takes the numbers of passes above on each setup that isn't dropped, so on a flaky setup
+  it's never shorter for a rarer failure. Whatever is dropped, a test isn't recommended without passes.
+  The 1% chance is an estimate, and isn't proved.
 - Recording a build stores each of its results once, as it was sent, and no other run. They're branch
-  runs just if it has a base. That step refuses only a repeated name or an unknown base. Reading the
-  upload's JSON and passing it on are only tested.
+  runs just if it has a base. That step refuses only a repeated name or an unknown base.
 - The ruling that it stores is `pass` exactly when every test whose last attempt failed was in
   quarantine then. The two counts, and which failures a report lists, in what order, are only tested.
-- Given a verdict's runs, the cause is `this_change` only if the test passed at the baseline. Given its
-  last fix, it's `needs_rebase` exactly when the base is older. Passing those in is only tested.
+- The cause is `this_change` only if the test passed at the baseline. It's `needs_rebase` exactly when
+  the base is older than the fix that last reinstated the test.
 
-The proofs about routes cover each change from now on, and don't look back at data that's already
-saved. They stop at the store, so they say nothing of replies, including the list in `GET /quarantine`.
-
-Checked on every change: only an admin gives out roles, and only the farm supplies results or
-advances a probation.
+Checked before anything is saved, but not proved: only an admin gives out roles, and only the farm
+supplies results or adds passes to a probation.
 
 Only tested:
 - Against a slow model of the verdicts: that a flaky test is called `flaky`, which machines are bad,
