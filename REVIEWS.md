@@ -64,3 +64,60 @@ Others:
     test that has never run also counts as a feature's other check, so no lead was asked.
 13. **A branch can be let off.** One that failed a quarantined test 20 times in a row got `pass`, with the
     cause `flaky`. One whose baseline ran only on a bad machine got the cause `already_failing`.
+
+## 2027-01-08, second review, at a6025cd
+**One bug found.** This review looked where the one above didn't.
+
+### Bug: someone who joins under an email address can never be given a role
+Input, on fresh data:
+
+    POST /join                     {"name":"dana@example.com","password":"a long password"}
+    PUT /people/dana@example.com   {"role":"developer"}     as the admin
+
+The right answer is 200, with that role. README.md says that anyone can join, and that this route sets
+their role. Neither it nor NOTES.md rules out such a name, which many people would choose. If the name
+isn't allowed, joining should be refused.
+
+The program accepts the join with 200, and dana can log in. `GET /tests` tells her "Ask an admin to give
+you a role", but the admin gets 404 `not_found`, with `@` or `%40`, and after a restart too. A lead who
+names her as an owner gets 400 `unknown_owner`, and joining again gets 409 `taken`. So the account can't
+use the board, and no refusal says why. `dana@corp` goes the same way, while `j.doe` and `@dana` work.
+
+### Tried
+On the built server:
+- 21,000 random steps of requests, approvals, rejections, freezes, and changes of role and catalog, with
+  kills, against a model written for this review. 200 races for a feature's last check, and 200 of an
+  approval against a freeze.
+- Data saved by the first release (c6cc5d4), by the one before branch builds (e104f6b), and by both in
+  turn, with a test in every status. All of it was kept. Going back to those releases is refused.
+- 27 odd account names, idempotency keys, repeated JSON keys, bad UTF-8, and paging under the longest
+  non-ASCII test names.
+- 6,389 builds of about 4,900 tests, or 31 million runs, with `STET_MEMORY=512M`. No upload, request or
+  report took half a second. After a kill, the two tests whose runs I listed had each run once.
+- 400 uploads of 5,000 results at once, and 48 of the largest. All were accepted.
+- slow/full_report.stet, which passes.
+- An upload that would rewrite over 64 MiB, for 5,000 tests on probation with the longest features.
+  Seven tries got 413, as NOTES.md says. One ran out of CPU time first, and got 422 `over_cpu`.
+
+In simulation only: a minute either side of the 30-day limit, a probation that lasts over a year, a clock
+set back, a full disk, and a failed sync followed by a power loss. Each gave the right answer.
+
+### For the owner to decide
+These go on from the list above. Each was seen, and follows the written rules.
+
+14. **A branch is blamed for a test that's known to be flaky.** After r1 linux m1 with FP ten times, a
+    branch on r1 that fails there gets the cause `flaky`. One shared failure at r2, on linux or on mac,
+    makes the verdict `needs_rerun`, and that same report then says `this_change`. It does so even if
+    the test is in quarantine. The ruling doesn't change, but the developer is sent to look for a fault
+    that may not be theirs.
+15. **A branch is blamed for a bad machine.** After r1 linux m1 PPP and r1 linux m9 FFF, a branch that
+    fails on m9 gets `bad_machine`. Add r1 mac m2 FP, and it gets `this_change`, since the verdict is now
+    `flaky`, with a rate for mac alone.
+16. **A test that has only just turned flaky gets a very long probation.** With 3,000 passes at r1 and
+    then FPFP at r2, it needs 7,510 passes, though it failed one run in two from r2 on. Another 50 failures
+    in quarantine didn't shorten that. At 100 runs a day, a fixed test would be excused for 75 more days.
+17. **A leaked admin password can't be changed.** NOTES.md says that no route does it, and nor does a
+    restart with a new `ADMIN_PASSWORD`: the server starts, the new password gets 401, and the old one
+    and its sessions still work. An admin can make farm keys and give out any role.
+18. **A `base` in the query is ignored.** `POST /builds?base=r3`, with none in the body, was stored as a
+    shared build, and its failure ended a probation. A misspelled `base` in the body gets 400.
