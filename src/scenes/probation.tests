@@ -217,3 +217,51 @@ test "only a failure during this quarantine adds a setup" with scenarios {
       == `[{"setup":"linux","passes":0,"needed":55}]`
   })
 }
+
+test "a test that fails one build in twenty, on all three tries, needs 100 passes" with scenarios {
+  with_server(() => {
+    team = new_team()
+    team.register("pay")
+    team.run("pay", "r1", "FFF")
+    for _ in 0..19 { team.run("pay", "r1", "P") }
+    expect team.ann.get("/tests/pay/diagnosis").json_at("rates")
+      == `[{"setup":"linux","failures":1,"runs":20}]`
+
+    expect ask(team.ann, "pay").status() == 201 and approve(team.ann, "pay").status() == 200
+    team.run("pay", "r2", "P")
+    expect report_fix(team.ann, "pay", "r2").json_at("probation.setups")
+      == `[{"setup":"linux","passes":0,"needed":100}]`
+    team.run("pay", "r2", "P".repeat(99))
+    expect team.status_of("pay") == "on_probation"
+    team.run("pay", "r2", "P")
+    expect team.status_of("pay") == "recommended"
+  })
+}
+
+test "a build's failures in a row count once in a rate, but each counts against a machine"
+    with scenarios {
+  is_interleaved = each(false, true)
+  with_server(() => {
+    team = new_team()
+    team.register("pay")
+    for outcomes in ["FFPFP", "F", "FFP"] {
+      tries = outcomes.char_list().map(outcome => "pay {outcome}")
+      team.add_build(
+        "r1 linux m1",
+        if is_interleaved { tries.flat_map(one => [one, "zip P"]) } else { tries },
+      )
+    }
+
+    rates = `[{"setup":"linux","failures":4,"runs":7}]`
+    expect team.ann.get("/tests/pay/diagnosis").json_at("rates") == rates
+    team.add_build("r1 mac m2", ["pay PPP"])
+    team.add_build("r1 mac m9", ["pay FFF"])
+    expect team.ann.get("/tests/pay/diagnosis").json_at("rates") == rates
+
+    expect ask(team.ann, "pay").status() == 201 and approve(team.ann, "pay").status() == 200
+    team.run("pay", "r2", "P")
+    expect report_fix(team.ann, "pay", "r2").json_at("probation.setups")
+      == `[{"setup":"linux","passes":0,"needed":9}]`
+    expect team.ann.get("/tests/pay/runs").int_at("runs.size") == 16
+  })
+}
