@@ -45,6 +45,11 @@ pub fn diagnose(runs: [Run]) -> Diagnosis {
     every rate in evidence.rates { rate.failures <= failures_beside_passes(runs, rate.setup) }
   }
 
+  // Nor does trying again after a failure add to it, however often that fails too.
+  claim if result is :flaky(evidence) {
+    every rate in evidence.rates { rate.failures <= failing_streaks(runs, rate.setup) }
+  }
+
   // The setup where it was seen to be flaky is one of those that it has to pass on.
   claim if result is :flaky(evidence) {
     evidence.rates.any(rate => rate.setup == evidence.failure.setup)
@@ -110,6 +115,15 @@ pub spec fn is_not_overstated(runs: [Run], rate: Rate) -> Bool {
 
 spec fn count_on(runs: [Run], setup: Str, outcome: Outcome) -> Int {
   runs.count(run => run.setup == setup and run.outcome == outcome)
+}
+
+// Counts a build's failures in a row as one. Its tries of a test differ only in their outcomes, so
+// those failures are equal.
+spec fn failing_streaks(runs: [Run], setup: Str) -> Int {
+  last = runs.last() else return 0
+  earlier = runs[..runs.size - 1]
+  starts_one = last.setup == setup and last.outcome is :failed and earlier.last() != last
+  failing_streaks(earlier, setup) + if starts_one { 1 } else { 0 }
 }
 
 // A pass on a machine, or a failure on another, shows that it isn't simply that machine's fault.

@@ -174,8 +174,24 @@ test "a test that has flaked in three jobs is flaky, though no machine is used t
     if flakes >= 3 {
       found = diagnose(history)
       expect describe(found).starts_with("flaky")
-      expect found is :flaky(evidence) and evidence.rates.sum(it => it.failures) == flakes * tries
+      expect found is :flaky(evidence) and evidence.rates.sum(it => it.failures) == flakes
     }
+  }
+}
+
+// A failure is tried this many times. Then its build either passes and goes on, or ends.
+data Flake { tries: Tries, passes: Few }
+
+// This goes by what happened, whatever the farm does about a failure.
+test "a rate counts each flake once, however often it's retried" (flakes: List<Flake>) {
+  var history: List<Run> = [new_run(0, 1, "linux", "a", :passed)]
+  var build = 0, passes = 1
+  for done, flake in flakes {
+    history += List.filled(flake.tries, new_run(build, 1, "linux", "a", :failed))
+    history += List.filled(flake.passes, new_run(build, 1, "linux", "a", :passed))
+    passes += flake.passes
+    if flake.passes == 0 { build += 1 }
+    expect describe(diagnose(history)) == "flaky linux {done + 1}/{done + 1 + passes}"
   }
 }
 
@@ -235,6 +251,17 @@ fn is_unfixed(history: [Run], run: Run) -> Bool {
   })
 }
 
+// Leaves out each failure that its build's next try repeats.
+fn counted_in_rates(history: [Run]) -> List<Run> {
+  var counted = List<Run>()
+  for at, run in history {
+    next_try = history[at + 1..].first_where(it => it.build == run.build)
+    if run.outcome is :passed or next_try?.outcome != :failed { counted.push(run) }
+  }
+
+  counted
+}
+
 // The verdicts as README.md words them, worked out the slow way.
 fn model(history: [Run]) -> Text {
   if history.is_empty() { return "no results" }
@@ -254,8 +281,9 @@ fn model(history: [Run]) -> Text {
 
     var text = "flaky"
     for setup in ["linux", "mac"] {
-      failures = odd.count(run => run.setup == setup)
-      total = rest.count(run => run.setup == setup and has_pass_like(rest, run))
+      counted = counted_in_rates(history)
+        .filter(run => run.setup == setup and not faults.has(run) and has_pass_like(rest, run))
+      (failures, total) = (failures_in(counted), counted.size)
       if failures > 0 { text.add(" {setup} {failures}/{total}") }
     }
 

@@ -14,7 +14,7 @@ type Setup = linux | mac
 type Phase = active | requested | quarantined | on_probation
 
 // There's one machine, since diagnosis.tests has a model of the bad ones.
-data Seen { revision: Int, setup: Setup, passed: Bool }
+data Seen { revision: Int, setup: Setup, passed: Bool, repeats_failure: Bool = false }
 data Drop { setup: Setup, seen_before: Size }
 
 data Row {
@@ -42,7 +42,10 @@ fn Row.passes_needed(self) -> List<Int>? {
   }
 
   needed = Setup.all.map(setup => {
-    sample = runs.filter(run => run.setup == setup and passes.has(Seen { ..run, passed: true }))
+    sample = runs.filter(run => {
+      run.setup == setup and not run.repeats_failure and passes.has(Seen { ..run, passed: true })
+    })
+
     failures = sample.count(run => not run.passed)
     if failures == 0 { 0 } else { (5 * sample.size).ceil_div(failures) }
   })
@@ -262,14 +265,18 @@ fn Board.take_step(edit self, team: Team, edit rng: random.Rng) {
     :flake | :pass | :break_it => {
       setup = Setup.all[rng.below(2)]
       outcomes = if step is :flake {
-        "FP"
+        "F".repeat(1 + rng.below(2)) + "P"
       } else if step is :pass {
         "P".repeat(1 + rng.below(20))
       } else {
         "F"
       }
 
-      for letter in outcomes.bytes { row.see(Seen { revision, setup, passed: letter == 'P' }) }
+      for done, letter in outcomes.bytes {
+        repeats_failure = outcomes[..done + 1].ends_with("FF")
+        row.see(Seen { revision, setup, passed: letter == 'P', repeats_failure })
+      }
+
       @upload(team, at, revision, none, setup, outcomes)
     }
     :commit => {
