@@ -53,7 +53,8 @@ Here and below, the rules about evidence, probation and fixes mean the runs of s
 - A lead may drop a setup of their own test. No route undoes a drop.
 - The farm's key isn't a sign-in on the routes for people, so it gets 401 there, even for a drop.
 - A dropped setup comes back on any shared failure there, even a bad machine's or one whose retry passed.
-- Probation's length comes from the evidence at the last approval.
+- Probation's length comes from the evidence at the last approval. So a quarantine that began under a
+  release that counted every failed try keeps those rates.
 - Passes on an added setup count from the fix's report, even if they came before the setup was added.
 - A later quarantine starts with no added setups. Failures saved by a release without rule 7 add none.
 - Adding a setup, or bringing one back, puts nothing in the history, which has `recommended` each time

@@ -121,10 +121,10 @@ revision leaves the test `flaky` until others have passed four times. A breakage
 ## Probation
 
 On each setup where the test was flaky, it needs 5 × runs ÷ failures passes, rounded up: 10 if it
-failed one run in two, and 500 if one in a hundred. If the fix did nothing and that rate was right,
-it has under a 1% chance, as long as its runs fail independently. If its retries fail together, the
-chance is higher: about 15% for a test that fails one build in twenty, on all three tries. Any failure
-at the fix or a newer revision sends it back to `quarantined`.
+failed one run in two, and 500 if one in a hundred. In that rate, its failures in a row within one
+build count as one failure and one run, though the verdict and the bad machines go by every try. If
+the fix did nothing and the rate was right, it has under a 1% chance, as long as those failures are
+independent. Any failure at the fix or a newer revision sends it back to `quarantined`.
 
 It also needs 10 passes on each other setup where a failure has been uploaded since this quarantine
 began, at any revision and on any machine. A failure at a revision older than the fix doesn't end
@@ -226,8 +226,9 @@ as above:
 - The verdict is never `flaky` if the test has failed on some setup at a revision newer than any that
   passed there. That covers just the runs that the verdict rests on, so an older breakage is missed.
 - A `flaky` verdict has a rate for the setup of its pass and failure. Each rate counts every pass on its
-  setup, and no more failures than there were at revisions where it also passed. That it leaves out a
-  bad machine's, and that each other flaky setup has a rate, are only tested.
+  setup, and no more failures than there were at revisions where it also passed. It counts at most one
+  for a build's failures in a row. That it counts all the others, apart from a bad machine's, and that
+  each other flaky setup has a rate, are only tested.
 - Probation takes the numbers of passes above on each setup that isn't dropped, so on a flaky setup
   it's never shorter for a rarer failure. Whatever is dropped, a test isn't recommended without passes.
   The 1% chance is an estimate, and isn't proved.

@@ -1,7 +1,8 @@
 // Tells a test that fails at random from one that's broken by a change, or by one bad machine.
 import ./runs { Outcome, Run }
 
-// How often a test failed on one setup, at the revisions where it was able to pass.
+// How often a test failed on one setup, at the revisions where it was able to pass. A build's
+// failures in a row count as one failure and one run.
 pub data Rate { setup: Text, failures: Size, runs: Size } where 1 <= failures <= runs
 
 // `rates` has an entry for each setup on which the test failed at random.
@@ -120,6 +121,8 @@ spec fn count_on(runs: [Run], setup: Str, outcome: Outcome) -> Int {
 // Counts a build's failures in a row as one. Its tries of a test differ only in their outcomes, so
 // those failures are equal.
 spec fn failing_streaks(runs: [Run], setup: Str) -> Int {
+  claim min(count_on(runs, setup, :failed), 1) <= result <= count_on(runs, setup, :failed)
+
   last = runs.last() else return 0
   earlier = runs[..runs.size - 1]
   starts_one = last.setup == setup and last.outcome is :failed and earlier.last() != last
@@ -165,19 +168,35 @@ spec fn drops_only_failures(runs: [Run], kept: [Run]) -> Bool {
   }
 }
 
+spec fn adds_no_streaks(runs: [Run], kept: [Run]) -> Bool {
+  every setup: Text { failing_streaks(kept, setup) <= failing_streaks(runs, setup) }
+}
+
+// A filter keeps all of a streak or none of it, so it can't split one.
+proof fn filter_adds_no_streaks(runs: [Run], keeps: fn(Run) -> Bool) {
+  claim adds_no_streaks(runs, runs.filter(keeps))
+  claim if runs.last() is some(last) and keeps(last) { runs.filter(keeps).last() == last }
+
+  if runs.size > 0 { filter_adds_no_streaks(runs[..runs.size - 1], keeps) }
+}
+
 fn without_failures_on(bad: Set<(Text, Text)>, runs: [Run]) -> List<Run> {
-  claim drops_only_failures(runs, result)
+  claim drops_only_failures(runs, result) and adds_no_streaks(runs, result)
   claim every setup: Text {
     failures_beside_passes(result, setup) <= failures_beside_passes(runs, setup)
   }
 
+  proof filter_adds_no_streaks(
+    runs,
+    run => run.outcome is :passed or not bad.has((run.setup, run.machine)),
+  )
   runs.filter(run => run.outcome is :passed or not bad.has((run.setup, run.machine)))
 }
 
 // Keeps the runs of each revision and setup on which the test passed at least once. Those where it
 // only passed stay too, or a rare failure with one retry would look like a failure in every two.
 fn where_able_to_pass(runs: [Run]) -> List<Run> {
-  claim drops_only_failures(runs, result)
+  claim drops_only_failures(runs, result) and adds_no_streaks(runs, result)
   claim has_pass_for_each(result)
   claim every setup: Text {
     count_on(result, setup, :failed) <= failures_beside_passes(runs, setup)
@@ -190,6 +209,7 @@ fn where_able_to_pass(runs: [Run]) -> List<Run> {
     }
   }
 
+  proof filter_adds_no_streaks(runs, run => passed.has(run.conditions()))
   runs.filter(run => passed.has(run.conditions()))
 }
 
@@ -346,12 +366,13 @@ fn evidence_for(failure: Run, sample: [Run]) -> Evidence {
 
 fn rates_in(sample: [Run]) -> List<Rate> {
   claim every rate in result { is_not_overstated(sample, rate) }
+  claim every rate in result { rate.failures == failing_streaks(sample, rate.setup) }
   claim every setup: Text {
     if count_on(sample, setup, :failed) > 0 { result.any(rate => rate.setup == setup) }
   }
 
   var rates = List<Rate>()
-  tallies = tally_by_setup(sample)
+  tallies = tally_by_setup(without_repeated_failures(sample))
   for setup, tally in tallies {
     if tally.failures > 0 {
       rates.push(Rate { setup, failures: tally.failures, runs: tally.runs })
@@ -359,4 +380,24 @@ fn rates_in(sample: [Run]) -> List<Rate> {
   }
 
   rates
+}
+
+// A build's tries often fail together, so counting each would make a rare failure look frequent.
+fn without_repeated_failures(runs: [Run]) -> List<Run> {
+  claim every setup: Text { has_one_per_streak(runs, result, setup) }
+
+  var kept = List<Run>()
+  for done, run in runs {
+    invariant every setup: Text { has_one_per_streak(runs[..done], kept, setup) }
+    invariant kept.last() == runs[..done].last()
+
+    if run.outcome is :passed or kept.last() != run { kept.push(run) }
+  }
+
+  kept
+}
+
+spec fn has_one_per_streak(runs: [Run], kept: [Run], setup: Str) -> Bool {
+  count_on(kept, setup, :passed) == count_on(runs, setup, :passed)
+    and count_on(kept, setup, :failed) == failing_streaks(runs, setup)
 }

@@ -86,7 +86,7 @@ test "nor does it by failing a little on each of several setups" {
 
 test "the others' failures add up over those setups too" {
   spread: List<Str> = ["1 linux a FF", "1 linux b FP", "1 mac a FF", "1 mac b P", "1 windows b P"]
-  expect verdict(spread + ["1 windows a F"]) == "flaky linux 3/4 mac 2/3 windows 1/2"
+  expect verdict(spread + ["1 windows a F"]) == "flaky linux 2/3 mac 1/2 windows 1/2"
   expect verdict(spread + ["1 windows a FF"]) == "flaky linux 1/2"
 }
 
@@ -110,11 +110,11 @@ test "three machines that each failed one build aren't bad" {
   expect verdict(two) == "bad m1 m3"
 
   three = two + ["3 linux m5 FFF", "3 linux m6 P"]
-  expect verdict(three) == "flaky linux 9/12"
-  expect verdict(three + ["3 mac m1 P"]) == "flaky linux 9/12"
+  expect verdict(three) == "flaky linux 3/6"
+  expect verdict(three + ["3 mac m1 P"]) == "flaky linux 3/6"
 
   // One that failed two builds stays bad beside them.
-  expect verdict(three + ["1 linux m7 FFF", "2 linux m7 FFF"]) == "flaky linux 9/12"
+  expect verdict(three + ["1 linux m7 FFF", "2 linux m7 FFF"]) == "flaky linux 3/6"
 
   // A machine that wasn't bad doesn't make up the three.
   expect verdict(two + ["2 linux m5 F"]) == "bad m1 m3 m5"

@@ -96,7 +96,7 @@ fn main() {
   upload_largest(farm, "steady", "r1", _ => Result { test: name, outcome: "passed" })
   upload_largest(farm, "deep", "r1", i => Result {
     test: name,
-    outcome: if i < 5 { "failed" } else { "passed" },
+    outcome: if i % 1_000 == 0 { "failed" } else { "passed" },
   })
 
   reason = json.object().put("reason", "x".repeat(4_000)).finish()

@@ -24,7 +24,7 @@ test "a fix has to be a built revision that's newer than the test's failures" wi
 }
 
 test "a rarer failure takes a longer probation" with scenarios {
-  (history, needed) = each(("PF", 10), ("PPPPPFF", 18), ("PPPPPPPPPF", 50))
+  (history, needed) = each(("PF", 10), ("FPPPPPF", 18), ("PPPPPPPPPF", 50))
   with_server(() => {
     team = new_team()
     team.add_probation("pay", history)
@@ -159,7 +159,7 @@ test "a test that failed its probation on another setup has to pass there" with 
 }
 
 test "a failure before the fix adds its setup, unless the test was flaky there" with scenarios {
-  (history, needed) = each(("FPPP", 20), ("FFP", 8))
+  (history, needed) = each(("FPPP", 20), ("FPF", 8))
   with_server(() => {
     team = new_team()
     team.add_request("pay", outcomes: history)

@@ -75,7 +75,7 @@ test "a diagnosis says what it rests on, and only looks at the last 30 days" wit
     move_clock(day * 29)
     flaky = team.ann.get("/tests/pay/diagnosis")
     expect flaky.text_at("pass.machine") == "m2" and flaky.text_at("failure.machine") == "m3"
-    expect flaky.json_at("rates") == `[{"setup":"linux","failures":3,"runs":4}]`
+    expect flaky.json_at("rates") == `[{"setup":"linux","failures":2,"runs":3}]`
 
     move_clock(day * 2)
     expect log_in("ann").get("/tests/pay/diagnosis").text_at("verdict") == "no_results"

@@ -76,7 +76,7 @@ test "a flaky test can be quarantined when each build gets a new machine" with s
 
     asked = ask(team.bo, "pay")
     expect asked.status() == 201
-    expect asked.json_at("request.evidence.rates") == `[{"setup":"linux","failures":9,"runs":12}]`
+    expect asked.json_at("request.evidence.rates") == `[{"setup":"linux","failures":3,"runs":6}]`
     expect approve(team.ann, "pay").text_at("status") == "quarantined"
   })
 }
