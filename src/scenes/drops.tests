@@ -178,6 +178,76 @@ test "the last setup can't be dropped, so a test never returns without passes" w
   })
 }
 
+test "while its flaky setup is dropped, a test needs as many passes on another" with scenarios {
+  with_server(() => {
+    team = new_team()
+    team.add_probation("pay", "F" + "P".repeat(99))
+    team.add_build("r1 mac m3", ["pay F"])
+    team.run("pay", "r2", "P".repeat(10), setup: "mac", machine: "m3")
+    expect probation(team) == "on_probation: linux 0/500, mac 10/10"
+    expect probation_in(drop_setup(team.lead, "pay", "linux")) == "on_probation: mac 10/500"
+
+    kill()
+    start([])
+    expect probation(team) == "on_probation: mac 10/500"
+    expect refusal_in(reinstate(team.ann, "pay")) == "409 probation_incomplete"
+    team.run("pay", "r2", "P".repeat(489), setup: "mac", machine: "m3")
+    expect probation(team) == "on_probation: mac 499/500"
+    team.run("pay", "r2", "P", setup: "mac", machine: "m3")
+    expect probation(team) == "recommended: mac 500/500"
+
+    team.add_build("r1 linux m1", ["pay F"])
+    expect probation(team) == "on_probation: linux 0/500, mac 500/10"
+  })
+}
+
+test "once every flaky setup is dropped, each one left takes on the longest count" with scenarios {
+  with_server(() => {
+    team = team_with_pay()
+    team.add_build("r1 mac m3", ["pay F"])
+    expect report_fix(team.ann, "pay", "r2").status() == 200
+    expect probation_in(drop_setup(team.lead, "pay", "linux")) == "on_probation: win 0/15, mac 0/10"
+    expect probation_in(drop_setup(team.lead, "pay", "win")) == "on_probation: mac 0/20"
+    team.add_build("r1 bsd m4", ["pay F"])
+    expect probation(team) == "on_probation: mac 0/20, bsd 0/20"
+  })
+}
+
+test "a setup that's left needs 10 passes even if the dropped one needed fewer" with scenarios {
+  with_server(() => {
+    team = new_team()
+    team.add_probation("pay", "FPF")
+    team.add_build("r1 mac m3", ["pay F"])
+    expect probation(team) == "on_probation: linux 0/8, mac 0/10"
+    expect probation_in(drop_setup(team.lead, "pay", "linux")) == "on_probation: mac 0/10"
+  })
+}
+
+test "a drop can take back a recommendation, and the setup's return can restore it" with scenarios {
+  with_server(() => {
+    team = new_team()
+    team.add_probation("pay", "FPPP")
+    team.add_build("r1 mac m3", ["pay F"])
+    team.run("pay", "r2", "P".repeat(20))
+    team.run("pay", "r2", "P".repeat(10), setup: "mac")
+    expect team.status_of("pay") == "recommended"
+    expect probation_in(drop_setup(team.lead, "pay", "linux")) == "on_probation: mac 10/20"
+    expect team.ann.get("/tests?status=recommended").int_at("tests.size") == 0
+
+    expect team.upload("late", "r1 linux m1", ["pay FFP"]).status() == 201
+    expect probation(team) == "recommended: linux 20/20, mac 10/10"
+    expect team.ann.get("/tests?status=recommended").text_at("tests.0.name") == "pay"
+    expect history(team).last_items(2)
+      == ["setup_dropped by lead: linux: Retired.", "recommended by the service: late"]
+
+    // A failure at the fix brings it back too, but ends the probation.
+    expect drop_setup(team.lead, "pay", "linux").text_at("status") == "on_probation"
+    expect team.upload("again", "r2 linux m1", ["pay F"]).status() == 201
+    expect history(team).last_items(2)
+      == ["setup_dropped by lead: linux: Retired.", "probation_failed by the service: again"]
+  })
+}
+
 test "a drop doesn't recommend a test a second time" with scenarios {
   with_server(() => {
     team = team_with_pay()
