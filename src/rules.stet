@@ -393,10 +393,13 @@ fn has_dropped_too_many(test: Test?) -> Bool {
     and case.added_setups.all(setup => case.dropped_setups.has(setup))
 }
 
-// Whichever of its other setups are dropped, reporting a fix is never enough.
+// Whatever is dropped, one setup has as many passes as one of the flaky setups called for.
 pub proof fn one_setup_left_takes_passes(test: Test) {
   claim if test.stage.status() is :recommended and not has_dropped_too_many(test) {
-    test.stage.probation() is some(served) and any setup: Text { served.passes_on(setup) >= 5 }
+    test.stage is :on_probation(case, served) and any setup: Text {
+      served.passes_on(setup) >= 5
+        and case.evidence.rates.any(rate => served.passes_on(setup) * rate.failures >= 5 * rate.runs)
+    }
   }
 }
 

@@ -61,10 +61,16 @@ fn Row.has_failed_on(self, setup: Setup, since: Size) -> Bool {
   @seen[since..].any(run => run.setup == setup and not run.passed)
 }
 
+fn Row.is_dropped(self, setup: Setup) -> Bool {
+  @drops.any(it => it.setup == setup and not @has_failed_on(setup, it.seen_before))
+}
+
 fn Row.needed_on(self, setup: Setup) -> Int {
-  if @drops.any(it => it.setup == setup and not @has_failed_on(setup, it.seen_before)) { return 0 }
+  if @is_dropped(setup) { return 0 }
   if @needed[Int(setup)] > 0 { return @needed[Int(setup)] }
-  if @has_failed_on(setup, @seen_before_quarantine) { 10 } else { 0 }
+  if not @has_failed_on(setup, @seen_before_quarantine) { return 0 }
+  if Setup.all.any(it => @needed[Int(it)] > 0 and not @is_dropped(it)) { return 10 }
+  max(10, @needed.max() else panic("each setup has a count"))
 }
 
 fn Row.status(self) -> Text {
@@ -328,6 +334,12 @@ fn Row.compare_with(self, team: Team) {
 
   // And this shows that some dropped setup came back.
   if @drops.any(it => @needed_on(it.setup) > 0) { expect shown.json_at("blocks_builds") == "false" }
+
+  // And this, that some added setup took on a dropped one's count.
+  if @phase is :on_probation
+      and Setup.all.any(it => @needed[Int(it)] == 0 and @needed_on(it) > 10) {
+    expect shown.int_at("probation.setups.size") == 1
+  }
 }
 
 test "the server agrees with a plain model of the board" (seed: u32) with scenarios {
