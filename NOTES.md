@@ -1,11 +1,5 @@
 # Notes
 
-## Open question
-How should a test return if every setup that it has to pass on is retired? The ticket lets a lead drop
-any of them, but with none left, a fix would be recommended without one pass, against rule 5. So
-dropping the last gets 409 `last_setup`, and such a test stays in quarantine. The one that's left may
-be an added setup, whose 10 passes are then enough, however rare the failures on the dropped ones were.
-
 ## Rules that must always hold
 Here and below, the rules about evidence, probation and fixes mean the runs of shared builds alone.
 
@@ -28,6 +22,8 @@ Here and below, the rules about evidence, probation and fixes mean the runs of s
     ruling never changes.
 12. A build saved by a release without branch builds still gets `already_uploaded` when it's sent again.
 13. Only a quality lead can drop one of my test's setups.
+14. Whatever is dropped, my test returns only after as many passes on one setup as one of its flaky
+    setups called for.
 
 ## Other rules
 - Apart from rule 9, leads are trusted with the catalog. One can empty a test's features, even their
@@ -47,8 +43,7 @@ Here and below, the rules about evidence, probation and fixes mean the runs of s
 - Only passes uploaded after the fix is reported count. Reporting another fix starts again from 0.
 - A failure ends probation on any setup and any machine, even a bad one, and even once it's recommended.
   Another fix then has to be reported, so a bad machine can keep a fixed test out until it's mended.
-- Probation is the only way back, so a test stays in quarantine if it's retired, or if the last setup
-  that it has to pass on is.
+- Probation is the only way back, so a test stays in quarantine if it's retired.
 - The last setup can't be dropped even once it has all its passes, since a later fix would need none.
 - A lead may drop a setup of their own test. No route undoes a drop.
 - The farm's key isn't a sign-in on the routes for people, so it gets 401 there, even for a drop.
@@ -57,8 +52,9 @@ Here and below, the rules about evidence, probation and fixes mean the runs of s
   release that counted every failed try keeps those rates.
 - Passes on an added setup count from the fix's report, even if they came before the setup was added.
 - A later quarantine starts with no added setups. Failures saved by a release without rule 7 add none.
-- Adding a setup, or bringing one back, puts nothing in the history, which has `recommended` each time
-  probation is completed. If a drop completed it, that event has no `by` or `detail`.
+- The history has no event for adding a setup, bringing one back or losing a recommendation. It has
+  `recommended` each time probation is completed. If a drop completed it, that event has no `by` or
+  `detail`. If a failure did, by bringing a flaky setup back, its `detail` is that failure's build.
 - After reinstatement, runs of revisions older than the fix are no longer evidence.
 - A `base` of null makes a shared build, and a blank one gets 400. A build with a base is a branch
   build even if its revision is a shared one, or the base itself.

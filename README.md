@@ -140,6 +140,11 @@ Probation and `probation.setups` then leave it out, through later fixes too, and
 afterwards, at any revision, the setup comes back in its old place. It needs as many passes as before,
 and those that it had meanwhile count. A later quarantine starts with none dropped.
 
+While all of a test's flaky setups are dropped, each setup left needs as many passes as the longest of
+those did, and at least 10. They need 10 again if a flaky setup comes back. The status follows the
+counts either way, so a drop can take `recommended` back to `on_probation`. The last setup can't be
+dropped, so a test stays in quarantine if the only setup that it has to pass on is retired.
+
 | A drop gets 409 | When |
 |-|-|
 | `not_quarantined` | The test isn't in quarantine |
@@ -230,8 +235,9 @@ as above:
   for a build's failures in a row. That it counts all the others, apart from a bad machine's, and that
   each other flaky setup has a rate, are only tested.
 - Probation takes the numbers of passes above on each setup that isn't dropped, so on a flaky setup
-  it's never shorter for a rarer failure. Whatever is dropped, a test isn't recommended without passes.
-  The 1% chance is an estimate, and isn't proved.
+  it's never shorter for a rarer failure. Whatever is dropped, a test isn't recommended until one setup
+  has as many passes as one of its flaky setups called for. The 1% chance is an estimate, and isn't
+  proved.
 - Recording a build stores each of its results once, as it was sent, and no other run. They're branch
   runs just if it has a base. That step refuses only a repeated name or an unknown base.
 - The ruling that it stores is `pass` exactly when every test whose last attempt failed was in

@@ -6,14 +6,27 @@ import ./runs { Revision, Run }
 // chance of getting through is under e^-5, which is less than 1%.
 const expected_failures = 5
 
-// An added setup is one where the test failed in quarantine, so there's no rate to go by.
-pub const passes_on_added_setup = 10
+// An added setup is one where the test failed in quarantine, so it has no rate of its own.
+const min_passes_on_added_setup = 10
 
 pub fn passes_needed(rate: Rate) -> Int {
   // It's the fewest runs in which the old rate would give five failures.
   claim (result - 1) * rate.failures < 5 * rate.runs <= result * rate.failures
 
   (expected_failures * rate.runs).ceil_div(rate.failures)
+}
+
+// While every flaky setup is dropped, the added ones are all that can show that the fix works.
+pub fn passes_on_added_setup(rates: [Rate], dropped: Set<Text>) -> Int {
+  claim every passes: Int {
+    (passes >= result) == is_enough_on_added_setup(passes, rates, dropped)
+  }
+
+  if rates.any(rate => not dropped.has(rate.setup)) { return min_passes_on_added_setup }
+
+  var longest = min_passes_on_added_setup
+  for rate in rates { longest = max(longest, passes_needed(rate)) }
+  longest
 }
 
 pub proof fn rarer_failures_take_longer(rare: Rate, common: Rate) {
@@ -49,11 +62,24 @@ pub fn Probation.passes_on(self, setup: Str) -> Int {
 pub fn Probation.is_complete(self, rates: [Rate], added: [Text], dropped: Set<Text>) -> Bool {
   claim result
     == (every rate in rates {
-      dropped.has(rate.setup) or @passes_on(rate.setup) * rate.failures >= 5 * rate.runs
-    } and every setup in added { dropped.has(setup) or @passes_on(setup) >= 10 })
+      dropped.has(rate.setup) or outlasts(@passes_on(rate.setup), rate)
+    }
+      and every setup in added {
+        dropped.has(setup) or is_enough_on_added_setup(@passes_on(setup), rates, dropped)
+      })
 
+  needed_on_added = passes_on_added_setup(rates, dropped)
   rates.all(rate => dropped.has(rate.setup) or @passes_on(rate.setup) >= passes_needed(rate))
-    and added.all(setup => dropped.has(setup) or @passes_on(setup) >= passes_on_added_setup)
+    and added.all(setup => dropped.has(setup) or @passes_on(setup) >= needed_on_added)
+}
+
+spec fn outlasts(passes: Int, rate: Rate) -> Bool { passes * rate.failures >= 5 * rate.runs }
+
+spec fn is_enough_on_added_setup(passes: Int, rates: [Rate], dropped: Set<Text>) -> Bool {
+  passes >= 10
+    and if every rate in rates { dropped.has(rate.setup) } {
+      every rate in rates { outlasts(passes, rate) }
+    }
 }
 
 // Returns none if the run ends the probation. A revision from before the fix counts neither way.

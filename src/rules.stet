@@ -398,7 +398,9 @@ pub proof fn one_setup_left_takes_passes(test: Test) {
   claim if test.stage.status() is :recommended and not has_dropped_too_many(test) {
     test.stage is :on_probation(case, served) and any setup: Text {
       served.passes_on(setup) >= 5
-        and case.evidence.rates.any(rate => served.passes_on(setup) * rate.failures >= 5 * rate.runs)
+        and case.evidence.rates.any(
+          rate => served.passes_on(setup) * rate.failures >= 5 * rate.runs
+        )
     }
   }
 }

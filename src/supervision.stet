@@ -70,6 +70,9 @@ pub fn observe(edit state: State, name: Str, run: Run) {
   }
 
   var test = state.tests.get(name) else return
+
+  // A failure can complete a probation too, if it brings back a flaky setup that has its passes.
+  was_recommended = test.stage.status() is :recommended
   if run.outcome is :failed and test.stage.note_failure_on(run.setup) {
     state.tests.put(name, test)
   }
@@ -77,7 +80,7 @@ pub fn observe(edit state: State, name: Str, run: Run) {
   :on_probation(case, probation) = test.stage else return
   if probation.after(run) is some(next) {
     state.tests.put(name, Test { ..test, stage: :on_probation(case, next) })
-    if case.is_served_by(next) and not case.is_served_by(probation) {
+    if case.is_served_by(next) and not was_recommended {
       state.add_event(name, Event { at: run.uploaded_at, action: :recommended, detail: run.build })
     }
   } else {

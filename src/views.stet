@@ -73,8 +73,9 @@ fn of_probation(stage: Stage) -> ProbationView? {
     }
   })
 
+  needed_on_added = passes_on_added_setup(case.evidence.rates, case.dropped_setups)
   added = case.added_setups.map(setup => {
-    Progress { setup, passes: probation.passes_on(setup), needed: passes_on_added_setup }
+    Progress { setup, passes: probation.passes_on(setup), needed: needed_on_added }
   })
 
   setups = (flaky + added).filter(progress => not case.dropped_setups.has(progress.setup))

@@ -159,7 +159,7 @@ test "a drop takes a lead, a reason and a setup that the test has to pass on" wi
 }
 
 test "the last setup can't be dropped, so a test never returns without passes" with scenarios {
-  (last, needed) = each(("linux", 20), ("mac", 10))
+  (last, needed) = each(("linux", 20), ("win", 15), ("mac", 20))
   with_server(() => {
     team = team_with_pay()
     team.add_build("r1 mac m3", ["pay F"])
