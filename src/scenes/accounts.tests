@@ -1,5 +1,5 @@
-import server/scenarios { anonymous }
-import ./helpers { log_in, give_role, sign_up, with_server }
+import server/scenarios { anonymous, kill, start }
+import ./helpers { approve, ask, log_in, give_role, new_team, sign_up, with_server }
 
 test "only an admin gives out roles" with scenarios {
   with_server(() => {
@@ -11,5 +11,25 @@ test "only an admin gives out roles" with scenarios {
     expect give_role(admin, "nobody", "developer").status() == 404
     expect admin.put("/people/ann", `{}`).status() == 400
     expect admin.put("/people/ann", `{"role":null}`).json_at("role") == "null"
+  })
+}
+
+test "someone who joined under an email address can get a role and own a test" with scenarios {
+  name = each("dana@example.com", "dana@corp")
+  in_path = each(name, name.replace("@", "%40"))
+  with_server(() => {
+    (team, dana) = (new_team(), sign_up(name))
+    kill()
+    start([])
+    expect give_role(team.admin, "nobody@example.com", "developer").status() == 404
+    given = give_role(team.admin, in_path, "developer")
+    expect given.status() == 200
+    expect given.text_at("name") == name and given.text_at("role") == "developer"
+    expect dana.get("/tests").status() == 200
+
+    team.register("pay", owner: name)
+    team.run("pay", "r1", "FP")
+    expect ask(dana, "pay").status() == 201
+    expect approve(dana, "pay").text_at("status") == "quarantined"
   })
 }
