@@ -1,7 +1,7 @@
 import json
-import server/scenarios
+import server/scenarios { anonymous, as_user }
 import ../names { Label, TestName }
-import ./helpers { failures_in, new_team, with_server }
+import ./helpers { approve, failures_in, give_role, new_team, with_server }
 
 test "a test whose name can't be in a path is named in the query" with scenarios {
   name = each(
@@ -73,5 +73,30 @@ test "any build that the farm can upload has a report" (pieces: List<Piece>, end
     expect first.text_at("name") == name and failures_in(first) == ["Z blocks needs_rerun"]
     expect failures_in(team.ann.get("{path}&from={first.text_at("next")}"))
       == ["a blocks needs_rerun"]
+  })
+}
+
+const of_people: List<Text> = ["dana", "@", "@example.com", ".", "+", "-", "/", "%", "?", " ", "É"]
+type PersonPiece = Int where 0 <= it < of_people.size
+
+// Longer names are nearly all refused.
+type PersonPieces = List<PersonPiece> where it.size <= 4
+
+test "anyone who is allowed to join can be given a role, and can then own a test" (
+  pieces: PersonPieces,
+  ending: Char?,
+) with scenarios {
+  name = pieces.map(piece => of_people[piece]).join("") + (ending.map(last => "{last}") else "")
+  with_server(() => {
+    team = new_team()
+    login = json.object().put("name", name).put("password", "a long password").finish()
+    joined = anonymous().post("/join", login)
+    if joined.status() == 400 { return }
+
+    person = as_user("newcomer").with_login(joined)
+    expect give_role(team.admin, name.percent_encode(), "developer").status() == 200
+    team.add_request("pay")
+    team.register("pay", owner: name)
+    expect approve(person, "pay").text_at("status") == "quarantined"
   })
 }
