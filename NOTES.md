@@ -24,6 +24,7 @@ Here and below, the rules about evidence, probation and fixes mean the runs of s
 13. Only a quality lead can drop one of my test's setups.
 14. Whatever is dropped, my test returns only after as many passes on one setup as one of its flaky
     setups called for.
+15. Anyone who is allowed to join can be given a role, and can then own a test.
 
 ## Other rules
 - Apart from rule 9, leads are trusted with the catalog. One can empty a test's features, even their
@@ -68,6 +69,8 @@ Here and below, the rules about evidence, probation and fixes mean the runs of s
   also stays in memory.
 - Anyone who can reach the service can join, with no role. No route changes a password, or removes an
   account or an admin. An admin can give themselves any role.
+- A person's name may be an email address. Nobody confirms it, so an admin should check who joined
+  under it before giving them a role.
 - A test's name may have 1,000 bytes, other names 200 and a reason 4,000. A test may have 100 features.
 - An upload is saved whole or not at all. One that would rewrite over 64 MiB gets 413, and should be
   sent as smaller builds. It rewrites each of its tests that is on probation, or gains or regains

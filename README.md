@@ -257,6 +257,7 @@ Only tested:
   That includes which drops are refused, and that only a shared failure brings a setup back.
 - On drawn builds: that a used name gets `already_uploaded` for just the same build, and otherwise
   `name_in_use`. Builds are compared by a SHA-256 fingerprint.
-- On drawn names: that every test or build that the farm can upload can be named in each route.
+- On drawn names: that every test or build that the farm can upload can be named in each route, and
+  that anyone who can join can be given a role and own a test.
 - By example: who may read, the other replies, the history, the last release's data, and what happens
   in races and crashes. slow/full_report.stet, which the gate doesn't run, asks for the largest report.

@@ -1,4 +1,5 @@
 // Signing up and logging in. A new account can't use the board until an admin gives it a role.
+// A name may be an email address, which nobody confirms, so look people up with `any_by_name`.
 import error
 import json { Json }
 import server/http { Anyone, NoLimit, Request, Response, SignedIn, Staff }
@@ -39,7 +40,7 @@ PersonView is Json { writes_null = true }
 fn set_role(admin: Staff<Text>, request: Request, name: Str, new: NewRole) -> Response {
   role = error.check_field("role", new.role, "is needed")
   database.write(request, admin, (state, tx) => {
-    member = error.found(tx.members.by_name(name))
+    member = error.found(tx.members.any_by_name(name))
     state.people.put(member.id, Person { name: member.name, role })
     if role is none { tx.withhold_stored_responses(member.id) }
     http.json_of(200, PersonView { name: member.name, role })

@@ -49,7 +49,7 @@ fn register(caller: SignedIn<Text>, request: Request, name: Named, entry: Entry)
   test_name = error.check_field("name", TestName.of(name.text), "must have 1 to 1,000 bytes")
   database.write(request, caller, (state, tx) => {
     access.check_is(state, tx.user_id, :quality_lead)
-    owner = tx.members.by_name(entry.owner) else fail unknown_owner()
+    owner = tx.members.any_by_name(entry.owner) else fail unknown_owner()
     if state.role_of(owner.id) is none { fail unknown_owner() }
 
     test = match state.tests.get(test_name) {
