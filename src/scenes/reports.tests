@@ -133,6 +133,49 @@ test "blocking failures come first, and a branch from before a fix needs a rebas
   })
 }
 
+test "a newer shared failure doesn't get a branch blamed for a flaky test" with scenarios {
+  with_server(() => {
+    team = new_team()
+    for _ in 0..10 { team.add_build("r1 linux m1", ["pay FP"]) }
+    expect team.upload("c1", "c1 on r1 linux m1", ["pay F"]).status() == 201
+    expect failures_in(team.ann.get("/builds/c1")) == ["pay blocks flaky"]
+
+    for (name, place, verdict) in [
+      ("first", "r2 mac m2", "needs_rerun"),
+      ("second", "r2 linux m1", "broken"),
+    ] {
+      expect team.upload(name, place, ["pay F"]).status() == 201
+      expect team.ann.get("/tests/pay/diagnosis").text_at("verdict") == verdict
+      expect failures_in(team.ann.get("/builds/{name}")) == ["pay blocks {verdict}"]
+      expect failures_in(team.ann.get("/builds/c1")) == ["pay blocks flaky"]
+    }
+
+    expect team.upload("c2", "c2 on r2 linux m1", ["pay F"]).status() == 201
+    expect failures_in(team.ann.get("/builds/c2")) == ["pay blocks already_failing"]
+  })
+}
+
+test "flakiness elsewhere doesn't get a branch blamed for a bad machine" with scenarios {
+  with_server(() => {
+    team = new_team()
+    team.add_build("r1 linux m1", ["pay PPP"])
+    team.add_build("r1 linux m9", ["pay FFF"])
+    team.add_build("r1 mac m2", ["pay FP"])
+    expect team.ann.get("/tests/pay/diagnosis").json_at("rates")
+      == `[{"setup":"mac","failures":1,"runs":2}]`
+    for machine in ["m9", "m1"] {
+      expect team.upload(machine, "c1 on r1 linux {machine}", ["pay F"]).status() == 201
+    }
+
+    expect failures_in(team.ann.get("/builds/m9")) == ["pay blocks bad_machine"]
+    expect failures_in(team.ann.get("/builds/m1")) == ["pay blocks this_change"]
+
+    team.add_build("r1 linux m1", ["pay FP"])
+    expect failures_in(team.ann.get("/builds/m9")) == ["pay blocks bad_machine"]
+    expect failures_in(team.ann.get("/builds/m1")) == ["pay blocks flaky"]
+  })
+}
+
 test "the farm and anyone with a role can read the report of a stored build" with scenarios {
   with_server(() => {
     team = new_team()
