@@ -24,6 +24,11 @@ pub fn cause_of(build: Summary, runs: [Run], last_fix: Size) -> Cause {
     build.base is some(shared) and runs.any(run => is_latest_pass(runs, run, build.setup, shared))
   }
 
+  // Nor if it has failed on that machine and setup without it, at a revision where it can pass.
+  claim if result is :this_change {
+    not runs.any(run => run.setup == build.setup and run.machine == build.machine and is_fluke(runs, run))
+  }
+
   // A rebase is advised just when it would bring in the test's fix.
   claim (result is :needs_rebase) == (build.base is some(shared) and shared.number < last_fix)
 
@@ -47,6 +52,12 @@ spec fn is_latest_pass(runs: [Run], pass: Run, setup: Str, base: Revision) -> Bo
     and not runs.any(
       run => run.setup == setup and pass.revision.number < run.revision.number <= base.number
     )
+}
+
+spec fn is_fluke(runs: [Run], failure: Run) -> Bool {
+  failure.outcome is :failed and runs.any(
+    pass => pass.outcome is :passed and pass.revision == failure.revision and pass.setup == failure.setup
+  )
 }
 
 fn of_verdict(verdict: Diagnosis) -> Cause {

@@ -84,7 +84,6 @@ fn Row.blocks_builds(self) -> Bool { @phase is :active | :requested }
 // A shared build has no base.
 fn Row.cause(self, base: Int?, setup: Setup) -> Str {
   runs = @seen.filter(run => run.revision >= @last_fix)
-  needed = @passes_needed()
   newest = base else {
     unfixed = runs.count(run => {
       not runs.any(it => it.passed and it.setup == run.setup and it.revision >= run.revision)
@@ -95,7 +94,7 @@ fn Row.cause(self, base: Int?, setup: Setup) -> Str {
       return if unfixed == 1 { "needs_rerun" } else { "broken" }
     }
 
-    return if needed is none { "passing" } else { "flaky" }
+    return if @passes_needed() is none { "passing" } else { "flaky" }
   }
 
   if newest < @last_fix { return "needs_rebase" }
@@ -103,7 +102,8 @@ fn Row.cause(self, base: Int?, setup: Setup) -> Str {
     .filter(run => run.setup == setup and run.revision <= newest)
     .sorted_by(run => (run.revision, run.passed))
   if earlier.last()?.passed == false { return "already_failing" }
-  if needed is some(counts) and counts[Int(setup)] > 0 { return "flaky" }
+  flakes = runs.filter(run => not run.passed and runs.has(Seen { ..run, passed: true }))
+  if flakes.any(run => run.setup == setup) { return "flaky" }
   if earlier.is_empty() { "no_baseline" } else { "this_change" }
 }
 
