@@ -25,6 +25,8 @@ Here and below, the rules about evidence, probation and fixes mean the runs of s
 14. Whatever is dropped, my test returns only after as many passes on one setup as one of its flaky
     setups called for.
 15. Anyone who is allowed to join can be given a role, and can then own a test.
+16. My branch never gets `this_change` if the verdict's runs show the test failing on the same machine
+    and setup, at a revision where it also passed on that setup.
 
 ## Other rules
 - Apart from rule 9, leads are trusted with the catalog. One can empty a test's features, even their

@@ -166,14 +166,16 @@ else `pass`. It never changes, and nor do the counts `blocking` and `excused`.
 A report lists the blocking failures and then the excused ones, each by name. Their causes are worked
 out when it's asked for, and never affect the ruling. In a shared build, the cause is the test's
 verdict. In a branch build, take the runs that the verdict rests on, on the build's setup. The baseline
-is their newest revision that's no newer than the base. The first of these applies:
+is their newest revision that's no newer than the base. For `bad_machine` and `flaky`, take the
+verdict's runs on every setup, leave out each failure at a revision newer than any that passed on its
+setup, and judge the rest as a verdict does. The first of these applies:
 
 | Cause | When |
 |-|-|
 | `needs_rebase` | The base is older than the fix that last reinstated the test |
 | `already_failing` | There's a baseline, and none of those runs passed at it |
-| `bad_machine` | That's the verdict, and it names the build's machine |
-| `flaky` | That's the verdict, and it has a rate for the build's setup |
+| `bad_machine` | That's the result and it names the build's machine, or that machine's failures on the build's setup are set aside |
+| `flaky` | That's the result, and it has a rate for the build's setup |
 | `this_change` | There's a baseline |
 | `no_baseline` | Otherwise |
 
@@ -242,8 +244,9 @@ as above:
   runs just if it has a base. That step refuses only a repeated name or an unknown base.
 - The ruling that it stores is `pass` exactly when every test whose last attempt failed was in
   quarantine then. The two counts, and which failures a report lists, in what order, are only tested.
-- The cause is `this_change` only if the test passed at the baseline. It's `needs_rebase` exactly when
-  the base is older than the fix that last reinstated the test.
+- The cause is `this_change` only if the test passed at the baseline, and never if the verdict's runs
+  show it failing on the build's machine and setup, at a revision where it also passed on that setup.
+  It's `needs_rebase` exactly when the base is older than the fix that last reinstated the test.
 
 Checked before anything is saved, but not proved: only an admin gives out roles, and only the farm
 supplies results or adds passes to a probation.

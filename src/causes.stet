@@ -1,5 +1,5 @@
 // Why a test failed a build, going by the runs that its verdict rests on.
-import ./diagnosis { diagnose, Diagnosis }
+import ./diagnosis { bad_machines, diagnose, Diagnosis, is_fluke, without_unfixed_failures }
 import ./rulings { Summary }
 import ./runs { Revision, Run }
 
@@ -26,7 +26,9 @@ pub fn cause_of(build: Summary, runs: [Run], last_fix: Size) -> Cause {
 
   // Nor if it has failed on that machine and setup without it, at a revision where it can pass.
   claim if result is :this_change {
-    not runs.any(run => run.setup == build.setup and run.machine == build.machine and is_fluke(runs, run))
+    not runs.any(
+      run => run.setup == build.setup and run.machine == build.machine and is_fluke(runs, run)
+    )
   }
 
   // A rebase is advised just when it would bring in the test's fix.
@@ -38,7 +40,12 @@ pub fn cause_of(build: Summary, runs: [Run], last_fix: Size) -> Cause {
   passed = passed_at_baseline(runs, build.setup, base)
   if passed == false { return :already_failing }
 
-  match diagnose(runs) {
+  // A verdict puts a breakage first, and flakiness before a bad machine. Neither makes what's known
+  // of this setup and machine any less true.
+  settled = without_unfixed_failures(runs)
+  if bad_machines(settled).has((build.setup, build.machine)) { return :bad_machine }
+
+  match diagnose(settled) {
     :bad_machine(machines) if machines.has(build.machine) => :bad_machine
     :flaky(evidence) if evidence.rates.any(rate => rate.setup == build.setup) => :flaky
     else => if passed is none { :no_baseline } else { :this_change }
@@ -52,12 +59,6 @@ spec fn is_latest_pass(runs: [Run], pass: Run, setup: Str, base: Revision) -> Bo
     and not runs.any(
       run => run.setup == setup and pass.revision.number < run.revision.number <= base.number
     )
-}
-
-spec fn is_fluke(runs: [Run], failure: Run) -> Bool {
-  failure.outcome is :failed and runs.any(
-    pass => pass.outcome is :passed and pass.revision == failure.revision and pass.setup == failure.setup
-  )
 }
 
 fn of_verdict(verdict: Diagnosis) -> Cause {

@@ -56,6 +56,15 @@ pub fn diagnose(runs: [Run]) -> Diagnosis {
     evidence.rates.any(rate => rate.setup == evidence.failure.setup)
   }
 
+  // Unless something looks broken, it accounts for each failure where the test can pass.
+  claim if is_settled(runs) and bad_machines(runs) returns aside {
+    every run in runs {
+      if is_fluke(runs, run) {
+        aside.has((run.setup, run.machine)) or accounts_for(result, run)
+      }
+    }
+  }
+
   if runs.is_empty() { return :no_results }
 
   bad = bad_machines(runs)
@@ -63,12 +72,17 @@ pub fn diagnose(runs: [Run]) -> Diagnosis {
 
   // This comes first, or a history of flakiness would be an excuse to silence a real breakage.
   unfixed = failures_since_last_good_revision(trusted)
+  prove if is_settled(runs) { unfixed.is_empty() }
   if unfixed.min_by(run => run.revision.number) is some(first) {
     return if unfixed.size == 1 { :needs_rerun(first) } else { :broken(first) }
   }
 
   sample = where_able_to_pass(trusted)
   prove every run in sample { runs.has(run) }  // This saves the claims above a long search.
+  prove every run in runs {
+    if is_fluke(runs, run) and not bad.has((run.setup, run.machine)) { sample.has(run) }
+  }
+
   var blamed = Set.of(bad.map(((_, machine)) => machine))
   if sample.last_where(run => run.outcome is :failed) is some(failure) {
     if not explains_every_failure(failure.machine, sample) {
@@ -84,6 +98,10 @@ pub fn diagnose(runs: [Run]) -> Diagnosis {
     }
 
     blamed.add(failure.machine)
+  }
+
+  prove every run in sample {
+    run.outcome is :passed or blamed.keys().sorted().has(run.machine)
   }
 
   if blamed.is_empty() { :passing } else { :bad_machine(blamed.keys().sorted()) }
@@ -106,6 +124,28 @@ pub spec fn has_passed_since(runs: [Run], run: Run) -> Bool {
       and good.setup == run.setup
       and good.revision.number >= run.revision.number
   )
+}
+
+pub spec fn is_settled(runs: [Run]) -> Bool {
+  every run in runs { has_passed_since(runs, run) }
+}
+
+// Whether this is a failure at a revision where the test also passed on its setup.
+pub spec fn is_fluke(runs: [Run], failure: Run) -> Bool {
+  failure.outcome is :failed
+    and runs.any(
+      pass => pass.outcome is :passed
+        and pass.revision == failure.revision
+        and pass.setup == failure.setup
+    )
+}
+
+spec fn accounts_for(verdict: Diagnosis, failure: Run) -> Bool {
+  match verdict {
+    :flaky(evidence) => evidence.rates.any(rate => rate.setup == failure.setup)
+    :bad_machine(machines) => machines.has(failure.machine)
+    else => false
+  }
 }
 
 // A rate counts every pass on its setup, and no failure that didn't happen there.
@@ -186,6 +226,13 @@ fn without_failures_on(bad: Set<(Text, Text)>, runs: [Run]) -> List<Run> {
     failures_beside_passes(result, setup) <= failures_beside_passes(runs, setup)
   }
 
+  claim if is_settled(runs) { is_settled(result) }
+  claim every run in runs {
+    if is_fluke(runs, run) and not bad.has((run.setup, run.machine)) {
+      result.has(run) and is_fluke(result, run)
+    }
+  }
+
   proof filter_adds_no_streaks(
     runs,
     run => run.outcome is :passed or not bad.has((run.setup, run.machine)),
@@ -198,6 +245,10 @@ fn without_failures_on(bad: Set<(Text, Text)>, runs: [Run]) -> List<Run> {
 fn where_able_to_pass(runs: [Run]) -> List<Run> {
   claim drops_only_failures(runs, result) and adds_no_streaks(runs, result)
   claim has_pass_for_each(result)
+  claim every run in runs {
+    if is_fluke(runs, run) { result.has(run) }
+  }
+
   claim every setup: Text {
     count_on(result, setup, :failed) <= failures_beside_passes(runs, setup)
   }
@@ -215,16 +266,37 @@ fn where_able_to_pass(runs: [Run]) -> List<Run> {
 
 // Returns the failures at revisions that are newer than any which passed on the same setup.
 fn failures_since_last_good_revision(runs: [Run]) -> List<Run> {
-  claim if result.is_empty() {
-    every run in runs { has_passed_since(runs, run) }
+  claim result.is_empty() == is_settled(runs)
+
+  last_good = last_good_revisions(runs)
+  runs.filter(run => is_newer(run, last_good))
+}
+
+// Leaves out just those failures.
+pub fn without_unfixed_failures(runs: [Run]) -> List<Run> {
+  claim is_settled(result)
+  claim every run in runs {
+    if is_fluke(runs, run) { result.has(run) and is_fluke(result, run) }
   }
 
+  last_good = last_good_revisions(runs)
+  runs.filter(run => not is_newer(run, last_good))
+}
+
+// Returns the number of the newest revision that passed on each setup.
+fn last_good_revisions(runs: [Run]) -> Map<Text, Size> {
+  claim every run in runs { is_newer(run, result) != has_passed_since(runs, run) }
+
   var last_good = Map<Text, Size>()
-  for run in runs {
+  for done, run in runs {
     invariant every setup, number in last_good {
       runs.any(
         good => good.outcome is :passed and good.setup == setup and good.revision.number == number
       )
+    }
+
+    invariant every good in runs[..done] {
+      good.outcome is :failed or not is_newer(good, last_good)
     }
 
     if run.outcome is :passed and is_newer(run, last_good) {
@@ -232,7 +304,7 @@ fn failures_since_last_good_revision(runs: [Run]) -> List<Run> {
     }
   }
 
-  runs.filter(run => is_newer(run, last_good))
+  last_good
 }
 
 fn is_newer(run: Run, revision_by_setup: Map<Text, Size>) -> Bool {
@@ -321,7 +393,7 @@ fn outliers(sample: [Run]) -> Set<(Text, Text)> {
 const min_one_offs = 3
 
 // Returns the outliers that get the blame, as pairs of a setup and a machine.
-fn bad_machines(runs: [Run]) -> Set<(Text, Text)> {
+pub fn bad_machines(runs: [Run]) -> Set<(Text, Text)> {
   var bad = outliers(where_able_to_pass(runs))
   one_offs = with_one_failed_build(Set.of(bad.map(((_, machine)) => machine)), runs)
   if one_offs.size >= min_one_offs { bad.retain(((_, machine)) => not one_offs.has(machine)) }
@@ -342,6 +414,10 @@ fn with_one_failed_build(machines: Set<Text>, runs: [Run]) -> Set<Text> {
 // then shows that chance had a part, however few the failures are.
 fn explains_every_failure(machine: Str, sample: [Run]) -> Bool {
   claim result or sample.any(run => clears(run, machine))
+  claim if result {
+    every run in sample { run.outcome is :passed or run.machine == machine }
+  }
+
   claim if has_pass_for_each(sample) { result or shows_chance(sample, machine) }
 
   own = sample.filter(run => run.machine == machine)
@@ -351,14 +427,16 @@ fn explains_every_failure(machine: Str, sample: [Run]) -> Bool {
 
 fn evidence_for(failure: Run, sample: [Run]) -> Evidence {
   claim result.failure == failure and sample.has(result.pass)
-  claim if sample.has(failure) { result.rates.any(rate => rate.setup == failure.setup) }
+  claim every run in sample {
+    if run.outcome is :failed { result.rates.any(rate => rate.setup == run.setup) }
+  }
 
   pass = sample.last_where(
     run => run.outcome is :passed and run.conditions() == failure.conditions()
   ) else panic("the sample has a pass under each of its conditions")
 
-  prove if sample.has(failure) and failure.outcome is :failed {
-    count_on(sample, failure.setup, :failed) > 0
+  prove every run in sample {
+    if run.outcome is :failed { count_on(sample, run.setup, :failed) > 0 }
   }
 
   Evidence { pass, failure, rates: rates_in(sample) }
