@@ -1,7 +1,7 @@
 // Builds of unmerged changes are kept, and count for nothing else.
 import tasks
 import server/scenarios
-import ./helpers { approve, ask, failures_in, new_team, refusal_in, report_fix, with_server }
+import ./helpers { approve, ask, build, failures_in, new_team, refusal_in, report_fix, with_server }
 
 test "a branch's runs are listed apart, and are no evidence" with scenarios {
   with_server(() => {
@@ -135,5 +135,21 @@ test "whatever fails, a branch build is kept with its ruling, and counted once" 
       == if kept == 0 { 201 } else { 409 }
     expect team.ann.get("/tests/pay/runs?branches=true").int_at("runs.size") == 3
     expect failures_in(team.ann.get("/builds/job")) == ["pay blocks this_change"]
+  })
+}
+
+test "a base in the query is refused, and not taken for a shared build" with scenarios {
+  with_server(() => {
+    team = new_team()
+    team.add_probation("pay", "FP")
+    body = build("pr-1", "pay", "c1", "F")
+    for query in ["base=r2", "x=1"] {
+      expect refusal_in(team.farm.post("/builds?{query}", body)) == "400 unexpected_query"
+    }
+
+    expect team.ann.get("/builds/pr-1").status() == 404
+    expect team.status_of("pay") == "on_probation"
+    expect team.upload("pr-1", "c1 on r2 linux m1", ["pay F"]).status() == 201
+    expect team.status_of("pay") == "on_probation"
   })
 }
