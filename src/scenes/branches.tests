@@ -153,3 +153,31 @@ test "a base in the query is refused, and not taken for a shared build" with sce
     expect team.status_of("pay") == "on_probation"
   })
 }
+
+test "an upload with any query parameter stores nothing" (
+  first: (Text, Text?),
+  rest: List<(Text, Text?)>,
+  is_branch: Bool,
+) with scenarios {
+  parameters = ([first] + rest).map(((name, value)) => {
+    if value is none and not name.is_empty() {
+      name.percent_encode()
+    } else {
+      "{name.percent_encode()}={(value else "").percent_encode()}"
+    }
+  })
+
+  shared = build("job", "pay", "c1", "F")
+  body = if is_branch { `{"base":"r1",` + shared[1..] } else { shared }
+  with_server(() => {
+    team = new_team()
+    team.add_build("r1 linux m1", [])
+    expect team.farm.post("/builds?{parameters.join("&")}", body).status() == 400
+    for branches in [false, true] {
+      expect team.ann.get("/tests/pay/runs?branches={branches}").int_at("runs.size") == 0
+    }
+
+    // Its name is still free, and a bare ? has no parameter.
+    expect team.farm.post("/builds?", body).status() == 201
+  })
+}
