@@ -91,7 +91,9 @@ a build's failures, where `limit` is at most 100. A refusal has an `error` code 
 
 An upload under a used `name` stores nothing. It gets `already_uploaded` if its revision, base, setup,
 machine and results, in order, are the same as the first time, however its JSON is spaced or its keys
-are ordered. Otherwise it gets `name_in_use`, and should be sent under a new name.
+are ordered. Otherwise it gets `name_in_use`, and should be sent under a new name. All of a build's
+fields go in the body: an upload with any query parameter gets 400 `unexpected_query`, and stores
+nothing, so its name stays free.
 
 ## Verdicts
 
@@ -260,6 +262,7 @@ Only tested:
   That includes which drops are refused, and that only a shared failure brings a setup back.
 - On drawn builds: that a used name gets `already_uploaded` for just the same build, and otherwise
   `name_in_use`. Builds are compared by a SHA-256 fingerprint.
+- On drawn queries: that an upload with one stores nothing.
 - On drawn names: that every test or build that the farm can upload can be named in each route, and
   that anyone who can join can be given a role and own a test.
 - By example: who may read, the other replies, the history, the last release's data, and what happens

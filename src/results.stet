@@ -44,6 +44,12 @@ data Receipt is Json { recorded: Int, ruling: Ruling, blocking: Int, excused: In
 fn Build.fingerprint(self) -> Fingerprint { sha256.sha256(json.encode(self)) }
 
 fn upload(farm: SignedIn<Text>, request: Request, build: Build) -> Response {
+  // A build is stored for good, so nothing that the farm says about it may be ignored.
+  (_, query) = request.target().cut('?')
+  if query is some(parameters) and not parameters.is_empty() {
+    fail error.bad_request("Send all of a build's fields in the body.", code: "unexpected_query")
+  }
+
   fingerprint = build.fingerprint()  // outside the change, so that other writers don't wait for it
   database.write(request, farm, (state, tx) => {
     summary = record_build(edit state, build, fingerprint, tx.now)
