@@ -234,10 +234,11 @@ as above:
   some of its retries is only tested.
 - The verdict is never `flaky` if the test has failed on some setup at a revision newer than any that
   passed there. That covers just the runs that the verdict rests on, so an older breakage is missed.
-- A `flaky` verdict has a rate for the setup of its pass and failure. Each rate counts every pass on its
-  setup, and no more failures than there were at revisions where it also passed. It counts at most one
-  for a build's failures in a row. That it counts all the others, apart from a bad machine's, and that
-  each other flaky setup has a rate, are only tested.
+- A `flaky` verdict has a rate for each setup where the test passed and failed at one revision, unless
+  those failures were set aside. Each rate counts every pass on its setup, and no more failures than
+  there were at revisions where it also passed. Nor has it more than there were on that setup with a
+  build's failures in a row taken as one. The exact number of failures, which leaves out a bad
+  machine's, is only tested.
 - Probation takes the numbers of passes above on each setup that isn't dropped, so on a flaky setup
   it's never shorter for a rarer failure. Whatever is dropped, a test isn't recommended until one setup
   has as many passes as one of its flaky setups called for. The 1% chance is an estimate, and isn't
