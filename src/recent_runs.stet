@@ -10,6 +10,9 @@ const max_evidence_runs = 10_000
 pub fn State.recent_runs(self, name: Str, now: Moment) -> List<Run> {
   claim identical(result, @runs_in_evidence(name, now))
 
+  // This follows from the claim above, and saves the rule about evidence a long search.
+  claim every run in result { @rows_of(name).any(row => row.1 == run) }
+
   last_fix = @tests.get(name)?.last_fix else 0
   var recent = @latest_rows(name).map(row => row.1)
   recent.retain(run => run.revision.number >= last_fix and now - run.uploaded_at <= evidence_period)

@@ -76,6 +76,14 @@ fn can_join_as_lead(state: State, test: Test, person_id: Str) -> Bool {
 }
 
 fn needs_lead(state: State, test: Test, approvals: Approvals) -> Bool {
+  // This saves the rules about a lead's approval a long search.
+  claim result == test.features.any(
+    feature => state.check_count(feature) <= 1
+      and not (approvals.waiver is some(given)
+        and given.features.has(feature)
+        and can_join_as_lead(state, test, given.lead_id))
+  )
+
   features_at_risk(state, test).any(feature => {
     waiver = approvals.waiver else return true
     not waiver.features.has(feature) or not can_join_as_lead(state, test, waiver.lead_id)
