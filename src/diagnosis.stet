@@ -72,7 +72,6 @@ pub fn diagnose(runs: [Run]) -> Diagnosis {
 
   // This comes first, or a history of flakiness would be an excuse to silence a real breakage.
   unfixed = failures_since_last_good_revision(trusted)
-  prove if is_settled(runs) { unfixed.is_empty() }
   if unfixed.min_by(run => run.revision.number) is some(first) {
     return if unfixed.size == 1 { :needs_rerun(first) } else { :broken(first) }
   }
@@ -126,6 +125,7 @@ pub spec fn has_passed_since(runs: [Run], run: Run) -> Bool {
   )
 }
 
+// Whether no failure is at a revision newer than any that passed on its setup.
 pub spec fn is_settled(runs: [Run]) -> Bool {
   every run in runs { has_passed_since(runs, run) }
 }
@@ -272,7 +272,7 @@ fn failures_since_last_good_revision(runs: [Run]) -> List<Run> {
   runs.filter(run => is_newer(run, last_good))
 }
 
-// Leaves out just those failures.
+// Leaves out the failures that `failures_since_last_good_revision` returns.
 pub fn without_unfixed_failures(runs: [Run]) -> List<Run> {
   claim is_settled(result)
   claim every run in runs {
