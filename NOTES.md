@@ -77,3 +77,5 @@ Here and below, the rules about evidence, probation and fixes mean the runs of s
 - An upload is saved whole or not at all. One that would rewrite over 64 MiB gets 413, and should be
   sent as smaller builds. It rewrites each of its tests that is on probation, or gains or regains
   a setup, and adds a row for each that failed it.
+- A request whose path, query and headers pass 32 KiB gets 414 or 431 on any route. So an upload with
+  such a query gets that in place of 400, and stores nothing either.

@@ -147,6 +147,10 @@ test "a base in the query is refused, and not taken for a shared build" with sce
       expect refusal_in(team.farm.post("/builds?{query}", body)) == "400 unexpected_query"
     }
 
+    for (size, status) in [(32_000, 400), (32_768, 414)] {
+      expect team.farm.post("/builds?{"x".repeat(size)}", body).status() == status
+    }
+
     expect team.ann.get("/builds/pr-1").status() == 404
     expect team.status_of("pay") == "on_probation"
     expect team.upload("pr-1", "c1 on r2 linux m1", ["pay F"]).status() == 201
@@ -167,12 +171,21 @@ test "an upload with any query parameter stores nothing" (
     }
   })
 
+  // A request's head may have 32 KiB. A query near that is padded past it, so its status is
+  // certain.
+  drawn = parameters.join("&")
+  (query, status) = if drawn.size > 32_000 {
+    (drawn.pad_end(32_768, 'x'), 414)
+  } else {
+    (drawn, 400)
+  }
+
   shared = build("job", "pay", "c1", "F")
   body = if is_branch { `{"base":"r1",` + shared[1..] } else { shared }
   with_server(() => {
     team = new_team()
     team.add_build("r1 linux m1", [])
-    expect team.farm.post("/builds?{parameters.join("&")}", body).status() == 400
+    expect team.farm.post("/builds?{query}", body).status() == status
     for branches in [false, true] {
       expect team.ann.get("/tests/pay/runs?branches={branches}").int_at("runs.size") == 0
     }
