@@ -1,5 +1,7 @@
 // Why a test failed a build, going by the runs that its verdict rests on.
-import ./diagnosis { bad_machines, diagnose, Diagnosis, is_fluke, without_unfixed_failures }
+import ./diagnosis {
+  bad_machines, diagnose, Diagnosis, is_fluke, MachineOnSetup, without_unfixed_failures,
+}
 import ./rulings { Summary }
 import ./runs { Revision, Run }
 
@@ -42,10 +44,11 @@ pub fn cause_of(build: Summary, runs: [Run], last_fix: Size) -> Cause {
 
   // A verdict puts a breakage first, and flakiness before a bad machine. Neither makes what's known
   // of this setup and machine any less true.
-  settled = without_unfixed_failures(runs)
-  if bad_machines(settled).has((build.setup, build.machine)) { return :bad_machine }
+  rest = without_unfixed_failures(runs)
+  place = MachineOnSetup { machine: build.machine, setup: build.setup }
+  if bad_machines(rest).has(place) { return :bad_machine }
 
-  match diagnose(settled) {
+  match diagnose(rest) {
     :bad_machine(machines) if machines.has(build.machine) => :bad_machine
     :flaky(evidence) if evidence.rates.any(rate => rate.setup == build.setup) => :flaky
     else => if passed is none { :no_baseline } else { :this_change }

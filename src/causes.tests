@@ -86,7 +86,7 @@ test "a bad machine is blamed only where it's set aside, while the test is flaky
   expect cause_after(["1 mac m1 FFF", "1 mac m2 P", "1 linux m1 FP"]) == :flaky
 }
 
-test "failures that no pass has caught up with neither hide a cause nor give one" {
+test "unfixed failures neither hide a cause nor give one" {
   expect cause_after(["1 linux m1 F", "1 linux m2 P", "3 linux m2 FF"]) == :bad_machine
   expect cause_after(["1 linux m2 FP", "1 mac m2 F"]) == :flaky
   expect cause_after(["1 linux m2 P", "3 linux m1 FFF"]) == :this_change
@@ -99,13 +99,13 @@ test "a branch's cause is the first that applies in README.md's table" (
   last_fix: Number,
 ) {
   runs = seen.map(one => one.run())
-  settled = runs.filter(run => runs.any(pass => {
+  rest = runs.filter(run => runs.any(pass => {
     pass.outcome is :passed
       and pass.setup == run.setup
       and pass.revision.number >= run.revision.number
   }))
 
-  verdict = diagnose(settled)
+  verdict = diagnose(rest)
   var at_baseline = List<Seen>()
   for number in 0..=base {
     at_number = seen.filter(one => one.setup is :linux and one.number == number)
@@ -117,7 +117,7 @@ test "a branch's cause is the first that applies in README.md's table" (
     (:needs_rebase, base < last_fix),
     (:already_failing, has_baseline and at_baseline.all(one => one.outcome is :failed)),
     (:bad_machine, verdict is :bad_machine(machines) and machines.has("m1")),
-    (:bad_machine, bad_machines(settled).has(("linux", "m1"))),
+    (:bad_machine, bad_machines(rest).has(MachineOnSetup { machine: "m1", setup: "linux" })),
     (:flaky, verdict is :flaky(evidence) and evidence.rates.any(rate => rate.setup == "linux")),
     (:this_change, has_baseline),
     (:no_baseline, true),

@@ -27,16 +27,12 @@ pub fn diagnose(runs: [Run]) -> Diagnosis {
   // Flaky takes a real pass and a real failure, on the same revision and setup.
   claim if result is :flaky(evidence) { is_shown_by(runs, evidence) }
 
-  // Nor is a test flaky if all of its failures are on one machine that has never passed it.
-  claim if result is :flaky(evidence) { runs.any(run => clears(run, evidence.failure.machine)) }
-
-  // A pass on that machine at some other revision or setup isn't enough, as it may have gone bad.
+  // Nor is a test flaky if just one machine fails it, and never passes it under those conditions. A
+  // pass there at some other revision or setup isn't enough, as the machine may have gone bad.
   claim if result is :flaky(evidence) { shows_chance(runs, evidence.failure.machine) }
 
-  // Nor while it has only failed at its newest revisions on some setup, even on a bad machine.
-  claim if result is :flaky(_) {
-    every run in runs { has_passed_since(runs, run) }
-  }
+  // Nor while it has an unfixed failure, even on a bad machine.
+  claim if result is :flaky(_) { has_none_unfixed(runs) }
 
   // No rate makes failures look more frequent than they were, which would shorten a probation.
   claim if result is :flaky(evidence) {
@@ -58,12 +54,10 @@ pub fn diagnose(runs: [Run]) -> Diagnosis {
     evidence.rates.any(rate => rate.setup == evidence.failure.setup)
   }
 
-  // Unless something looks broken, it accounts for each failure where the test can pass.
-  claim if is_settled(runs) and bad_machines(runs) returns aside {
+  // Unless a failure is unfixed, it accounts for each failure where the test can pass.
+  claim if has_none_unfixed(runs) and bad_machines(runs) returns aside {
     every run in runs {
-      if is_fluke(runs, run) {
-        aside.has((run.setup, run.machine)) or accounts_for(result, run)
-      }
+      if is_fluke(runs, run) { aside.has(machine_of(run)) or accounts_for(result, run) }
     }
   }
 
@@ -73,38 +67,32 @@ pub fn diagnose(runs: [Run]) -> Diagnosis {
   trusted = without_failures_on(bad, runs)
 
   // This comes first, or a history of flakiness would be an excuse to silence a real breakage.
-  unfixed = failures_since_last_good_revision(trusted)
+  unfixed = unfixed_failures(trusted)
   if unfixed.min_by(run => run.revision.number) is some(first) {
     return if unfixed.size == 1 { :needs_rerun(first) } else { :broken(first) }
   }
 
   sample = where_able_to_pass(trusted)
-  prove every run in sample { runs.has(run) }  // This saves the claims above a long search.
-  prove every run in runs {
-    if is_fluke(runs, run) and not bad.has((run.setup, run.machine)) { sample.has(run) }
-  }
+  failure = sample.last_where(run => run.outcome is :failed) else return blame(bad, none)
+  if explains_every_failure(failure.machine, sample) { return blame(bad, failure.machine) }
 
-  var blamed = Set.of(bad.map(((_, machine)) => machine))
-  if sample.last_where(run => run.outcome is :failed) is some(failure) {
-    if not explains_every_failure(failure.machine, sample) {
-      // A bad machine's failures don't show a breakage, but they could be hiding one.
-      doubted = failures_since_last_good_revision(runs)
-      if doubted.min_by(run => run.revision.number) is some(first) { return :needs_rerun(first) }
+  // A bad machine's failures don't show a breakage, but they could be hiding one.
+  doubted = unfixed_failures(runs)
+  if doubted.min_by(run => run.revision.number) is some(first) { return :needs_rerun(first) }
 
-      // What the sample shows is true of the runs that it was taken from.
-      prove shows_chance(sample, failure.machine)
-      prove shows_chance(runs, failure.machine)
+  found = evidence_for(failure, sample)
+  proof sample_speaks_for_runs(runs, trusted, sample, found)
+  :flaky(found)
+}
 
-      return :flaky(evidence_for(failure, sample))
-    }
+// The verdict when nothing is put down to chance. `lone` is a machine that explains all the
+// failures which weren't set aside.
+fn blame(bad: Set<MachineOnSetup>, lone: Str?) -> Diagnosis {
+  claim result is :passing | :bad_machine(_)
+  claim if lone is some(name) { result is :bad_machine(machines) and machines.has(name) }
 
-    blamed.add(failure.machine)
-  }
-
-  prove every run in sample {
-    run.outcome is :passed or blamed.keys().sorted().has(run.machine)
-  }
-
+  var blamed = Set.of(bad.map(it => it.machine))
+  if lone is some(machine) { blamed.add(machine) }
   if blamed.is_empty() { :passing } else { :bad_machine(blamed.keys().sorted()) }
 }
 
@@ -112,7 +100,7 @@ pub fn diagnose(runs: [Run]) -> Diagnosis {
 // only passed stay too, or a rare failure with one retry would look like a failure in every two.
 fn where_able_to_pass(runs: [Run]) -> List<Run> {
   claim drops_only_failures(runs, result) and adds_no_streaks(runs, result)
-  claim has_pass_for_each(result)
+  claim has_pass_for_each(result) and is_part_of(runs, result)
   claim every run in runs {
     if is_fluke(runs, run) { result.has(run) }
   }
@@ -134,6 +122,7 @@ fn where_able_to_pass(runs: [Run]) -> List<Run> {
 
 fn evidence_for(failure: Run, sample: [Run]) -> Evidence {
   claim result.failure == failure and sample.has(result.pass)
+  claim every rate in result.rates { is_rate_of(sample, rate) }
   claim every run in sample {
     if run.outcome is :failed { result.rates.any(rate => rate.setup == run.setup) }
   }

@@ -1,15 +1,22 @@
 // Finds the machines that fail a test far more than the others do.
 part of diagnosis
 
+// A machine can be bad on one setup and sound on another.
+pub data MachineOnSetup { machine: Text, setup: Text }
+
+fn machine_of(run: Run) -> MachineOnSetup {
+  MachineOnSetup { machine: run.machine, setup: run.setup }
+}
+
 // A build's tries may all fail together by chance. If this many outliers have each failed just one
 // build, that's likelier than that they're all bad.
 const min_one_offs = 3
 
-// Returns the outliers that get the blame, as pairs of a setup and a machine.
-pub fn bad_machines(runs: [Run]) -> Set<(Text, Text)> {
+// Returns the outliers that get the blame.
+pub fn bad_machines(runs: [Run]) -> Set<MachineOnSetup> {
   var bad = outliers(where_able_to_pass(runs))
-  one_offs = with_one_failed_build(Set.of(bad.map(((_, machine)) => machine)), runs)
-  if one_offs.size >= min_one_offs { bad.retain(((_, machine)) => not one_offs.has(machine)) }
+  one_offs = with_one_failed_build(Set.of(bad.map(it => it.machine)), runs)
+  if one_offs.size >= min_one_offs { bad.retain(it => not one_offs.has(it.machine)) }
   bad
 }
 
@@ -23,18 +30,16 @@ fn with_one_failed_build(machines: Set<Text>, runs: [Run]) -> Set<Text> {
   found
 }
 
-// Returns pairs of a setup and a machine. Rates are only compared within a setup, so that the
-// farm's only Mac isn't blamed for a test that's flaky on any Mac. But a machine's failures add up
-// over the setups where it's suspect.
-fn outliers(sample: [Run]) -> Set<(Text, Text)> {
-  var found = Set<(Text, Text)>()
-  for _, suspect in compare_machines(sample)
-      .filter(it => it.is_suspect())
-      .group_by(it => it.machine) {
+// Rates are only compared within a setup, so that the farm's only Mac isn't blamed for a test
+// that's flaky on any Mac. But a machine's failures add up over the setups where it's suspect.
+fn outliers(sample: [Run]) -> Set<MachineOnSetup> {
+  var found = Set<MachineOnSetup>()
+  suspects = compare_machines(sample).filter(it => it.is_suspect())
+  for _, suspect in suspects.group_by(it => it.place.machine) {
     has_enough_in_all =
       suspect.sum(it => it.own.failures) >= far_more_than(suspect.sum(it => it.others.failures))
     for one in suspect {
-      if has_enough_in_all or one.has_enough_failures() { found.add((one.setup, one.machine)) }
+      if has_enough_in_all or one.has_enough_failures() { found.add(one.place) }
     }
   }
 
@@ -42,19 +47,19 @@ fn outliers(sample: [Run]) -> Set<(Text, Text)> {
 }
 
 // One machine's runs on a setup, beside those of the other machines there.
-data Comparison { setup: Text, machine: Text, own: Tally, others: Tally }
+data Comparison { place: MachineOnSetup, own: Tally, others: Tally }
 
 fn compare_machines(sample: [Run]) -> List<Comparison> {
-  var by_machine = Map<(Text, Text), Tally>()
+  var by_machine = Map<MachineOnSetup, Tally>()
   for run in sample {
-    by_machine.get_or_insert((run.setup, run.machine), Tally {}).count(run)
+    by_machine.get_or_insert(machine_of(run), Tally {}).count(run)
   }
 
   by_setup = tally_by_setup(sample)
-  by_machine.map(((setup, machine), own) => {
-    whole = by_setup.get(setup) else panic("both tallies count the same runs")
+  by_machine.map((place, own) => {
+    whole = by_setup.get(place.setup) else panic("both tallies count the same runs")
     others = Tally { failures: whole.failures - own.failures, runs: whole.runs - own.runs }
-    Comparison { setup, machine, own, others }
+    Comparison { place, own, others }
   })
 }
 
@@ -73,30 +78,27 @@ fn Comparison.has_enough_failures(self) -> Bool {
   @own.failures >= if @never_passes() { outlier_factor } else { far_more_than(@others.failures) }
 }
 
-fn without_failures_on(bad: Set<(Text, Text)>, runs: [Run]) -> List<Run> {
+fn without_failures_on(bad: Set<MachineOnSetup>, runs: [Run]) -> List<Run> {
   claim drops_only_failures(runs, result) and adds_no_streaks(runs, result)
+  claim is_part_of(runs, result)
   claim every setup: Text {
     failures_beside_passes(result, setup) <= failures_beside_passes(runs, setup)
   }
 
-  claim if is_settled(runs) { is_settled(result) }
+  claim if has_none_unfixed(runs) { has_none_unfixed(result) }
   claim every run in runs {
-    if is_fluke(runs, run) and not bad.has((run.setup, run.machine)) {
+    if is_fluke(runs, run) and not bad.has(machine_of(run)) {
       result.has(run) and is_fluke(result, run)
     }
   }
 
-  proof filter_adds_no_streaks(
-    runs,
-    run => run.outcome is :passed or not bad.has((run.setup, run.machine)),
-  )
-  runs.filter(run => run.outcome is :passed or not bad.has((run.setup, run.machine)))
+  proof filter_adds_no_streaks(runs, run => run.outcome is :passed or not bad.has(machine_of(run)))
+  runs.filter(run => run.outcome is :passed or not bad.has(machine_of(run)))
 }
 
 // Returns whether only this machine failed, and it never passed under the same conditions. Nothing
 // then shows that chance had a part, however few the failures are.
 fn explains_every_failure(machine: Str, sample: [Run]) -> Bool {
-  claim result or sample.any(run => clears(run, machine))
   claim if result {
     every run in sample { run.outcome is :passed or run.machine == machine }
   }

@@ -2,8 +2,7 @@
 part of diagnosis
 
 fn rates_in(sample: [Run]) -> List<Rate> {
-  claim every rate in result { is_not_overstated(sample, rate) }
-  claim every rate in result { rate.failures == failing_streaks(sample, rate.setup) }
+  claim every rate in result { is_rate_of(sample, rate) }
   claim every setup: Text {
     if count_on(sample, setup, :failed) > 0 { result.any(rate => rate.setup == setup) }
   }
@@ -28,10 +27,16 @@ fn without_repeated_failures(runs: [Run]) -> List<Run> {
     invariant every setup: Text { has_one_per_streak(runs[..done], kept, setup) }
     invariant kept.last() == runs[..done].last()
 
-    if run.outcome is :passed or kept.last() != run { kept.push(run) }
+    if not repeats_failure(run, kept) { kept.push(run) }
   }
 
   kept
+}
+
+// A run doesn't say which try it was. But a build's tries of a test are stored together and differ
+// only in their outcomes, so a retry that fails again is equal to the run before it.
+fn repeats_failure(run: Run, earlier: [Run]) -> Bool {
+  run.outcome is :failed and earlier.last() == run
 }
 
 data Tally { failures: Size = 0, runs: Size = 0 }

@@ -12,18 +12,17 @@ pub spec fn is_shown_by(runs: [Run], evidence: Evidence) -> Bool {
     and pass.setup == failure.setup
 }
 
-// Whether the test has passed on this run's setup, at its revision or a newer one.
-pub spec fn has_passed_since(runs: [Run], run: Run) -> Bool {
-  runs.any(
-    good => good.outcome is :passed
-      and good.setup == run.setup
-      and good.revision.number >= run.revision.number
+// Whether the test has yet to pass on this run's setup, at its revision or a newer one.
+spec fn is_unfixed_in(runs: [Run], run: Run) -> Bool {
+  not runs.any(
+    pass => pass.outcome is :passed
+      and pass.setup == run.setup
+      and pass.revision.number >= run.revision.number
   )
 }
 
-// Whether no failure is at a revision newer than any that passed on its setup.
-pub spec fn is_settled(runs: [Run]) -> Bool {
-  every run in runs { has_passed_since(runs, run) }
+pub spec fn has_none_unfixed(runs: [Run]) -> Bool {
+  every run in runs { not is_unfixed_in(runs, run) }
 }
 
 // Whether this is a failure at a revision where the test also passed on its setup.
@@ -42,11 +41,6 @@ spec fn accounts_for(verdict: Diagnosis, failure: Run) -> Bool {
     :bad_machine(machines) => machines.has(failure.machine)
     else => false
   }
-}
-
-// A pass on a machine, or a failure on another, shows that it isn't simply that machine's fault.
-spec fn clears(run: Run, machine: Str) -> Bool {
-  (run.machine == machine) == (run.outcome is :passed)
 }
 
 spec fn disagree(pass: Run, failure: Run) -> Bool {
@@ -86,8 +80,7 @@ spec fn failures_beside_passes(runs: [Run], setup: Str) -> Int {
   runs.count(run => run.setup == setup and runs.any(pass => disagree(pass, run)))
 }
 
-// Counts a build's failures in a row as one. Its tries of a test differ only in their outcomes, so
-// those failures are equal.
+// Counts a build's failures in a row as one. They're equal runs, as `repeats_failure` explains.
 spec fn failing_streaks(runs: [Run], setup: Str) -> Int {
   claim min(count_on(runs, setup, :failed), 1) <= result <= count_on(runs, setup, :failed)
 
@@ -124,4 +117,25 @@ proof fn filter_adds_no_streaks(runs: [Run], keeps: fn(Run) -> Bool) {
   claim if runs.last() is some(last) and keeps(last) { runs.filter(keeps).last() == last }
 
   if runs.size > 0 { filter_adds_no_streaks(runs[..runs.size - 1], keeps) }
+}
+
+spec fn is_part_of(runs: [Run], kept: [Run]) -> Bool {
+  every run in kept { runs.has(run) }
+}
+
+spec fn is_rate_of(runs: [Run], rate: Rate) -> Bool {
+  is_not_overstated(runs, rate) and rate.failures == failing_streaks(runs, rate.setup)
+}
+
+// What the sample shows is true of the runs that it was taken from.
+proof fn sample_speaks_for_runs(runs: [Run], trusted: [Run], sample: [Run], evidence: Evidence) {
+  require is_part_of(runs, trusted), is_part_of(trusted, sample)
+  require drops_only_failures(runs, trusted), drops_only_failures(trusted, sample)
+  require adds_no_streaks(runs, trusted), adds_no_streaks(trusted, sample)
+  require is_shown_by(sample, evidence), shows_chance(sample, evidence.failure.machine)
+  require every rate in evidence.rates { is_rate_of(sample, rate) }
+  claim is_shown_by(runs, evidence) and shows_chance(runs, evidence.failure.machine)
+  claim every rate in evidence.rates {
+    is_not_overstated(runs, rate) and rate.failures <= failing_streaks(runs, rate.setup)
+  }
 }
