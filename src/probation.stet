@@ -1,4 +1,6 @@
 // How long a fixed test has to keep passing, and which runs count.
+part specs/probation
+
 import ./diagnosis { Rate }
 import ./runs { Revision, Run }
 
@@ -9,7 +11,39 @@ const expected_failures = 5
 // An added setup is one where the test failed in quarantine, so it has no rate of its own.
 const min_passes_on_added_setup = 10
 
-pub fn passes_needed(rate: Rate) -> Int {
+// The passes that a test needs on one setup. Passes on one setup say nothing about failures on
+// another, so each has its own.
+pub data Quota { setup: Str, needed: Int }
+
+// Returns all that a probation needs: the flaky setups and then the added ones, less the dropped.
+// Whatever is enforced or shown comes from here.
+pub fn quotas_for(rates: [Rate], added: [Text], dropped: Set<Text>) -> List<Quota> {
+  claim every probation: Probation {
+    result.all(quota => probation.passes_on(quota.setup) >= quota.needed)
+      == has_served(probation, rates, added, dropped)
+  }
+
+  claim every setup: Text {
+    result.any(quota => quota.setup == setup)
+      == ((rates.any(rate => rate.setup == setup) or added.has(setup)) and not dropped.has(setup))
+  }
+
+  needed_on_added = passes_on_added_setup(rates, dropped)
+  var quotas = List<Quota>()
+  for rate in rates {
+    if not dropped.has(rate.setup) {
+      quotas.push(Quota { setup: rate.setup, needed: passes_needed(rate) })
+    }
+  }
+
+  for setup in added {
+    if not dropped.has(setup) { quotas.push(Quota { setup, needed: needed_on_added }) }
+  }
+
+  quotas
+}
+
+fn passes_needed(rate: Rate) -> Int {
   // It's the fewest runs in which the old rate would give five failures.
   claim (result - 1) * rate.failures < 5 * rate.runs <= result * rate.failures
 
@@ -17,7 +51,7 @@ pub fn passes_needed(rate: Rate) -> Int {
 }
 
 // While every flaky setup is dropped, the added ones are all that can show that the fix works.
-pub fn passes_on_added_setup(rates: [Rate], dropped: Set<Text>) -> Int {
+fn passes_on_added_setup(rates: [Rate], dropped: Set<Text>) -> Int {
   claim every passes: Int {
     (passes >= result) == is_enough_on_added_setup(passes, rates, dropped)
   }
@@ -29,25 +63,6 @@ pub fn passes_on_added_setup(rates: [Rate], dropped: Set<Text>) -> Int {
   longest
 }
 
-pub proof fn rarer_failures_take_longer(rare: Rate, common: Rate) {
-  require rare.failures * common.runs <= common.failures * rare.runs
-  claim passes_needed(rare) >= passes_needed(common)
-}
-
-// Whatever the rates were, reporting a fix is never enough.
-pub proof fn no_return_without_passes(
-  probation: Probation,
-  rates: [Rate],
-  added: [Text],
-  dropped: Set<Text>,
-) {
-  claim if probation.is_complete(rates, added, dropped) {
-    every rate in rates {
-      dropped.has(rate.setup) or probation.passes_on(rate.setup) >= 5
-    }
-  }
-}
-
 // `passes` counts those on each setup since the fix was reported.
 pub data Probation { fix: Revision, passes: Map<Text, Int> = Map() }
 
@@ -56,30 +71,6 @@ pub fn Probation.passes_on(self, setup: Str) -> Int {
   claim if @passes.get(setup) is some(count) { result == count } else { result == 0 }
 
   @passes.get(setup) else 0
-}
-
-// Passes on one setup say nothing about failures on another, so each has its own count to reach.
-pub fn Probation.is_complete(self, rates: [Rate], added: [Text], dropped: Set<Text>) -> Bool {
-  claim result
-    == (every rate in rates {
-      dropped.has(rate.setup) or outlasts(@passes_on(rate.setup), rate)
-    }
-      and every setup in added {
-        dropped.has(setup) or is_enough_on_added_setup(@passes_on(setup), rates, dropped)
-      })
-
-  needed_on_added = passes_on_added_setup(rates, dropped)
-  rates.all(rate => dropped.has(rate.setup) or @passes_on(rate.setup) >= passes_needed(rate))
-    and added.all(setup => dropped.has(setup) or @passes_on(setup) >= needed_on_added)
-}
-
-spec fn outlasts(passes: Int, rate: Rate) -> Bool { passes * rate.failures >= 5 * rate.runs }
-
-spec fn is_enough_on_added_setup(passes: Int, rates: [Rate], dropped: Set<Text>) -> Bool {
-  passes >= 10
-    and if every rate in rates { dropped.has(rate.setup) } {
-      every rate in rates { outlasts(passes, rate) }
-    }
 }
 
 // Returns none if the run ends the probation. A revision from before the fix counts neither way.

@@ -1,6 +1,6 @@
 // Where a test is on its way into quarantine and back.
 import ./diagnosis { Evidence }
-import ./probation { Probation }
+import ./probation { has_served, Probation, Quota, quotas_for }
 
 // A quality lead's agreement to leave these features with no check.
 pub data Waiver { lead_id: Text, features: List<Text> }
@@ -19,18 +19,18 @@ pub data Case {
   dropped_setups: Set<Text> = Set(),
 }
 
+pub fn Case.quotas(self) -> List<Quota> {
+  quotas_for(@evidence.rates, @added_setups, @dropped_setups)
+}
+
 pub fn Case.is_served_by(self, probation: Probation) -> Bool {
-  probation.is_complete(@evidence.rates, @added_setups, @dropped_setups)
+  claim result == has_served(probation, @evidence.rates, @added_setups, @dropped_setups)
+
+  @quotas().all(quota => probation.passes_on(quota.setup) >= quota.needed)
 }
 
 pub fn Case.needs_passes_on(self, setup: Str) -> Bool {
-  (@evidence.rates.any(rate => rate.setup == setup) or @added_setups.has(setup))
-    and not @dropped_setups.has(setup)
-}
-
-pub fn Case.has_setup_left(self) -> Bool {
-  @evidence.rates.any(rate => not @dropped_setups.has(rate.setup))
-    or @added_setups.any(setup => not @dropped_setups.has(setup))
+  @quotas().any(quota => quota.setup == setup)
 }
 
 // Returns false if the test already has to pass there.
@@ -80,7 +80,7 @@ pub type Status = active | requested | quarantined | on_probation | recommended
 pub fn Stage.status(self) -> Status {
   claim (result is :recommended)
     == (self is :on_probation(granted, served)
-      and served.is_complete(granted.evidence.rates, granted.added_setups, granted.dropped_setups))
+      and has_served(served, granted.evidence.rates, granted.added_setups, granted.dropped_setups))
 
   match self {
     :active => :active

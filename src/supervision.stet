@@ -56,7 +56,7 @@ fn without_setup(take case: Case, setup: Str) -> Case {
   }
 
   case.dropped_setups.add(setup)
-  if not case.has_setup_left() {
+  if case.quotas().is_empty() {
     fail error.conflict("A test has to pass on at least one setup to return.", code: "last_setup")
   }
 

@@ -2,7 +2,6 @@
 import json { Json }
 import server/http
 import ./diagnosis { Diagnosis, Evidence, Rate }
-import ./probation { passes_needed, passes_on_added_setup }
 import ./review { Approver }
 import ./runs { BranchRun, Outcome, Run }
 import ./stages { Case, Stage, Status }
@@ -65,20 +64,10 @@ pub data ProbationView { fix: Text, setups: List<Progress> }
 
 fn of_probation(stage: Stage) -> ProbationView? {
   :on_probation(case, probation) = stage else return none
-  flaky = case.evidence.rates.map(rate => {
-    Progress {
-      setup: rate.setup,
-      passes: probation.passes_on(rate.setup),
-      needed: passes_needed(rate),
-    }
+  setups = case.quotas().map(quota => {
+    Progress { setup: quota.setup, passes: probation.passes_on(quota.setup), needed: quota.needed }
   })
 
-  needed_on_added = passes_on_added_setup(case.evidence.rates, case.dropped_setups)
-  added = case.added_setups.map(setup => {
-    Progress { setup, passes: probation.passes_on(setup), needed: needed_on_added }
-  })
-
-  setups = (flaky + added).filter(progress => not case.dropped_setups.has(progress.setup))
   ProbationView { fix: probation.fix.name, setups }
 }
 
