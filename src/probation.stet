@@ -24,9 +24,11 @@ pub fn quotas_for(rates: [Rate], added: [Text], dropped: Set<Text>) -> List<Quot
   }
 
   claim every setup: Text {
-    result.any(quota => quota.setup == setup)
-      == ((rates.any(rate => rate.setup == setup) or added.has(setup)) and not dropped.has(setup))
+    result.any(quota => quota.setup == setup) == has_quota(setup, rates, added, dropped)
   }
+
+  claim result.is_empty()
+    == (rates.all(rate => dropped.has(rate.setup)) and added.all(setup => dropped.has(setup)))
 
   needed_on_added = passes_on_added_setup(rates, dropped)
   var quotas = List<Quota>()

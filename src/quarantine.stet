@@ -5,7 +5,6 @@ import server/api_keys
 import server/http { Request, Response, SignedIn }
 import server/verbs { Verbs }
 import ./access
-import ./events { Event }
 import ./names { Label, Reason }
 import ./review
 import ./state { database, State }
@@ -88,12 +87,7 @@ data SetupDrop is Json { setup: Label, reason: Reason }
 fn drop_setup(caller: SignedIn<Text>, request: Request, name: Named, body: SetupDrop) -> Response {
   database.write(request, caller, (state, tx) => {
     access.check_is(state, tx.user_id, :quality_lead)
-    completes_probation = supervision.drop_setup(edit state, name.text, body.setup)
-    state.note(tx, name.text, :setup_dropped, "{body.setup}: {body.reason}")
-    if completes_probation {
-      state.add_event(name.text, Event { at: tx.now, action: :recommended })
-    }
-
+    supervision.drop_setup(edit state, tx, name.text, body.setup, body.reason)
     http.json_of(200, show(state, name.text))
   })
 }

@@ -1,6 +1,7 @@
 // Where a test is on its way into quarantine and back.
 import ./diagnosis { Evidence }
-import ./probation { has_served, Probation, Quota, quotas_for }
+import ./probation { has_quota, has_served, Probation, Quota, quotas_for }
+import ./runs { Run }
 
 // A quality lead's agreement to leave these features with no check.
 pub data Waiver { lead_id: Text, features: List<Text> }
@@ -30,6 +31,8 @@ pub fn Case.is_served_by(self, probation: Probation) -> Bool {
 }
 
 pub fn Case.needs_passes_on(self, setup: Str) -> Bool {
+  claim result == has_quota(setup, @evidence.rates, @added_setups, @dropped_setups)
+
   @quotas().any(quota => quota.setup == setup)
 }
 
@@ -71,6 +74,21 @@ pub fn Stage.note_failure_on(edit self, setup: Str) -> Bool {
     :active | :requested(_) => false
     :quarantined(case) | :on_probation(case, _) => case.add_setup(setup)
   }
+}
+
+// Counts a run toward the probation, or ends it. Returns false if the test isn't on probation.
+pub fn Stage.advance_probation(edit self, run: Run) -> Bool {
+  claim identical(@case(), (old self).case())
+
+  match edit self {
+    :active | :requested(_) | :quarantined(_) => return false
+    :on_probation(case, probation) => match probation.after(run) {
+      some(next) => probation = next
+      none => self = :quarantined(case)
+    }
+  }
+
+  true
 }
 
 // A stage as callers name it. A test is `recommended` for reinstatement once its probation is

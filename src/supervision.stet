@@ -1,9 +1,10 @@
 // Takes a quarantined test through probation, and back into the builds.
 import error
-import ./events { Event }
+import server/saved_state { Tx }
+import ./events { Action, Event }
 import ./probation { Probation }
 import ./runs { Revision, Run }
-import ./stages { Case, Stage }
+import ./stages { Case, Stage, Status }
 import ./state { State, Test }
 
 // Starts a probation. Reporting another fix during one starts it again.
@@ -30,8 +31,7 @@ fn not_quarantined() -> error.Error {
   error.conflict("This test isn't in quarantine.", code: "not_quarantined")
 }
 
-// Returns whether that completes the test's probation.
-pub fn drop_setup(edit state: State, name: Str, setup: Str) -> Bool {
+pub fn drop_setup(edit state: State, tx: Tx, name: Str, setup: Str, reason: Str) {
   test = error.found(state.tests.get(name))
   stage: Stage = match test.stage {
     :quarantined(case) => :quarantined(without_setup(case, setup))
@@ -39,8 +39,8 @@ pub fn drop_setup(edit state: State, name: Str, setup: Str) -> Bool {
     :active | :requested(_) => fail not_quarantined()
   }
 
-  state.tests.put(name, Test { ..test, stage })
-  stage.status() is :recommended and test.stage.status() is not :recommended
+  state.note(tx, name, :setup_dropped, "{setup}: {reason}")
+  save_progress(edit state, name, test.stage.status(), Test { ..test, stage }, tx.now, build: none)
 }
 
 fn without_setup(take case: Case, setup: Str) -> Case {
@@ -63,34 +63,47 @@ fn without_setup(take case: Case, setup: Str) -> Case {
   case
 }
 
-// Every run comes through here, in the change that records it.
+// Every shared run comes through here, in the change that records it.
 pub fn observe(edit state: State, name: Str, run: Run) {
-  if run.outcome is :failed and not state.has_failed_since(name, run.revision.number) {
-    state.newest_failures.put(name, run.revision.number)
-  }
+  if run.outcome is :failed { remember_failure(edit state, name, run.revision) }
 
   var test = state.tests.get(name) else return
-
-  // A failure can complete a probation too, if it brings back a flaky setup that has its passes.
-  was_recommended = test.stage.status() is :recommended
-  if run.outcome is :failed and test.stage.note_failure_on(run.setup) {
-    state.tests.put(name, test)
+  was = test.stage.status()
+  gains_setup = run.outcome is :failed and test.stage.note_failure_on(run.setup)
+  was_on_probation = test.stage.advance_probation(run)
+  if gains_setup or was_on_probation {
+    save_progress(edit state, name, was, test, run.uploaded_at, run.build)
   }
+}
 
-  :on_probation(case, probation) = test.stage else return
-  if probation.after(run) is some(next) {
-    state.tests.put(name, Test { ..test, stage: :on_probation(case, next) })
-    if case.is_served_by(next) and not was_recommended {
-      state.add_event(name, Event { at: run.uploaded_at, action: :recommended, detail: run.build })
-    }
-  } else {
-    state.tests.put(name, Test { ..test, stage: :quarantined(case) })
-    state.add_event(name, Event {
-      at: run.uploaded_at,
-      action: :probation_failed,
-      detail: run.build,
-    })
+// No fix can be reported at this revision or an older one.
+fn remember_failure(edit state: State, name: Str, revision: Revision) {
+  if not state.has_failed_since(name, revision.number) {
+    state.newest_failures.put(name, revision.number)
   }
+}
+
+// Saves a test after a run or a drop. If that completed or ended its probation, the history says
+// so.
+fn save_progress(
+  edit state: State,
+  name: Str,
+  was: Status,
+  take test: Test,
+  at: Moment,
+  build: Str?,
+) {
+  milestone = milestone_between(was, test.stage.status())
+  state.tests.put(name, test)
+  if milestone is some(action) { state.add_event(name, Event { at, action, detail: build }) }
+}
+
+// A pass or a drop can complete a probation. So can a failure, if it brings back a flaky setup that
+// has its passes.
+table milestone_between(was: Status, now: Status) -> Action? {
+  :on_probation                 | :recommended => :recommended
+  :on_probation or :recommended | :quarantined => :probation_failed
+  _                             | _            => none
 }
 
 pub fn reinstate(edit state: State, name: Str) {

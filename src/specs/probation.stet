@@ -2,6 +2,10 @@
 // slip can't change both.
 part of probation
 
+pub spec fn has_quota(setup: Str, rates: [Rate], added: [Text], dropped: Set<Text>) -> Bool {
+  (rates.any(rate => rate.setup == setup) or added.has(setup)) and not dropped.has(setup)
+}
+
 // Whether each setup that isn't dropped has its passes.
 pub spec fn has_served(
   probation: Probation,
