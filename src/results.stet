@@ -206,11 +206,7 @@ fn record_shared_runs(edit state: State, build: Build, now: Moment) {
 
   revision = number_revision(edit state, build.revision)
   for done, attempt in build.results {
-    invariant every name: Text {
-      state.tests.row(name)?.stage.blocks_builds()
-        == (old state).tests.row(name)?.stage.blocks_builds()
-    }
-
+    invariant every name: Text { supervision.keeps_case(old state, state, name) }
     invariant adds_just(old state, state, build, build.results[..done], now)
     invariant every name: Text { counts_on(old state, state, name) }
 

@@ -38,6 +38,10 @@ pub fn Case.needs_passes_on(self, setup: Str) -> Bool {
 
 // Returns false if the test already has to pass there.
 fn Case.add_setup(edit self, setup: Str) -> Bool {
+  claim only_gains_setups(old self, self)
+  claim has_quota(setup, @evidence.rates, @added_setups, @dropped_setups)
+  claim result or identical(self, old self)
+
   was_dropped = @dropped_setups.swap_remove(setup)
   if @needs_passes_on(setup) { return was_dropped }
   @added_setups.push(setup)
@@ -107,4 +111,13 @@ pub fn Stage.status(self) -> Status {
     :on_probation(case, probation) if case.is_served_by(probation) => :recommended
     :on_probation(_, _) => :on_probation
   }
+}
+
+// Whether the case is the same, except that setups may have been added or brought back.
+pub spec fn only_gains_setups(was: Case, now: Case) -> Bool {
+  identical(now, Case { ..was, added_setups: now.added_setups, dropped_setups: now.dropped_setups })
+    and was.added_setups.all(setup => now.added_setups.has(setup))
+    and every setup: Text {
+      was.dropped_setups.has(setup) or not now.dropped_setups.has(setup)
+    }
 }

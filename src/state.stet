@@ -1,5 +1,6 @@
 // The stored data. rules.stet has the rules that every change to it has to follow.
 part recent_runs, rules
+part rules/approvals, rules/catalog, rules/evidence, rules/probation, rules/results, rules/setups
 
 import server/saved_state { Tx }
 import server/store

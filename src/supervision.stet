@@ -2,9 +2,9 @@
 import error
 import server/saved_state { Tx }
 import ./events { Action, Event }
-import ./probation { Probation }
+import ./probation { has_quota, Probation }
 import ./runs { Revision, Run }
-import ./stages { Case, Stage, Status }
+import ./stages { Case, only_gains_setups, Stage, Status }
 import ./state { State, Test }
 
 // Starts a probation. Reporting another fix during one starts it again.
@@ -65,6 +65,14 @@ fn without_setup(take case: Case, setup: Str) -> Case {
 
 // Every shared run comes through here, in the change that records it.
 pub fn observe(edit state: State, name: Str, run: Run) {
+  // These save the stored rules a long search.
+  claim every other: Text { keeps_case(old state, state, other) }
+  claim if run.outcome is :failed and state.tests.row(name) is some(later) {
+    later.stage.blocks_builds()
+      or (later.stage.case() is some(case)
+        and has_quota(run.setup, case.evidence.rates, case.added_setups, case.dropped_setups))
+  }
+
   if run.outcome is :failed { remember_failure(edit state, name, run.revision) }
 
   var test = state.tests.get(name) else return
@@ -115,4 +123,14 @@ pub fn reinstate(edit state: State, name: Str) {
   }
 
   state.tests.put(name, Test { ..test, stage: :active, last_fix: probation.fix.number })
+}
+
+// Whether the test is in or out of quarantine as it was, on the same case.
+pub spec fn keeps_case(before: State, after: State, name: Str) -> Bool {
+  (was, now) = (before.tests.row(name)?.stage, after.tests.row(name)?.stage)
+  was?.blocks_builds() == now?.blocks_builds() and match (was?.case(), now?.case()) {
+    (some(earlier), some(later)) => only_gains_setups(earlier, later)
+    (none, none) => true
+    else => false
+  }
 }
