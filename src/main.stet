@@ -19,6 +19,7 @@ import ./quarantine
 import ./reports
 import ./results
 import ./state { admin_role, database }
+import ./uploads
 
 fn add_routes(edit router: http.Router<Text>) {
   accounts.add_routes(edit router)
@@ -29,6 +30,7 @@ fn add_routes(edit router: http.Router<Text>) {
   quarantine.add_routes(edit router)
   reports.add_routes(edit router)
   results.add_routes(edit router)
+  uploads.add_routes(edit router)
   router.health("/healthz", () => true)
 }
 

@@ -1,4 +1,6 @@
 // Takes a quarantined test through probation, and back into the builds.
+part specs/supervision
+
 import error
 import server/saved_state { Tx }
 import ./events { Action, Event }
@@ -67,10 +69,9 @@ fn without_setup(take case: Case, setup: Str) -> Case {
 pub fn observe(edit state: State, name: Str, run: Run) {
   // These save the stored rules a long search.
   claim every other: Text { keeps_case(old state, state, other) }
-  claim if run.outcome is :failed and state.tests.row(name) is some(later) {
-    later.stage.blocks_builds()
-      or (later.stage.case() is some(case)
-        and has_quota(run.setup, case.evidence.rates, case.added_setups, case.dropped_setups))
+  claim if run.outcome is :failed { awaits_setup(state, name, run.setup) }
+  claim every other: Text {
+    counts_just(old state, state, other, if other == name { run } else { none })
   }
 
   if run.outcome is :failed { remember_failure(edit state, name, run.revision) }
@@ -123,14 +124,4 @@ pub fn reinstate(edit state: State, name: Str) {
   }
 
   state.tests.put(name, Test { ..test, stage: :active, last_fix: probation.fix.number })
-}
-
-// Whether the test is in or out of quarantine as it was, on the same case.
-pub spec fn keeps_case(before: State, after: State, name: Str) -> Bool {
-  (was, now) = (before.tests.row(name)?.stage, after.tests.row(name)?.stage)
-  was?.blocks_builds() == now?.blocks_builds() and match (was?.case(), now?.case()) {
-    (some(earlier), some(later)) => only_gains_setups(earlier, later)
-    (none, none) => true
-    else => false
-  }
 }
