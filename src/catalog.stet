@@ -8,8 +8,9 @@ import ./access
 import ./names { Features, TestName }
 import ./stages { Status }
 import ./state { database, Test }
+import ./paging { Paging }
 import ./paths { Named }
-import ./views { Paging, TestView }
+import ./views { TestView }
 
 pub fn add_routes(edit router: http.Router<Text>) {
   router.read("GET /tests", list)

@@ -6,8 +6,9 @@ import server/verbs { Verbs }
 import ./access
 import ./events { Action }
 import ./state { database }
+import ./paging { Paging }
 import ./paths { Named }
-import ./views { Paging }
+import ./views
 
 pub fn add_routes(edit router: http.Router<Text>) { router.read("GET /tests/:name*/history", list) }
 

@@ -1,7 +1,6 @@
 // The routes that take a test into quarantine and back, and the list that builds go by.
 import error
 import json { Json }
-import server/api_keys
 import server/http { Request, Response, SignedIn }
 import server/verbs { Verbs }
 import ./access
@@ -20,17 +19,14 @@ pub fn add_routes(edit router: http.Router<Text>) {
   router.write("POST /tests/:name*/drop-setup", drop_setup)
   router.write("POST /tests/:name*/reinstate", reinstate)
 
-  people_and_farm = http.Options { caller_kinds: ["_", "team_key"] }
-  router.with(people_and_farm, group => group.read("GET /quarantine", list))
+  router.with(access.farm_and_people, group => group.read("GET /quarantine", list))
 }
 
 data Quarantine is Json { tests: List<Text> }
 
 // This isn't in pages, since a build needs the whole list as it was at one moment.
 fn list(caller: SignedIn<Text>, request: Request) -> Quarantine {
-  is_farm = api_keys.team_of(database.members(), caller) is not none
-  database.read(request, state => {
-    if not is_farm { access.check_has_role(state, caller.id) }
+  access.read_for_farm_or_role(caller, request, state => {
     Quarantine { tests: state.tests.all_by(it => it.silenced).keys() }
   })
 }

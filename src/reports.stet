@@ -1,25 +1,21 @@
 // Shows a build's ruling, and why each of its tests failed.
 import error
 import json { Json }
-import server/api_keys
 import server/http { Request, SignedIn }
 import server/verbs { Verbs }
 import ./access
 import ./causes { Cause, cause_of }
 import ./names { Label }
+import ./paging { ReportPaging }
 import ./paths { Named }
 import ./rulings { Failure, Ruling, Summary }
 import ./state { database, State }
 
 pub fn add_routes(edit router: http.Router<Text>) {
   // A full page may diagnose a million runs. Setting a time limit lifts the one on total CPU time.
-  reports = http.Options { caller_kinds: ["_", "team_key"], time_limit: 5m }
+  reports = http.Options { ..access.farm_and_people, time_limit: 5m }
   router.with(reports, group => group.read("GET /builds/:name*", show))
 }
-
-// Pages are shorter than in the other lists, since each failure takes a diagnosis.
-type PageSize = Int where 1 <= it <= 100
-data Paging is http.Query { from: Text = "", limit: PageSize = 100 }
 
 data FailureView { test: Text, blocks: Bool, cause: Cause }
 
@@ -36,11 +32,9 @@ data Report is Json {
   next: Text?,
 }
 
-fn show(caller: SignedIn<Text>, request: Request, name: Named, paging: Paging) -> Report {
+fn show(caller: SignedIn<Text>, request: Request, name: Named, paging: ReportPaging) -> Report {
   now = Clock.now()
-  is_farm = api_keys.team_of(database.members(), caller) is not none
-  (summary, page) = database.read(request, state => {
-    if not is_farm { access.check_has_role(state, caller.id) }
+  (summary, page) = access.read_for_farm_or_role(caller, request, state => {
     found = find_summary(state, name.text)
     (found, state.failures.all().under(name.text).page(paging.from, paging.limit, (_, it) => it))
   })

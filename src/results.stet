@@ -6,9 +6,10 @@ import server/verbs { Verbs }
 import ./access
 import ./diagnosis { diagnose }
 import ./names { TestName }
+import ./paging { Paging }
 import ./paths { Named }
 import ./state { database }
-import ./views { DiagnosisView, Paging, RunView }
+import ./views { DiagnosisView, RunView }
 
 pub fn add_routes(edit router: http.Router<Text>) {
   router.read("GET /tests/:name*/runs", list_runs)

@@ -3,13 +3,14 @@ import error
 import json { Json }
 import server/http { Request, Response, SignedIn }
 import server/verbs { Verbs }
+import ./access
 import ./builds { Build }
 import ./recording { record_build }
 import ./rulings { Ruling }
 import ./state { database }
 
 pub fn add_routes(edit router: http.Router<Text>) {
-  uploads = http.Options { caller_kinds: ["team_key"], max_body: 16 << 20, cpu: 2s }
+  uploads = http.Options { ..access.farm_only, max_body: 16 << 20, cpu: 2s }
   router.with(uploads, group => group.write("POST /builds", upload))
 }
 

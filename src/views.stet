@@ -1,14 +1,10 @@
 // What callers are shown. These are apart from the stored rows, which know people by account id.
 import json { Json }
-import server/http
 import ./diagnosis { Diagnosis, Evidence, Rate }
 import ./review { Approver }
 import ./runs { BranchRun, Outcome, Run }
 import ./stages { Case, Stage, Status }
 import ./state { State, Test }
-
-pub type PageSize = Int where 1 <= it <= 1_000
-pub data Paging is http.Query { from: Text = "", limit: PageSize = 100 }
 
 pub data TestView is Json {
   name: Text,
