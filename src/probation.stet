@@ -15,34 +15,23 @@ const min_passes_on_added_setup = 10
 // another, so each has its own.
 pub data Quota { setup: Str, needed: Int }
 
-// Returns all that a probation needs: the flaky setups and then the added ones, less the dropped.
-// Whatever is enforced or shown comes from here.
-pub fn quotas_for(rates: [Rate], added: [Text], dropped: Set<Text>) -> List<Quota> {
-  claim every probation: Probation {
-    result.all(quota => probation.passes_on(quota.setup) >= quota.needed)
-      == has_served(probation, rates, added, dropped)
-  }
-
-  claim every setup: Text {
-    result.any(quota => quota.setup == setup) == has_quota(setup, rates, added, dropped)
-  }
-
-  claim result.is_empty()
-    == (rates.all(rate => dropped.has(rate.setup)) and added.all(setup => dropped.has(setup)))
-
+// Goes through all that a probation needs, until one matches: the flaky setups and then the added
+// ones, less the dropped. Whatever is enforced or shown comes from here. It makes no list, since
+// it's called for every run of a test on probation.
+pub fn any_quota(
+  rates: [Rate],
+  added: [Text],
+  dropped: Set<Text>,
+  matches: fn(Quota) -> Bool,
+) -> Bool {
   needed_on_added = passes_on_added_setup(rates, dropped)
-  var quotas = List<Quota>()
-  for rate in rates {
-    if not dropped.has(rate.setup) {
-      quotas.push(Quota { setup: rate.setup, needed: passes_needed(rate) })
-    }
-  }
-
-  for setup in added {
-    if not dropped.has(setup) { quotas.push(Quota { setup, needed: needed_on_added }) }
-  }
-
-  quotas
+  rates.any(
+    rate => not dropped.has(rate.setup)
+      and matches(Quota { setup: rate.setup, needed: passes_needed(rate) })
+  )
+    or added.any(
+      setup => not dropped.has(setup) and matches(Quota { setup, needed: needed_on_added })
+    )
 }
 
 fn passes_needed(rate: Rate) -> Int {

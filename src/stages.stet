@@ -1,6 +1,6 @@
 // Where a test is on its way into quarantine and back.
 import ./diagnosis { Evidence }
-import ./probation { has_quota, has_served, Probation, Quota, quotas_for }
+import ./probation { any_quota, has_quota, has_served, Probation, Quota }
 import ./runs { Run }
 
 // A quality lead's agreement to leave these features with no check.
@@ -20,21 +20,23 @@ pub data Case {
   dropped_setups: Set<Text> = Set(),
 }
 
-pub fn Case.quotas(self) -> List<Quota> {
-  quotas_for(@evidence.rates, @added_setups, @dropped_setups)
+pub fn Case.any_quota(self, matches: fn(Quota) -> Bool) -> Bool {
+  any_quota(@evidence.rates, @added_setups, @dropped_setups, matches)
 }
 
 pub fn Case.is_served_by(self, probation: Probation) -> Bool {
   claim result == has_served(probation, @evidence.rates, @added_setups, @dropped_setups)
 
-  @quotas().all(quota => probation.passes_on(quota.setup) >= quota.needed)
+  not @any_quota(quota => probation.passes_on(quota.setup) < quota.needed)
 }
 
 pub fn Case.needs_passes_on(self, setup: Str) -> Bool {
   claim result == has_quota(setup, @evidence.rates, @added_setups, @dropped_setups)
 
-  @quotas().any(quota => quota.setup == setup)
+  @any_quota(quota => quota.setup == setup)
 }
+
+pub fn Case.has_setup_left(self) -> Bool { @any_quota(_ => true) }
 
 // Returns false if the test already has to pass there.
 fn Case.add_setup(edit self, setup: Str) -> Bool {

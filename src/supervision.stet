@@ -58,7 +58,7 @@ fn without_setup(take case: Case, setup: Str) -> Case {
   }
 
   case.dropped_setups.add(setup)
-  if case.quotas().is_empty() {
+  if not case.has_setup_left() {
     fail error.conflict("A test has to pass on at least one setup to return.", code: "last_setup")
   }
 

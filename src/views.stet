@@ -1,6 +1,7 @@
 // What callers are shown. These are apart from the stored rows, which know people by account id.
 import json { Json }
 import ./diagnosis { Diagnosis, Evidence, Rate }
+import ./probation { Quota }
 import ./review { Approver }
 import ./runs { BranchRun, Outcome, Run }
 import ./stages { Case, Stage, Status }
@@ -60,8 +61,11 @@ pub data ProbationView { fix: Text, setups: List<Progress> }
 
 fn of_probation(stage: Stage) -> ProbationView? {
   :on_probation(case, probation) = stage else return none
-  setups = case.quotas().map(quota => {
-    Progress { setup: quota.setup, passes: probation.passes_on(quota.setup), needed: quota.needed }
+  var setups = List<Progress>()
+  _ = case.any_quota(quota => {
+    Quota { setup, needed } = quota
+    setups.push(Progress { setup, passes: probation.passes_on(setup), needed })
+    false  // so that it goes through them all
   })
 
   ProbationView { fix: probation.fix.name, setups }
