@@ -13,16 +13,16 @@ fn set_up_team(name: Str) -> Customer {
   // A fix can't be repeated, so this one is replaced, and can then be sent again.
   refixed = "{name}-refixed"
   team.add_probation(refixed)
-  team.run(refixed, "r3", "")
+  team.add_build("r3 linux m1", [])
   expect report_fix(team.ann, refixed, "r3").status() == 200
 
   // Nor can a drop, until a failure brings its setup back.
   narrowed = "{name}-narrowed"
   team.add_request(narrowed)
   expect approve(team.ann, narrowed).status() == 200
-  team.run(narrowed, "r1", "F", setup: "mac")
+  team.add_build("r1 mac m1", ["{narrowed} F"])
   expect drop_setup(team.lead, narrowed, "mac").status() == 200
-  team.run(narrowed, "r1", "F", setup: "mac")
+  team.add_build("r1 mac m1", ["{narrowed} F"])
 
   expect team.upload("{name}-branch", "c1 on r1 linux m1", ["{name}-new F"]).status() == 201
 
@@ -33,13 +33,13 @@ fn set_up_team(name: Str) -> Customer {
   expect ask(team.bo, waiting).status() == 201 and approve(team.lead, waiting).status() == 200
 
   team.add_probation(fixed)
-  team.run(fixed, "r2", "P".repeat(10))
+  team.add_build("r2 linux m1", ["{fixed} {"P".repeat(10)}"])
   expect reinstate(team.ann, fixed).status() == 200
-  team.run(fixed, "r2", "PF", setup: "mac")
+  team.add_build("r2 mac m1", ["{fixed} PF"])
   expect ask(team.bo, fixed).status() == 201 and approve(team.ann, fixed).status() == 200
-  team.run(fixed, "r3", "")
+  team.add_build("r3 linux m1", [])
   expect report_fix(team.ann, fixed, "r3").status() == 200
-  team.run(fixed, "r3", "P".repeat(10), setup: "mac")
+  team.add_build("r3 mac m1", ["{fixed} {"P".repeat(10)}"])
 
   stranger = sign_up("{name}-stranger")
   Customer {

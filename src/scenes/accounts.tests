@@ -28,7 +28,7 @@ test "someone who joined under an email address can get a role and own a test" w
     expect dana.get("/tests").status() == 200
 
     team.register("pay", owner: name)
-    team.run("pay", "r1", "FP")
+    team.add_build("r1 linux m1", ["pay FP"])
     expect ask(dana, "pay").status() == 201
     expect approve(dana, "pay").text_at("status") == "quarantined"
   })

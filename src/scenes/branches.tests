@@ -1,7 +1,9 @@
 // Builds of unmerged changes are kept, and count for nothing else.
 import tasks
 import server/scenarios
-import ./helpers { approve, ask, build, failures_in, new_team, refusal_in, report_fix, with_server }
+import ./helpers {
+  approve, ask, build_json, failures_in, new_team, refusal_in, report_fix, with_server,
+}
 
 test "a branch's runs are listed apart, and are no evidence" with scenarios {
   with_server(() => {
@@ -142,7 +144,7 @@ test "a base in the query is refused, and not taken for a shared build" with sce
   with_server(() => {
     team = new_team()
     team.add_probation("pay", "FP")
-    body = build("pr-1", "pay", "c1", "F")
+    body = build_json("pr-1", "c1 linux m1", ["pay F"])
     for query in ["base=r2", "x=1"] {
       expect refusal_in(team.farm.post("/builds?{query}", body)) == "400 unexpected_query"
     }
@@ -180,8 +182,7 @@ test "an upload with any query parameter stores nothing" (
     (drawn, 400)
   }
 
-  shared = build("job", "pay", "c1", "F")
-  body = if is_branch { `{"base":"r1",` + shared[1..] } else { shared }
+  body = build_json("job", if is_branch { "c1 on r1 linux m1" } else { "c1 linux m1" }, ["pay F"])
   with_server(() => {
     team = new_team()
     team.add_build("r1 linux m1", [])

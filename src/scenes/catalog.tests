@@ -76,7 +76,7 @@ test "a lead can't take a test in any status, or from an owner with no role" wit
     for test in ["requested", "quarantined"] { team.add_request(test) }
     expect approve(team.ann, "quarantined").status() == 200
     for test in ["on_probation", "recommended"] { team.add_probation(test) }
-    team.run("recommended", "r2", "P".repeat(10))
+    team.add_build("r2 linux m1", ["recommended {"P".repeat(10)}"])
     if is_dismissed { team.dismiss("ann") }
 
     for test in ["active", "requested", "quarantined", "on_probation", "recommended"] {

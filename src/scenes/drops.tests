@@ -37,7 +37,7 @@ fn history(team: Team) -> List<Text> {
 
 fn fix_and_pass_on_linux(team: Team) {
   expect report_fix(team.ann, "pay", "r2").status() == 200
-  team.run("pay", "r2", "P".repeat(20))
+  team.add_build("r2 linux m1", ["pay {"P".repeat(20)}"])
   expect probation(team) == "on_probation: linux 20/20, win 0/15"
 }
 
@@ -122,7 +122,7 @@ test "only a shared failure brings a setup back, and its passes meanwhile count"
 test "each setup comes back by itself, in its old place" with scenarios {
   with_server(() => {
     team = team_with_pay()
-    for setup in ["mac", "bsd"] { team.run("pay", "r1", "F", setup: setup) }
+    for setup in ["mac", "bsd"] { team.add_build("r1 {setup} m1", ["pay F"]) }
     for setup in ["linux", "mac"] { expect drop_setup(team.lead, "pay", setup).status() == 200 }
     expect probation_in(report_fix(team.ann, "pay", "r2")) == "on_probation: win 0/15, bsd 0/10"
     team.add_build("r1 mac m1", ["pay FP"])
@@ -172,7 +172,7 @@ test "the last setup can't be dropped, so a test never returns without passes" w
     expect refusal_in(drop_setup(team.lead, "pay", last)) == "409 last_setup"
     expect refusal_in(reinstate(team.lead, "pay")) == "409 probation_incomplete"
 
-    team.run("pay", "r2", "P".repeat(needed), setup: last)
+    team.add_build("r2 {last} m1", ["pay {"P".repeat(needed)}"])
     expect refusal_in(drop_setup(team.lead, "pay", last)) == "409 last_setup"
     expect reinstate(team.lead, "pay").status() == 200
   })
@@ -183,7 +183,7 @@ test "while its flaky setup is dropped, a test needs as many passes on another" 
     team = new_team()
     team.add_probation("pay", "F" + "P".repeat(99))
     team.add_build("r1 mac m3", ["pay F"])
-    team.run("pay", "r2", "P".repeat(10), setup: "mac", machine: "m3")
+    team.add_build("r2 mac m3", ["pay {"P".repeat(10)}"])
     expect probation(team) == "on_probation: linux 0/500, mac 10/10"
     expect probation_in(drop_setup(team.lead, "pay", "linux")) == "on_probation: mac 10/500"
 
@@ -191,9 +191,9 @@ test "while its flaky setup is dropped, a test needs as many passes on another" 
     start([])
     expect probation(team) == "on_probation: mac 10/500"
     expect refusal_in(reinstate(team.ann, "pay")) == "409 probation_incomplete"
-    team.run("pay", "r2", "P".repeat(489), setup: "mac", machine: "m3")
+    team.add_build("r2 mac m3", ["pay {"P".repeat(489)}"])
     expect probation(team) == "on_probation: mac 499/500"
-    team.run("pay", "r2", "P", setup: "mac", machine: "m3")
+    team.add_build("r2 mac m3", ["pay P"])
     expect probation(team) == "recommended: mac 500/500"
 
     team.add_build("r1 linux m1", ["pay F"])
@@ -228,8 +228,8 @@ test "a drop can take back a recommendation, and the setup's return can restore 
     team = new_team()
     team.add_probation("pay", "FPPP")
     team.add_build("r1 mac m3", ["pay F"])
-    team.run("pay", "r2", "P".repeat(20))
-    team.run("pay", "r2", "P".repeat(10), setup: "mac")
+    team.add_build("r2 linux m1", ["pay {"P".repeat(20)}"])
+    team.add_build("r2 mac m1", ["pay {"P".repeat(10)}"])
     expect team.status_of("pay") == "recommended"
     expect probation_in(drop_setup(team.lead, "pay", "linux")) == "on_probation: mac 10/20"
     expect team.ann.get("/tests?status=recommended").int_at("tests.size") == 0
@@ -252,7 +252,7 @@ test "a drop doesn't recommend a test a second time" with scenarios {
   with_server(() => {
     team = team_with_pay()
     fix_and_pass_on_linux(team)
-    team.run("pay", "r2", "P".repeat(15), setup: "win")
+    team.add_build("r2 win m1", ["pay {"P".repeat(15)}"])
     expect probation_in(drop_setup(team.lead, "pay", "linux")) == "recommended: win 15/15"
     expect history(team).last() == "setup_dropped by lead: linux: Retired."
   })

@@ -67,38 +67,9 @@ fn results_of(test: Str, outcomes: Str) -> List<Result> {
   })
 }
 
-pub fn build(
-  name: Str,
-  test: Str,
-  revision: Str,
-  outcomes: Str,
-  setup: Str = "linux",
-  machine: Str = "m1",
-) -> Text {
-  json.object()
-    .put("name", name)
-    .put("revision", revision)
-    .put("setup", setup)
-    .put("machine", machine)
-    .put("results", results_of(test, outcomes))
-    .finish()
-}
-
-pub fn Team.run(
-  self,
-  test: Str,
-  revision: Str,
-  outcomes: Str,
-  setup: Str = "linux",
-  machine: Str = "m1",
-) {
-  body = build(codec.hex(Random.bytes(8)), test, revision, outcomes, setup, machine)
-  expect @farm.post("/builds", body).status() == 201
-}
-
 // `place` is as in "r1 linux m1", or for a branch build "c1 on r1 linux m1". Each of `tests` is a
 // test's name, a space and its outcomes.
-pub fn Team.upload(self, name: Str, place: Str, tests: [Str]) -> Reply {
+pub fn build_json(name: Str, place: Str, tests: [Str]) -> Text {
   words = place.words().list()
   results = tests.flat_map(line => {
     (test, outcomes) = line.cut_last(' ')
@@ -112,7 +83,11 @@ pub fn Team.upload(self, name: Str, place: Str, tests: [Str]) -> Reply {
     .put("machine", words[words.size - 1])
     .put("results", results)
   if words[1] == "on" { body = body.put("base", words[2]) }
-  @farm.post("/builds", body.finish())
+  body.finish()
+}
+
+pub fn Team.upload(self, name: Str, place: Str, tests: [Str]) -> Reply {
+  @farm.post("/builds", build_json(name, place, tests))
 }
 
 // Uploads a build that has to be accepted, under a name of its own.
@@ -146,7 +121,7 @@ pub fn reject(person: TestClient, test: Str) -> Reply { person.post("/tests/{tes
 // Adds a test of Ann's with these outcomes at r1, and has Bo ask to quarantine it.
 pub fn Team.add_request(self, test: Str, features: List<Text> = [], outcomes: Str = "PF") {
   @register(test, features, owner: @ann.name)
-  @run(test, "r1", outcomes)
+  @add_build("r1 linux m1", ["{test} {outcomes}"])
   expect ask(@bo, test).status() == 201
 }
 
@@ -176,7 +151,7 @@ pub fn reinstate(person: TestClient, test: Str) -> Reply {
 pub fn Team.add_probation(self, test: Str, outcomes: Str = "PF") {
   @add_request(test, outcomes: outcomes)
   expect approve(@ann, test).status() == 200
-  @run(test, "r2", "")
+  @add_build("r2 linux m1", [])
   expect report_fix(@ann, test, "r2").text_at("status") == "on_probation"
 }
 

@@ -13,10 +13,10 @@ test "a test's history has each step, and who took it" with scenarios {
     expect approve(team.bo, "pay").status() == 403
     for person in [team.ann, team.lead] { expect approve(person, "pay").status() == 200 }
     for (revision, outcomes) in [("r2", "PFF"), ("r3", "PPPPPPPPPPPP")] {
-      team.run("pay", revision, "")
+      team.add_build("{revision} linux m1", [])
       expect report_fix(team.ann, "pay", revision).status() == 200
-      build = helpers.build("nightly {revision}", "pay", revision, outcomes)
-      expect team.farm.post("/builds", build).status() == 201
+      expect team.upload("nightly {revision}", "{revision} linux m1", ["pay {outcomes}"]).status()
+        == 201
     }
 
     expect reinstate(team.lead, "pay").status() == 200

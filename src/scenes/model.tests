@@ -287,7 +287,7 @@ fn Board.take_step(edit self, team: Team, edit rng: random.Rng) {
     }
     :commit => {
       @newest += 1
-      team.run(row.name, "r{@newest}", "")
+      team.add_build("r{@newest} linux m1", [])
     }
     :ask => expect ask(client, row.name).status() == row.ask(person)
     :approve => expect approve(client, row.name).status() == row.approve(person, other, @is_frozen)
@@ -354,7 +354,7 @@ test "the server agrees with a plain model of the board" (seed: u32) with scenar
       ],
     }
 
-    team.run("pay", "r0", "")
+    team.add_build("r0 linux m1", [])
     for row in board.rows { team.register(row.name, row.features) }
     for _ in 0..170 {
       board.take_step(team, edit rng)

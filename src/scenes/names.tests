@@ -12,7 +12,7 @@ test "a test whose name can't be in a path is named in the query" with scenarios
   )
   with_server(() => {
     team = new_team()
-    team.run(name, "r1", "PF")
+    team.add_build("r1 linux m1", ["{name} PF"])
     diagnosis = team.ann.get("/tests/-/diagnosis?name={name.percent_encode()}")
     expect diagnosis.text_at("verdict") == "flaky"
   })
@@ -39,7 +39,7 @@ test "any test that the farm can upload can go through quarantine and back" (
   query = "?name={name.percent_encode()}"
   with_server(() => {
     team = new_team()
-    team.run(name, "r1", "PF")
+    team.add_build("r1 linux m1", ["{name} PF"])
     expect team.lead.put("/tests/-{query}", `{"owner":"ann","features":[]}`).text_at("name") == name
     expect team.bo.get("/tests/-/runs{query}").int_at("runs.size") == 2
     expect team.bo.get("/tests/-/diagnosis{query}").text_at("verdict") == "flaky"
@@ -49,13 +49,13 @@ test "any test that the farm can upload can go through quarantine and back" (
     expect team.ann.post("/tests/-/approve{query}", "").status() == 200
     expect json.decode<List<Text>>(team.quarantine()) == [name]
 
-    team.run(name, "r1", "F", setup: "mac")
+    team.add_build("r1 mac m1", ["{name} F"])
     retired = `{"setup":"mac","reason":"Retired."}`
     expect team.lead.post("/tests/-/drop-setup{query}", retired).status() == 200
 
-    team.run(name, "r2", "")
+    team.add_build("r2 linux m1", [])
     expect team.ann.post("/tests/-/fix{query}", `{"revision":"r2"}`).status() == 200
-    team.run(name, "r2", "P".repeat(10))
+    team.add_build("r2 linux m1", ["{name} {"P".repeat(10)}"])
     expect team.bo.get("/tests/-{query}").text_at("status") == "recommended"
     expect team.ann.post("/tests/-/reinstate{query}", "").text_at("status") == "active"
     expect team.bo.get("/tests/-/history{query}").int_at("events.size") == 10

@@ -5,7 +5,7 @@ import ./helpers { approve, ask, new_team, reinstate, report_fix, with_server }
 test "a fix has to be a built revision that's newer than the test's failures" with scenarios {
   with_server(() => {
     team = new_team()
-    team.run("pay", "r0", "P")
+    team.add_build("r0 linux m1", ["pay P"])
     team.add_request("pay")
     expect report_fix(team.ann, "pay", "r1").text_at("error") == "not_quarantined"
     expect approve(team.ann, "pay").status() == 200
@@ -15,7 +15,7 @@ test "a fix has to be a built revision that's newer than the test's failures" wi
 
     expect report_fix(team.ann, "pay", "r2").text_at("error") == "unknown_revision"
 
-    team.run("pay", "r2", "PPP")
+    team.add_build("r2 linux m1", ["pay PPP"])
     expect report_fix(team.bo, "pay", "r2").status() == 403
     expect report_fix(team.ann, "pay", "r2").json_at("probation")
       == `{"fix":"r2","setups":[{"setup":"linux","passes":0,"needed":15}]}`
@@ -28,9 +28,9 @@ test "a rarer failure takes a longer probation" with scenarios {
   with_server(() => {
     team = new_team()
     team.add_probation("pay", history)
-    team.run("pay", "r2", "P".repeat(needed - 1))
+    team.add_build("r2 linux m1", ["pay {"P".repeat(needed - 1)}"])
     expect team.status_of("pay") == "on_probation"
-    team.run("pay", "r3", "P", machine: "m2")
+    team.add_build("r3 linux m2", ["pay P"])
     expect team.ann.get("/tests?status=recommended").text_at("tests.0.name") == "pay"
     expect team.quarantine() == `["pay"]`
   })
@@ -42,13 +42,13 @@ test "a failure anywhere ends probation, even a complete one, and the next start
   with_server(() => {
     team = new_team()
     team.add_probation("pay")
-    team.run("pay", "r2", "P".repeat(10))
-    team.run("pay", "r3", "F" + "P".repeat(10), setup: setup)
+    team.add_build("r2 linux m1", ["pay {"P".repeat(10)}"])
+    team.add_build("r3 {setup} m1", ["pay F{"P".repeat(10)}"])
     expect team.status_of("pay") == "quarantined"
-    team.run("pay", "r1", "F")
+    team.add_build("r1 linux m1", ["pay F"])
     expect report_fix(team.ann, "pay", "r2").text_at("error") == "not_fixed"
 
-    team.run("pay", "r4", "P")
+    team.add_build("r4 linux m1", ["pay P"])
     expect report_fix(team.ann, "pay", "r4").int_at("probation.setups.0.passes") == 0
   })
 }
@@ -57,10 +57,10 @@ test "old revisions, other tests and passes on another setup don't count" with s
   with_server(() => {
     team = new_team()
     team.add_probation("pay")
-    team.run("pay", "r2", "PPP")
-    team.run("pay", "r1", "PFP")
-    team.run("payroll", "r2", "PFP")
-    team.run("pay", "r2", "P".repeat(10), setup: "mac")
+    team.add_build("r2 linux m1", ["pay PPP"])
+    team.add_build("r1 linux m1", ["pay PFP"])
+    team.add_build("r2 linux m1", ["payroll PFP"])
+    team.add_build("r2 mac m1", ["pay {"P".repeat(10)}"])
     expect team.status_of("pay") == "on_probation"
     expect team.ann.get("/tests/pay").json_at("probation.setups")
       == `[{"setup":"linux","passes":3,"needed":10}]`
@@ -70,12 +70,12 @@ test "old revisions, other tests and passes on another setup don't count" with s
 test "each setup where the test was flaky needs its own run of passes" with scenarios {
   with_server(() => {
     team = new_team()
-    team.run("pay", "r1", "PPF", setup: "mac")
+    team.add_build("r1 mac m1", ["pay PPF"])
     team.add_probation("pay")
-    team.run("pay", "r2", "P".repeat(30))
-    team.run("pay", "r2", "P".repeat(14), setup: "mac")
+    team.add_build("r2 linux m1", ["pay {"P".repeat(30)}"])
+    team.add_build("r2 mac m1", ["pay {"P".repeat(14)}"])
     expect team.status_of("pay") == "on_probation"
-    team.run("pay", "r2", "P", setup: "mac")
+    team.add_build("r2 mac m1", ["pay P"])
     expect team.status_of("pay") == "recommended"
   })
 }
@@ -84,10 +84,11 @@ test "a failure ends probation whichever of several builds arrives first" with s
   with_server(() => {
     team = new_team()
     team.add_probation("pay")
-    _ = simulate(
-      only: [],
-      () => tasks.map_index(3, i => team.run("pay", "r2", if i == 1 { "F" } else { "PPPPPPPPPP" })),
-    )
+    results = ["pay PPPPPPPPPP", "pay F", "pay PPPPPPPPPP"]
+    _ = simulate(only: [], () => {
+      tasks.map_index(3, i => team.add_build("r2 linux m1", [results[i]]))
+    })
+
     expect team.status_of("pay") == "quarantined"
   })
 }
@@ -98,9 +99,9 @@ test "a test returns when it's recommended and its owner or a lead says so" with
     team = new_team()
     person = if by_lead { team.lead } else { team.ann }
     team.add_probation("pay")
-    team.run("pay", "r2", "P".repeat(9))
+    team.add_build("r2 linux m1", ["pay {"P".repeat(9)}"])
     expect reinstate(person, "pay").text_at("error") == "probation_incomplete"
-    team.run("pay", "r2", "P")
+    team.add_build("r2 linux m1", ["pay P"])
     expect reinstate(team.bo, "pay").status() == 403
     expect reinstate(person, "pay").text_at("status") == "active"
     expect team.quarantine() == `[]`
@@ -111,7 +112,7 @@ test "a failure after the recommendation keeps the test out" with scenarios {
   with_server(() => {
     team = new_team()
     team.add_probation("pay")
-    team.run("pay", "r2", "P".repeat(10) + "F")
+    team.add_build("r2 linux m1", ["pay {"P".repeat(10)}F"])
     expect reinstate(team.ann, "pay").text_at("error") == "not_on_probation"
   })
 }
@@ -120,12 +121,12 @@ test "a second quarantine needs evidence from after the fix, and new approvals" 
   with_server(() => {
     team = new_team()
     team.add_probation("pay")
-    team.run("pay", "r2", "P".repeat(10))
+    team.add_build("r2 linux m1", ["pay {"P".repeat(10)}"])
     expect reinstate(team.ann, "pay").status() == 200
     team.register("pay")
-    team.run("pay", "r1", "PF")
+    team.add_build("r1 linux m1", ["pay PF"])
     expect ask(team.bo, "pay").text_at("error") == "no_evidence"
-    team.run("pay", "r2", "F")
+    team.add_build("r2 linux m1", ["pay F"])
     expect ask(team.bo, "pay").json_at("request.waiting_for") == `["owner"]`
   })
 }
@@ -135,14 +136,14 @@ test "a test that failed its probation on another setup has to pass there" with 
     team = new_team()
     team.add_request("pay", outcomes: "FP")
     expect approve(team.ann, "pay").status() == 200
-    team.run("pay", "r2", "P")
+    team.add_build("r2 linux m1", ["pay P"])
     expect report_fix(team.ann, "pay", "r2").status() == 200
-    team.run("pay", "r2", "FF", setup: "mac", machine: "m2")
+    team.add_build("r2 mac m2", ["pay FF"])
     expect team.status_of("pay") == "quarantined"
 
-    team.run("pay", "r3", "P")
+    team.add_build("r3 linux m1", ["pay P"])
     expect report_fix(team.ann, "pay", "r3").status() == 200
-    team.run("pay", "r3", "P".repeat(10))
+    team.add_build("r3 linux m1", ["pay {"P".repeat(10)}"])
     expect team.status_of("pay") == "on_probation"
     expect team.ann.get("/tests/pay").json_at("probation.setups")
       == `[{"setup":"linux","passes":10,"needed":10},{"setup":"mac","passes":0,"needed":10}]`
@@ -151,9 +152,9 @@ test "a test that failed its probation on another setup has to pass there" with 
 
     kill()
     start([])
-    team.run("pay", "r3", "P".repeat(9), setup: "mac")
+    team.add_build("r3 mac m1", ["pay {"P".repeat(9)}"])
     expect team.status_of("pay") == "on_probation"
-    team.run("pay", "r3", "P", setup: "mac")
+    team.add_build("r3 mac m1", ["pay P"])
     expect team.status_of("pay") == "recommended"
   })
 }
@@ -164,10 +165,10 @@ test "a failure before the fix adds its setup, unless the test was flaky there" 
     team = new_team()
     team.add_request("pay", outcomes: history)
     expect approve(team.ann, "pay").status() == 200
-    team.run("pay", "r2", "F")
-    team.run("pay", "r2", "F", setup: "win", machine: "m3")
-    team.run("pay", "r2", "P", setup: "bsd", machine: "m4")
-    team.run("pay", "r3", "P")
+    team.add_build("r2 linux m1", ["pay F"])
+    team.add_build("r2 win m3", ["pay F"])
+    team.add_build("r2 bsd m4", ["pay P"])
+    team.add_build("r3 linux m1", ["pay P"])
     fixed = report_fix(team.ann, "pay", "r3")
     expect fixed.int_at("probation.setups.size") == 2
     expect fixed.json_at("probation.setups.0")
@@ -181,18 +182,18 @@ test "an old revision's failure on another setup takes back a recommendation" wi
     team = new_team()
     team.add_request("pay", outcomes: "FP")
     expect approve(team.ann, "pay").status() == 200
-    team.run("pay", "r2", "P")
+    team.add_build("r2 linux m1", ["pay P"])
     expect report_fix(team.ann, "pay", "r2").status() == 200
-    team.run("pay", "r2", "PPPP", setup: "mac", machine: "m2")
-    team.run("pay", "r2", "P".repeat(10))
+    team.add_build("r2 mac m2", ["pay PPPP"])
+    team.add_build("r2 linux m1", ["pay {"P".repeat(10)}"])
     expect team.status_of("pay") == "recommended"
 
-    team.run("pay", "r1", "F", setup: "mac", machine: "m2")
+    team.add_build("r1 mac m2", ["pay F"])
     expect team.ann.get("/tests?status=recommended").int_at("tests.size") == 0
     expect team.ann.get("/tests?status=on_probation").json_at("tests.0.probation.setups")
       == `[{"setup":"linux","passes":10,"needed":10},{"setup":"mac","passes":4,"needed":10}]`
 
-    team.run("pay", "r2", "P".repeat(6), setup: "mac", machine: "m2")
+    team.add_build("r2 mac m2", ["pay {"P".repeat(6)}"])
     expect team.status_of("pay") == "recommended"
     expect team.ann.get("/tests/pay/history").body.count(`"recommended"`) == 2
   })
@@ -202,17 +203,17 @@ test "only a failure during this quarantine adds a setup" with scenarios {
   with_server(() => {
     team = new_team()
     team.add_probation("pay")
-    team.run("pay", "r1", "F", setup: "mac")
-    for setup in ["linux", "mac"] { team.run("pay", "r2", "P".repeat(10), setup: setup) }
+    team.add_build("r1 mac m1", ["pay F"])
+    for setup in ["linux", "mac"] { team.add_build("r2 {setup} m1", ["pay {"P".repeat(10)}"]) }
     expect reinstate(team.ann, "pay").status() == 200
 
     // It fails on one setup while it's active, and on another while its request is open.
-    team.run("pay", "r1", "F", setup: "win")
-    team.run("pay", "r2", "F")
+    team.add_build("r1 win m1", ["pay F"])
+    team.add_build("r2 linux m1", ["pay F"])
     expect ask(team.bo, "pay").status() == 201
-    team.run("pay", "r1", "F", setup: "bsd")
+    team.add_build("r1 bsd m1", ["pay F"])
     expect approve(team.ann, "pay").status() == 200
-    team.run("pay", "r3", "")
+    team.add_build("r3 linux m1", [])
     expect report_fix(team.ann, "pay", "r3").json_at("probation.setups")
       == `[{"setup":"linux","passes":0,"needed":55}]`
   })
@@ -222,18 +223,18 @@ test "a test that fails one build in twenty, on all three tries, needs 100 passe
   with_server(() => {
     team = new_team()
     team.register("pay")
-    team.run("pay", "r1", "FFF")
-    for _ in 0..19 { team.run("pay", "r1", "P") }
+    team.add_build("r1 linux m1", ["pay FFF"])
+    for _ in 0..19 { team.add_build("r1 linux m1", ["pay P"]) }
     expect team.ann.get("/tests/pay/diagnosis").json_at("rates")
       == `[{"setup":"linux","failures":1,"runs":20}]`
 
     expect ask(team.ann, "pay").status() == 201 and approve(team.ann, "pay").status() == 200
-    team.run("pay", "r2", "P")
+    team.add_build("r2 linux m1", ["pay P"])
     expect report_fix(team.ann, "pay", "r2").json_at("probation.setups")
       == `[{"setup":"linux","passes":0,"needed":100}]`
-    team.run("pay", "r2", "P".repeat(99))
+    team.add_build("r2 linux m1", ["pay {"P".repeat(99)}"])
     expect team.status_of("pay") == "on_probation"
-    team.run("pay", "r2", "P")
+    team.add_build("r2 linux m1", ["pay P"])
     expect team.status_of("pay") == "recommended"
   })
 }
@@ -259,7 +260,7 @@ test "a build's failures in a row count once in a rate, but each counts against 
     expect team.ann.get("/tests/pay/diagnosis").json_at("rates") == rates
 
     expect ask(team.ann, "pay").status() == 201 and approve(team.ann, "pay").status() == 200
-    team.run("pay", "r2", "P")
+    team.add_build("r2 linux m1", ["pay P"])
     expect report_fix(team.ann, "pay", "r2").json_at("probation.setups")
       == `[{"setup":"linux","passes":0,"needed":9}]`
     expect team.ann.get("/tests/pay/runs").int_at("runs.size") == 16

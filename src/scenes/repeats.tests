@@ -2,7 +2,7 @@
 import json
 import tasks
 import server/scenarios { kill, start }
-import ./helpers { build, new_team, Team, with_server }
+import ./helpers { build_json, new_team, Team, with_server }
 
 fn answer_to(team: Team, body: Str) -> Text {
   reply = team.farm.post("/builds", body)
@@ -12,11 +12,11 @@ fn answer_to(team: Team, body: Str) -> Text {
 test "only the same build is already uploaded, before a restart and after" with scenarios {
   with_server(() => {
     team = new_team()
-    first = build("job", "pay", "r1", "FP")
+    first = build_json("job", "r1 linux m1", ["pay FP"])
     expect answer_to(team, first) == "201"
     for _ in 0..2 {
       for (outcomes, machine) in [("P", "m1"), ("PF", "m1"), ("FP", "m2")] {
-        refused = team.farm.post("/builds", build("job", "pay", "r1", outcomes, machine: machine))
+        refused = team.upload("job", "r1 linux {machine}", ["pay {outcomes}"])
         expect refused.status() == 409 and refused.text_at("error") == "name_in_use"
         expect refused.text_at("message").contains("under a new name")
       }
@@ -32,7 +32,7 @@ test "only the same build is already uploaded, before a restart and after" with 
 test "a build is the same however its JSON is spaced, ordered and escaped" with scenarios {
   with_server(() => {
     team = new_team()
-    expect answer_to(team, build("job", "pay", "r1", "P")) == "201"
+    expect answer_to(team, build_json("job", "r1 linux m1", ["pay P"])) == "201"
     respelled = `{ "results": [ { "outcome": "passed", "test": "p\u0061y" } ], `
       + `"machine": "m1", "setup": "linux", "revision": "r1", "name": "job" }`
     expect answer_to(team, respelled) == "409 already_uploaded"
@@ -43,7 +43,9 @@ test "of two builds that are sent under one name at once, the loser is told so" 
   with_server(() => {
     team = new_team()
     answers = simulate(only: [], () => {
-      tasks.map_index(2, i => answer_to(team, build("job", "pay", "r1", "P".repeat(i + 1))))
+      tasks.map_index(2, i => answer_to(team, build_json("job", "r1 linux m1", [
+        "pay {"P".repeat(i + 1)}",
+      ])))
     })
 
     expect answers.sorted() == ["201", "409 name_in_use"]
@@ -131,7 +133,7 @@ test "the farm is told that a build is stored just when it is, exactly and once"
     with scenarios {
   with_server(() => {
     team = new_team()
-    for base in Word.all { team.run("x", base.name, "") }
+    for base in Word.all { team.add_build("{base.name} linux m1", []) }
     var accepted = List<Sent>()
     for sent in [drawn] + drawn.near_misses() + [drawn] {
       answer = answer_to(team, json.encode(sent))

@@ -1,30 +1,30 @@
 import tasks
 import server/scenarios { day, move_clock }
-import ./helpers { approve, ask, build, log_in, new_team, with_server }
+import ./helpers { approve, ask, build_json, log_in, new_team, with_server }
 
 test "only a live farm key can upload results, and it can't act as a person" with scenarios {
   with_server(() => {
     team = new_team()
     for person in [team.ann, team.lead, team.admin] {
-      expect person.post("/builds", build("b1", "pay", "r1", "PF")).status() == 401
+      expect person.post("/builds", build_json("b1", "r1 linux m1", ["pay PF"])).status() == 401
     }
 
-    expect team.farm.post("/builds", build("b1", "pay", "r1", "PF")).int_at("recorded") == 2
+    expect team.upload("b1", "r1 linux m1", ["pay PF"]).int_at("recorded") == 2
     expect team.farm.put("/tests/pay", `{"owner":"ann","features":[]}`).status() == 401
     expect team.lead.post("/farm-keys", `{"label":"mine"}`).status() == 403
 
     key_id = team.admin.get("/farm-keys").text_at("keys.0.id")
     expect team.admin.delete("/farm-keys/{key_id}").status() == 204
-    expect team.farm.post("/builds", build("b2", "pay", "r1", "P")).status() == 401
+    expect team.upload("b2", "r1 linux m1", ["pay P"]).status() == 401
   })
 }
 
 test "a test's runs are listed newest first, apart from those of a longer name" with scenarios {
   with_server(() => {
     team = new_team()
-    team.run("pay", "r1", "PF")
-    team.run("payroll", "r1", "P")
-    team.run("pay", "r2", "P", setup: "mac", machine: "m2")
+    team.add_build("r1 linux m1", ["pay PF"])
+    team.add_build("r1 linux m1", ["payroll P"])
+    team.add_build("r2 mac m2", ["pay P"])
 
     listed = team.ann.get("/tests/pay/runs")
     expect listed.int_at("runs.size") == 3
@@ -38,9 +38,10 @@ test "a test's runs are listed newest first, apart from those of a longer name" 
 test "a build that's sent twice at once is counted once" with scenarios {
   with_server(() => {
     team = new_team()
-    body = build("b1", "pay", "r1", "PF")
-    statuses =
-      simulate(only: [], () => tasks.map_index(2, _ => team.farm.post("/builds", body).status()))
+    statuses = simulate(only: [], () => {
+      tasks.map_index(2, _ => team.upload("b1", "r1 linux m1", ["pay PF"]).status())
+    })
+
     expect statuses.sorted() == [201, 409]
     expect team.ann.get("/tests/pay/runs").int_at("runs.size") == 2
   })
@@ -50,12 +51,12 @@ test "whatever fails, an acknowledged build is kept, and a retry counts nothing 
     with scenarios {
   with_server(() => {
     team = new_team()
-    body = build("b1", "pay", "r1", "PFP")
-    first = simulate(() => team.farm.post("/builds", body))
+    first = simulate(() => team.upload("b1", "r1 linux m1", ["pay PFP"]))
 
     kept = team.ann.get("/tests/pay/runs").int_at("runs.size")
     expect kept == 3 or (kept == 0 and first.end is not :status(201))
-    expect team.farm.post("/builds", body).status() == if kept == 0 { 201 } else { 409 }
+    expect team.upload("b1", "r1 linux m1", ["pay PFP"]).status()
+      == if kept == 0 { 201 } else { 409 }
     expect team.ann.get("/tests/pay/runs").int_at("runs.size") == 3
   })
 }
@@ -63,15 +64,15 @@ test "whatever fails, an acknowledged build is kept, and a retry counts nothing 
 test "a diagnosis says what it rests on, and only looks at the last 30 days" with scenarios {
   with_server(() => {
     team = new_team()
-    team.run("pay", "r1", "FF")
+    team.add_build("r1 linux m1", ["pay FF"])
     broken = team.ann.get("/tests/pay/diagnosis")
     expect broken.text_at("verdict") == "broken" and broken.text_at("failure.revision") == "r1"
 
-    team.run("pay", "r1", "P", machine: "m2")
+    team.add_build("r1 linux m2", ["pay P"])
     expect team.ann.get("/tests/pay/diagnosis").body
       == `{"verdict":"bad_machine","machines":["m1"]}`
 
-    team.run("pay", "r1", "F", machine: "m3")
+    team.add_build("r1 linux m3", ["pay F"])
     move_clock(day * 29)
     flaky = team.ann.get("/tests/pay/diagnosis")
     expect flaky.text_at("pass.machine") == "m2" and flaky.text_at("failure.machine") == "m3"
@@ -87,14 +88,14 @@ test "a verdict rests on just the latest 10,000 runs" with scenarios {
   with_server(() => {
     team = new_team()
     team.register("pay")
-    team.run("pay", "r1", "F" + "P".repeat(4_999))
-    team.run("pay", "r1", "P".repeat(5_000))
-    team.run("payroll", "r1", "PP")
+    team.add_build("r1 linux m1", ["pay F{"P".repeat(4_999)}"])
+    team.add_build("r1 linux m1", ["pay {"P".repeat(5_000)}"])
+    team.add_build("r1 linux m1", ["payroll PP"])
     expect ask(team.bo, "pay").json_at("request.evidence.rates")
       == `[{"setup":"linux","failures":1,"runs":10000}]`
 
     // The only failure is now the 10,001st.
-    team.run("pay", "r1", "P")
+    team.add_build("r1 linux m1", ["pay P"])
     expect team.ann.get("/tests/pay/diagnosis").text_at("verdict") == "passing"
     expect approve(team.ann, "pay").text_at("error") == "no_evidence"
   })
@@ -103,7 +104,7 @@ test "a verdict rests on just the latest 10,000 runs" with scenarios {
 test "a build that's too large is refused whole" with scenarios {
   with_server(() => {
     team = new_team()
-    expect team.farm.post("/builds", build("b1", "pay", "r1", "P".repeat(5_001))).status() == 400
+    expect team.upload("b1", "r1 linux m1", ["pay {"P".repeat(5_001)}"]).status() == 400
     expect team.ann.get("/tests/pay/runs").int_at("runs.size") == 0
   })
 }

@@ -7,7 +7,7 @@ test "a flaky test stops blocking builds once its owner approves" with scenarios
   with_server(() => {
     team = new_team()
     team.register("pay")
-    team.run("pay", "r1", "PF")
+    team.add_build("r1 linux m1", ["pay PF"])
     asked = ask(team.bo, "pay")
     expect asked.status() == 201 and asked.json_at("request.waiting_for") == `["owner"]`
     expect ask(team.ann, "pay").text_at("error") == "not_active"
@@ -51,15 +51,15 @@ test "a request without evidence is refused, with the reason" with scenarios {
     team = new_team()
     expect ask(team.ann, "pay").status() == 404
     team.register("pay")
-    team.run("payroll", "r1", "PF")
+    team.add_build("r1 linux m1", ["payroll PF"])
     expect ask(team.ann, "pay").text_at("error") == "no_evidence"
-    team.run("pay", "r1", "P")
+    team.add_build("r1 linux m1", ["pay P"])
     expect ask(team.ann, "pay").text_at("error") == "no_evidence"
-    team.run("pay", "r2", "F")
+    team.add_build("r2 linux m1", ["pay F"])
     expect ask(team.ann, "pay").text_at("error") == "needs_rerun"
-    team.run("pay", "r2", "F")
+    team.add_build("r2 linux m1", ["pay F"])
     expect ask(team.ann, "pay").text_at("error") == "broken"
-    team.run("pay", "r2", "P", machine: "m2")
+    team.add_build("r2 linux m2", ["pay P"])
     expect ask(team.ann, "pay").text_at("error") == "bad_machine"
   })
 }
@@ -70,8 +70,8 @@ test "a flaky test can be quarantined when each build gets a new machine" with s
     team.register("pay")
     for n in 1..=3 {
       expect ask(team.bo, "pay").status() == 409
-      team.run("pay", "r{n}", "FFF", machine: "m{2 * n - 1}")
-      team.run("pay", "r{n}", "P", machine: "m{2 * n}")
+      team.add_build("r{n} linux m{2 * n - 1}", ["pay FFF"])
+      team.add_build("r{n} linux m{2 * n}", ["pay P"])
     }
 
     asked = ask(team.bo, "pay")
@@ -85,9 +85,9 @@ test "a test that breaks while its request waits can't be approved" with scenari
   with_server(() => {
     team = new_team()
     team.add_request("pay")
-    team.run("pay", "r2", "FF")
+    team.add_build("r2 linux m1", ["pay FF"])
     expect approve(team.ann, "pay").text_at("error") == "broken"
-    team.run("pay", "r3", "PP")
+    team.add_build("r3 linux m1", ["pay PP"])
     expect approve(team.ann, "pay").int_at("request.evidence.rates.0.runs") == 4
   })
 }

@@ -23,7 +23,7 @@ test "a failure is excused from the last approval until the test is reinstated" 
   with_server(() => {
     team = new_team()
     team.register("pay")
-    team.run("pay", "r1", "FP")
+    team.add_build("r1 linux m1", ["pay FP"])
     expect ask(team.ann, "pay").status() == 201
     expect ruling_in(team.upload("requested", place, ["pay F"])) == ("fail", 1, 0)
 
@@ -31,11 +31,11 @@ test "a failure is excused from the last approval until the test is reinstated" 
     expect ruling_in(team.upload("quarantined", place, ["pay F"])) == ("pass", 0, 1)
     expect ruling_in(team.upload("mixed", place, ["pay F", "zip F"])) == ("fail", 1, 1)
 
-    team.run("pay", "r2", "")
+    team.add_build("r2 linux m1", [])
     expect report_fix(team.ann, "pay", "r2").status() == 200
     expect ruling_in(team.upload("on_probation", place, ["pay F"])) == ("pass", 0, 1)
 
-    team.run("pay", "r2", "P".repeat(10))
+    team.add_build("r2 linux m1", ["pay {"P".repeat(10)}"])
     expect ruling_in(team.upload("recommended", place, ["pay F"])) == ("pass", 0, 1)
 
     expect reinstate(team.ann, "pay").status() == 200

@@ -7,7 +7,7 @@ import server/scenarios { run_command, start }
 import server/store
 import ../main
 import ../runs { Outcome, Revision, Run }
-import ./helpers { build, failures_in, new_team, refusal_in }
+import ./helpers { build_json, failures_in, new_team, refusal_in }
 
 data OldUpload { at: Moment, fingerprint: [u8; 32]? }
 
@@ -37,7 +37,7 @@ const old_database = saved_state.Database<OldState>.new()
 fn save_old_build() {
   with saved_state.Store = saved_state_disk.open(old_database) {
     old_database.change(rules.no_caller(), (state, tx) => {
-      fingerprint = sha256.sha256(build("old", "pay", "r1", "FP"))
+      fingerprint = sha256.sha256(build_json("old", "r1 linux m1", ["pay FP"]))
       state.builds.insert("old", OldUpload { at: tx.now, fingerprint })
       state.revisions.insert("r1", 0)
       state.newest_failures.insert("pay", 0)
