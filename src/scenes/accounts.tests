@@ -1,5 +1,5 @@
 import server/scenarios { anonymous, kill, start }
-import ./helpers { approve, ask, log_in, give_role, new_team, sign_up, with_server }
+import ./helpers { approve, ask, give_role, log_in, new_team, sign_up, with_server }
 
 test "only an admin gives out roles" with scenarios {
   with_server(() => {

@@ -45,14 +45,11 @@ test "a branch does nothing to a probation, and is no fix until it's shared" wit
 
     team.add_build("c1 on r2 linux m1", ["pay PPPPPPPPPP"])
     team.add_build("c2 on r2 mac m2", ["pay FF"])
-    expect team.status_of("pay") == "on_probation"
-    expect team.ann.get("/tests/pay").json_at("probation.setups")
-      == `[{"setup":"linux","passes":0,"needed":10}]`
+    expect team.probation_of("pay") == "on_probation: linux 0/10"
     expect refusal_in(report_fix(team.ann, "pay", "c1")) == "409 unknown_revision"
 
     team.add_build("c1 linux m1", ["pay P"])
-    expect team.ann.get("/tests/pay").json_at("probation.setups")
-      == `[{"setup":"linux","passes":1,"needed":10}]`
+    expect team.probation_of("pay") == "on_probation: linux 1/10"
     expect report_fix(team.ann, "pay", "c1").status() == 200
   })
 }

@@ -1,7 +1,7 @@
 import json
 import tasks
 import server/scenarios { Reply, TestClient }
-import ./helpers { approve, hire, new_team, sign_up, with_server }
+import ./helpers { approve, hire, new_team, refusal_in, sign_up, with_server }
 
 test "only a quality lead keeps the catalog" with scenarios {
   with_server(() => {
@@ -21,9 +21,9 @@ test "only a quality lead keeps the catalog" with scenarios {
 test "someone without a role can't see the board or own a test" with scenarios {
   with_server(() => {
     (team, stranger) = (new_team(), sign_up("eve"))
-    expect stranger.get("/tests").text_at("error") == "no_role"
-    expect team.lead.put("/tests/pay", `{"owner":"eve","features":[]}`).text_at("error")
-      == "unknown_owner"
+    expect refusal_in(stranger.get("/tests")) == "403 no_role"
+    expect refusal_in(team.lead.put("/tests/pay", `{"owner":"eve","features":[]}`))
+      == "400 unknown_owner"
 
     expect team.bo.get("/tests").status() == 200
     team.dismiss("bo")
@@ -50,8 +50,7 @@ test "a lead can't take a test, but can be given one, keep it and give it away" 
     team = new_team()
     (lee, liz) = (hire(team.admin, "lee", "quality_lead"), hire(team.admin, "liz", "quality_lead"))
     team.register("pay")
-    refused = give(lee, "pay", "lee")
-    expect refused.status() == 403 and refused.text_at("error") == "needs_another_lead"
+    expect refusal_in(give(lee, "pay", "lee")) == "403 needs_another_lead"
     expect team.bo.get("/tests/pay").text_at("owner") == "ann"
     expect team.bo.get("/tests/pay/history").int_at("events.size") == 1
 
@@ -82,7 +81,7 @@ test "a lead can't take a test in any status, or from an owner with no role" wit
     for test in ["active", "requested", "quarantined", "on_probation", "recommended"] {
       before = team.bo.get("/tests/{test}")
       expect before.text_at("status") == test
-      expect give(team.lead, test, "lead", ["cart"]).text_at("error") == "needs_another_lead"
+      expect refusal_in(give(team.lead, test, "lead", ["cart"])) == "403 needs_another_lead"
       expect team.bo.get("/tests/{test}").body == before.body
     }
   })

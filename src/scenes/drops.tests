@@ -1,9 +1,8 @@
-import json
 import tasks
-import server/scenarios { kill, Reply, start }
+import server/scenarios { kill, start }
 import ./helpers {
-  approve, ask, drop_setup, hire, new_team, refusal_in, reinstate, report_fix, sign_up, Team,
-  with_server,
+  approve, ask, drop_setup, hire, new_team, probation_in, refusal_in, reinstate, report_fix,
+  sign_up, Team, with_server,
 }
 
 // Ann's test "pay" is in quarantine, and needs 20 passes on linux and 15 on win. r2 can be its fix.
@@ -17,28 +16,10 @@ fn team_with_pay() -> Team {
   team
 }
 
-data Progress is json.Json { setup: Text, passes: Int, needed: Int }
-
-// Returns a test's status and setups, as in "on_probation: linux 5/20, win 0/15".
-fn probation_in(reply: Reply) -> Text {
-  setups = json.decode<List<Progress>>(reply.json_at("probation.setups"))
-  counts = setups.map(it => "{it.setup} {it.passes}/{it.needed}")
-  "{reply.text_at("status")}: {counts.join(", ")}"
-}
-
-fn probation(team: Team) -> Text { probation_in(team.bo.get("/tests/pay")) }
-
-data Line is json.Json { action: Text, by: Text = "the service", detail: Text = "-" }
-
-fn history(team: Team) -> List<Text> {
-  lines = json.decode<List<Line>>(team.bo.get("/tests/pay/history").json_at("events"))
-  lines.map(line => "{line.action} by {line.by}: {line.detail}")
-}
-
 fn fix_and_pass_on_linux(team: Team) {
   expect report_fix(team.ann, "pay", "r2").status() == 200
   team.add_build("r2 linux m1", ["pay {"P".repeat(20)}"])
-  expect probation(team) == "on_probation: linux 20/20, win 0/15"
+  expect team.probation_of("pay") == "on_probation: linux 20/20, win 0/15"
 }
 
 test "a drop can complete a probation, and a later quarantine has none dropped" with scenarios {
@@ -49,7 +30,7 @@ test "a drop can complete a probation, and a later quarantine has none dropped" 
     expect dropped.status() == 200 and probation_in(dropped) == "recommended: linux 20/20"
     expect team.ann.get("/tests?status=recommended").text_at("tests.0.name") == "pay"
     expect team.quarantine() == `["pay"]`
-    expect history(team).last_items(2)
+    expect team.history_of("pay").last_items(2)
       == ["setup_dropped by lead: win: Retired.", "recommended by the service: -"]
     expect reinstate(team.ann, "pay").text_at("status") == "active"
 
@@ -86,13 +67,13 @@ test "dropping a mistyped setup changes neither the other counts nor the verdict
     team.add_build("r1 lnux m1", ["pay F"])
     expect report_fix(team.ann, "pay", "r2").status() == 200
     team.add_build("r2 linux m1", ["pay PPPPP"])
-    expect probation(team) == "on_probation: linux 5/20, win 0/15, lnux 0/10"
+    expect team.probation_of("pay") == "on_probation: linux 5/20, win 0/15, lnux 0/10"
     diagnosis = team.bo.get("/tests/pay/diagnosis")
     expect diagnosis.text_at("verdict") == "needs_rerun"
 
     dropped = team.lead.post("/tests/-/drop-setup?name=pay", `{"setup":"lnux","reason":"A typo."}`)
     expect probation_in(dropped) == "on_probation: linux 5/20, win 0/15"
-    expect history(team).last() == "setup_dropped by lead: lnux: A typo."
+    expect team.history_of("pay").last() == "setup_dropped by lead: lnux: A typo."
     expect team.bo.get("/tests/pay/diagnosis").body == diagnosis.body
   })
 }
@@ -104,10 +85,10 @@ test "only a shared failure brings a setup back, and its passes meanwhile count"
     expect drop_setup(team.lead, "pay", "win").status() == 200
     team.add_build("c1 on r2 win m2", ["pay F"])
     team.add_build("r2 win m2", ["pay PP"])
-    expect probation(team) == "recommended: linux 20/20"
+    expect team.probation_of("pay") == "recommended: linux 20/20"
 
     expect team.upload("late", "r1 win m2", ["pay F"]).status() == 201
-    expect probation(team) == "on_probation: linux 20/20, win 2/15"
+    expect team.probation_of("pay") == "on_probation: linux 20/20, win 2/15"
     expect drop_setup(team.lead, "pay", "win").text_at("status") == "recommended"
     expect refusal_in(team.upload("late", "r1 win m2", ["pay F"])) == "409 already_uploaded"
     expect team.status_of("pay") == "recommended"
@@ -126,16 +107,16 @@ test "each setup comes back by itself, in its old place" with scenarios {
     for setup in ["linux", "mac"] { expect drop_setup(team.lead, "pay", setup).status() == 200 }
     expect probation_in(report_fix(team.ann, "pay", "r2")) == "on_probation: win 0/15, bsd 0/10"
     team.add_build("r1 mac m1", ["pay FP"])
-    expect probation(team) == "on_probation: win 0/15, mac 0/10, bsd 0/10"
+    expect team.probation_of("pay") == "on_probation: win 0/15, mac 0/10, bsd 0/10"
     team.add_build("r1 linux m1", ["pay FF"])
-    expect probation(team) == "on_probation: linux 0/20, win 0/15, mac 0/10, bsd 0/10"
+    expect team.probation_of("pay") == "on_probation: linux 0/20, win 0/15, mac 0/10, bsd 0/10"
   })
 }
 
 test "a drop takes a lead, a reason and a setup that the test has to pass on" with scenarios {
   with_server(() => {
     team = team_with_pay()
-    before = history(team)
+    before = team.history_of("pay")
     for person in [team.ann, team.bo, team.manager, team.admin, sign_up("eve")] {
       expect drop_setup(person, "pay", "win").status() == 403
     }
@@ -151,7 +132,7 @@ test "a drop takes a lead, a reason and a setup that the test has to pass on" wi
 
     expect drop_setup(team.lead, "zip", "win").status() == 404
     expect refusal_in(drop_setup(team.lead, "pay", "mac")) == "409 unknown_setup"
-    expect history(team) == before
+    expect team.history_of("pay") == before
 
     expect drop_setup(team.lead, "pay", "win").status() == 200
     expect refusal_in(drop_setup(team.lead, "pay", "win")) == "409 unknown_setup"
@@ -184,20 +165,20 @@ test "while its flaky setup is dropped, a test needs as many passes on another" 
     team.add_probation("pay", "F" + "P".repeat(99))
     team.add_build("r1 mac m3", ["pay F"])
     team.add_build("r2 mac m3", ["pay {"P".repeat(10)}"])
-    expect probation(team) == "on_probation: linux 0/500, mac 10/10"
+    expect team.probation_of("pay") == "on_probation: linux 0/500, mac 10/10"
     expect probation_in(drop_setup(team.lead, "pay", "linux")) == "on_probation: mac 10/500"
 
     kill()
     start([])
-    expect probation(team) == "on_probation: mac 10/500"
+    expect team.probation_of("pay") == "on_probation: mac 10/500"
     expect refusal_in(reinstate(team.ann, "pay")) == "409 probation_incomplete"
     team.add_build("r2 mac m3", ["pay {"P".repeat(489)}"])
-    expect probation(team) == "on_probation: mac 499/500"
+    expect team.probation_of("pay") == "on_probation: mac 499/500"
     team.add_build("r2 mac m3", ["pay P"])
-    expect probation(team) == "recommended: mac 500/500"
+    expect team.probation_of("pay") == "recommended: mac 500/500"
 
     team.add_build("r1 linux m1", ["pay F"])
-    expect probation(team) == "on_probation: linux 0/500, mac 500/10"
+    expect team.probation_of("pay") == "on_probation: linux 0/500, mac 500/10"
   })
 }
 
@@ -209,7 +190,7 @@ test "once every flaky setup is dropped, each one left takes on the longest coun
     expect probation_in(drop_setup(team.lead, "pay", "linux")) == "on_probation: win 0/15, mac 0/10"
     expect probation_in(drop_setup(team.lead, "pay", "win")) == "on_probation: mac 0/20"
     team.add_build("r1 bsd m4", ["pay F"])
-    expect probation(team) == "on_probation: mac 0/20, bsd 0/20"
+    expect team.probation_of("pay") == "on_probation: mac 0/20, bsd 0/20"
   })
 }
 
@@ -218,7 +199,7 @@ test "a setup that's left needs 10 passes even if the dropped one needed fewer" 
     team = new_team()
     team.add_probation("pay", "FPF")
     team.add_build("r1 mac m3", ["pay F"])
-    expect probation(team) == "on_probation: linux 0/8, mac 0/10"
+    expect team.probation_of("pay") == "on_probation: linux 0/8, mac 0/10"
     expect probation_in(drop_setup(team.lead, "pay", "linux")) == "on_probation: mac 0/10"
   })
 }
@@ -235,15 +216,15 @@ test "a drop can take back a recommendation, and the setup's return can restore 
     expect team.ann.get("/tests?status=recommended").int_at("tests.size") == 0
 
     expect team.upload("late", "r1 linux m1", ["pay FFP"]).status() == 201
-    expect probation(team) == "recommended: linux 20/20, mac 10/10"
+    expect team.probation_of("pay") == "recommended: linux 20/20, mac 10/10"
     expect team.ann.get("/tests?status=recommended").text_at("tests.0.name") == "pay"
-    expect history(team).last_items(2)
+    expect team.history_of("pay").last_items(2)
       == ["setup_dropped by lead: linux: Retired.", "recommended by the service: late"]
 
     // A failure at the fix brings it back too, but ends the probation.
     expect drop_setup(team.lead, "pay", "linux").text_at("status") == "on_probation"
     expect team.upload("again", "r2 linux m1", ["pay F"]).status() == 201
-    expect history(team).last_items(2)
+    expect team.history_of("pay").last_items(2)
       == ["setup_dropped by lead: linux: Retired.", "probation_failed by the service: again"]
   })
 }
@@ -254,7 +235,7 @@ test "a drop doesn't recommend a test a second time" with scenarios {
     fix_and_pass_on_linux(team)
     team.add_build("r2 win m1", ["pay {"P".repeat(15)}"])
     expect probation_in(drop_setup(team.lead, "pay", "linux")) == "recommended: win 15/15"
-    expect history(team).last() == "setup_dropped by lead: linux: Retired."
+    expect team.history_of("pay").last() == "setup_dropped by lead: linux: Retired."
   })
 }
 
@@ -265,7 +246,7 @@ test "a lead can drop a setup of their own test, even in a freeze" with scenario
     team.register("pay", owner: "lee")
     team.freeze()
     expect drop_setup(lee, "pay", "win").status() == 200
-    expect history(team).last() == "setup_dropped by lee: win: Retired."
+    expect team.history_of("pay").last() == "setup_dropped by lee: win: Retired."
   })
 }
 
@@ -295,7 +276,7 @@ test "a failure that races a drop keeps its setup just if it's stored second" wi
 
     (dropped, failed) =
       ("setup_dropped by lead: win: Retired.", "probation_failed by the service: late")
-    events = history(team)
+    events = team.history_of("pay")
     expect events.has(dropped) and events.has(failed)
     team.add_build("r3 linux m1", [])
     expect probation_in(report_fix(team.ann, "pay", "r3"))

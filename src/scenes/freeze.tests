@@ -1,5 +1,5 @@
 import server/scenarios { kill, start }
-import ./helpers { approve, new_team, with_server }
+import ./helpers { approve, new_team, refusal_in, with_server }
 
 test "only a release manager starts or ends a freeze, and it outlasts a crash" with scenarios {
   with_server(() => {
@@ -23,10 +23,10 @@ test "in a freeze the manager has the last word, but can't stand in for the othe
     team = new_team()
     team.add_request("pay", ["checkout"])
     team.freeze()
-    expect approve(team.manager, "pay").text_at("error") == "too_early"
+    expect refusal_in(approve(team.manager, "pay")) == "409 too_early"
     expect approve(team.ann, "pay").json_at("request.waiting_for")
       == `["quality_lead","release_manager"]`
-    expect approve(team.manager, "pay").text_at("error") == "too_early"
+    expect refusal_in(approve(team.manager, "pay")) == "409 too_early"
     expect approve(team.lead, "pay").json_at("request.waiting_for") == `["release_manager"]`
     expect team.quarantine() == `[]`
 

@@ -95,6 +95,7 @@ pub fn Team.add_build(self, place: Str, tests: [Str]) {
   expect @upload(codec.hex(Random.bytes(8)), place, tests).status() == 201
 }
 
+// Returns a refusal's status and code, as in "409 not_fixed".
 pub fn refusal_in(reply: Reply) -> Text { "{reply.status()} {reply.text_at("error")}" }
 
 // Returns a build's ruling, and how many of its failures block and are excused.
@@ -156,3 +157,25 @@ pub fn Team.add_probation(self, test: Str, outcomes: Str = "PF") {
 }
 
 pub fn Team.status_of(self, test: Str) -> Text { @bo.get("/tests/{test}").text_at("status") }
+
+pub data Progress is json.Json { setup: Text, passes: Int, needed: Int }
+
+pub fn progress_in(test: Reply) -> List<Progress> {
+  json.decode_strict<List<Progress>>(test.json_at("probation.setups"))
+}
+
+// Returns a test's status and setups, as in "on_probation: linux 5/20, win 0/15".
+pub fn probation_in(test: Reply) -> Text {
+  counts = progress_in(test).map(it => "{it.setup} {it.passes}/{it.needed}")
+  "{test.text_at("status")}: {counts.join(", ")}"
+}
+
+pub fn Team.probation_of(self, test: Str) -> Text { probation_in(@bo.get("/tests/{test}")) }
+
+data Line is json.Json { action: Text, by: Text = "the service", detail: Text = "-" }
+
+// Returns a test's events, as in "fix_reported by ann: r2".
+pub fn Team.history_of(self, test: Str) -> List<Text> {
+  lines = json.decode<List<Line>>(@bo.get("/tests/{test}/history").json_at("events"))
+  lines.map(line => "{line.action} by {line.by}: {line.detail}")
+}

@@ -1,9 +1,5 @@
-import json
 import server/scenarios
 import ./helpers { approve, ask, new_team, reinstate, reject, report_fix, with_server }
-
-data Line { action: Text, by: Text = "the service", detail: Text = "-" }
-data Lines is json.Json { events: List<Line> }
 
 test "a test's history has each step, and who took it" with scenarios {
   with_server(() => {
@@ -20,8 +16,7 @@ test "a test's history has each step, and who took it" with scenarios {
     }
 
     expect reinstate(team.lead, "pay").status() == 200
-    lines = json.decode<Lines>(team.bo.get("/tests/pay/history").body).events
-    expect lines.map(line => "{line.action} by {line.by}: {line.detail}").join("\n") == """
+    expect team.history_of("pay").join("\n") == """
       cataloged by lead: owner: ann; features: cart, checkout
       requested by bo: It keeps failing my builds.
       rejected by lead: -

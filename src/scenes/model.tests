@@ -4,8 +4,8 @@ import json
 import random
 import server/scenarios { kill, start, TestClient }
 import ./helpers {
-  approve, ask, drop_setup, failures_in, new_team, reinstate, reject, report_fix, ruling_in, Team,
-  with_server,
+  approve, ask, drop_setup, failures_in, new_team, Progress, progress_in, reinstate, reject,
+  report_fix, ruling_in, Team, with_server,
 }
 
 // Ann owns both tests, and Bo is the other developer.
@@ -313,8 +313,6 @@ fn Board.take_step(edit self, team: Team, edit rng: random.Rng) {
   }
 }
 
-data Progress is json.Json { setup: Text, passes: Int, needed: Int }
-
 fn Row.compare_with(self, team: Team) {
   shown = team.bo.get("/tests/{@name}")
   expect shown.text_at("status") == @status()
@@ -325,8 +323,7 @@ fn Row.compare_with(self, team: Team) {
       needed: @needed_on(setup),
     })
 
-    expect json.decode<List<Progress>>(shown.json_at("probation.setups")).sorted_by(it => it.setup)
-      == progress.filter(it => it.needed > 0)
+    expect progress_in(shown).sorted_by(it => it.setup) == progress.filter(it => it.needed > 0)
   }
 
   // stet reports an expect that no run reached, so this shows that some test came round again.

@@ -1,25 +1,29 @@
 import tasks
 import server/scenarios { kill, start }
-import ./helpers { approve, ask, new_team, reinstate, report_fix, with_server }
+import ./helpers {
+  approve, ask, new_team, probation_in, progress_in, refusal_in, reinstate, report_fix, with_server,
+}
 
 test "a fix has to be a built revision that's newer than the test's failures" with scenarios {
   with_server(() => {
     team = new_team()
     team.add_build("r0 linux m1", ["pay P"])
     team.add_request("pay")
-    expect report_fix(team.ann, "pay", "r1").text_at("error") == "not_quarantined"
+    expect refusal_in(report_fix(team.ann, "pay", "r1")) == "409 not_quarantined"
     expect approve(team.ann, "pay").status() == 200
     for old_revision in ["r0", "r1"] {
-      expect report_fix(team.ann, "pay", old_revision).text_at("error") == "not_fixed"
+      expect refusal_in(report_fix(team.ann, "pay", old_revision)) == "409 not_fixed"
     }
 
-    expect report_fix(team.ann, "pay", "r2").text_at("error") == "unknown_revision"
+    expect refusal_in(report_fix(team.ann, "pay", "r2")) == "409 unknown_revision"
 
     team.add_build("r2 linux m1", ["pay PPP"])
     expect report_fix(team.bo, "pay", "r2").status() == 403
+
+    // This is the one place that spells out the JSON.
     expect report_fix(team.ann, "pay", "r2").json_at("probation")
       == `{"fix":"r2","setups":[{"setup":"linux","passes":0,"needed":15}]}`
-    expect report_fix(team.lead, "pay", "r2").text_at("error") == "already_reported"
+    expect refusal_in(report_fix(team.lead, "pay", "r2")) == "409 already_reported"
   })
 }
 
@@ -46,10 +50,10 @@ test "a failure anywhere ends probation, even a complete one, and the next start
     team.add_build("r3 {setup} m1", ["pay F{"P".repeat(10)}"])
     expect team.status_of("pay") == "quarantined"
     team.add_build("r1 linux m1", ["pay F"])
-    expect report_fix(team.ann, "pay", "r2").text_at("error") == "not_fixed"
+    expect refusal_in(report_fix(team.ann, "pay", "r2")) == "409 not_fixed"
 
     team.add_build("r4 linux m1", ["pay P"])
-    expect report_fix(team.ann, "pay", "r4").int_at("probation.setups.0.passes") == 0
+    expect progress_in(report_fix(team.ann, "pay", "r4"))[0].passes == 0
   })
 }
 
@@ -61,9 +65,7 @@ test "old revisions, other tests and passes on another setup don't count" with s
     team.add_build("r1 linux m1", ["pay PFP"])
     team.add_build("r2 linux m1", ["payroll PFP"])
     team.add_build("r2 mac m1", ["pay {"P".repeat(10)}"])
-    expect team.status_of("pay") == "on_probation"
-    expect team.ann.get("/tests/pay").json_at("probation.setups")
-      == `[{"setup":"linux","passes":3,"needed":10}]`
+    expect team.probation_of("pay") == "on_probation: linux 3/10"
   })
 }
 
@@ -100,7 +102,7 @@ test "a test returns when it's recommended and its owner or a lead says so" with
     person = if by_lead { team.lead } else { team.ann }
     team.add_probation("pay")
     team.add_build("r2 linux m1", ["pay {"P".repeat(9)}"])
-    expect reinstate(person, "pay").text_at("error") == "probation_incomplete"
+    expect refusal_in(reinstate(person, "pay")) == "409 probation_incomplete"
     team.add_build("r2 linux m1", ["pay P"])
     expect reinstate(team.bo, "pay").status() == 403
     expect reinstate(person, "pay").text_at("status") == "active"
@@ -113,7 +115,7 @@ test "a failure after the recommendation keeps the test out" with scenarios {
     team = new_team()
     team.add_probation("pay")
     team.add_build("r2 linux m1", ["pay {"P".repeat(10)}F"])
-    expect reinstate(team.ann, "pay").text_at("error") == "not_on_probation"
+    expect refusal_in(reinstate(team.ann, "pay")) == "409 not_on_probation"
   })
 }
 
@@ -125,7 +127,7 @@ test "a second quarantine needs evidence from after the fix, and new approvals" 
     expect reinstate(team.ann, "pay").status() == 200
     team.register("pay")
     team.add_build("r1 linux m1", ["pay PF"])
-    expect ask(team.bo, "pay").text_at("error") == "no_evidence"
+    expect refusal_in(ask(team.bo, "pay")) == "409 no_evidence"
     team.add_build("r2 linux m1", ["pay F"])
     expect ask(team.bo, "pay").json_at("request.waiting_for") == `["owner"]`
   })
@@ -144,11 +146,8 @@ test "a test that failed its probation on another setup has to pass there" with 
     team.add_build("r3 linux m1", ["pay P"])
     expect report_fix(team.ann, "pay", "r3").status() == 200
     team.add_build("r3 linux m1", ["pay {"P".repeat(10)}"])
-    expect team.status_of("pay") == "on_probation"
-    expect team.ann.get("/tests/pay").json_at("probation.setups")
-      == `[{"setup":"linux","passes":10,"needed":10},{"setup":"mac","passes":0,"needed":10}]`
-    refused = reinstate(team.ann, "pay")
-    expect refused.status() == 409 and refused.text_at("error") == "probation_incomplete"
+    expect team.probation_of("pay") == "on_probation: linux 10/10, mac 0/10"
+    expect refusal_in(reinstate(team.ann, "pay")) == "409 probation_incomplete"
 
     kill()
     start([])
@@ -169,11 +168,8 @@ test "a failure before the fix adds its setup, unless the test was flaky there" 
     team.add_build("r2 win m3", ["pay F"])
     team.add_build("r2 bsd m4", ["pay P"])
     team.add_build("r3 linux m1", ["pay P"])
-    fixed = report_fix(team.ann, "pay", "r3")
-    expect fixed.int_at("probation.setups.size") == 2
-    expect fixed.json_at("probation.setups.0")
-      == `{"setup":"linux","passes":0,"needed":` + "{needed}}"
-    expect fixed.json_at("probation.setups.1") == `{"setup":"win","passes":0,"needed":10}`
+    expect probation_in(report_fix(team.ann, "pay", "r3"))
+      == "on_probation: linux 0/{needed}, win 0/10"
   })
 }
 
@@ -190,12 +186,13 @@ test "an old revision's failure on another setup takes back a recommendation" wi
 
     team.add_build("r1 mac m2", ["pay F"])
     expect team.ann.get("/tests?status=recommended").int_at("tests.size") == 0
-    expect team.ann.get("/tests?status=on_probation").json_at("tests.0.probation.setups")
-      == `[{"setup":"linux","passes":10,"needed":10},{"setup":"mac","passes":4,"needed":10}]`
+    expect team.probation_of("pay") == "on_probation: linux 10/10, mac 4/10"
+    expect team.ann.get("/tests?status=on_probation").json_at("tests.0")
+      == team.ann.get("/tests/pay").body
 
     team.add_build("r2 mac m2", ["pay {"P".repeat(6)}"])
     expect team.status_of("pay") == "recommended"
-    expect team.ann.get("/tests/pay/history").body.count(`"recommended"`) == 2
+    expect team.history_of("pay").count(line => line.starts_with("recommended ")) == 2
   })
 }
 
@@ -214,8 +211,7 @@ test "only a failure during this quarantine adds a setup" with scenarios {
     team.add_build("r1 bsd m1", ["pay F"])
     expect approve(team.ann, "pay").status() == 200
     team.add_build("r3 linux m1", [])
-    expect report_fix(team.ann, "pay", "r3").json_at("probation.setups")
-      == `[{"setup":"linux","passes":0,"needed":55}]`
+    expect probation_in(report_fix(team.ann, "pay", "r3")) == "on_probation: linux 0/55"
   })
 }
 
@@ -230,8 +226,7 @@ test "a test that fails one build in twenty, on all three tries, needs 100 passe
 
     expect ask(team.ann, "pay").status() == 201 and approve(team.ann, "pay").status() == 200
     team.add_build("r2 linux m1", ["pay P"])
-    expect report_fix(team.ann, "pay", "r2").json_at("probation.setups")
-      == `[{"setup":"linux","passes":0,"needed":100}]`
+    expect probation_in(report_fix(team.ann, "pay", "r2")) == "on_probation: linux 0/100"
     team.add_build("r2 linux m1", ["pay {"P".repeat(99)}"])
     expect team.status_of("pay") == "on_probation"
     team.add_build("r2 linux m1", ["pay P"])
@@ -261,8 +256,7 @@ test "a build's failures in a row count once in a rate, but each counts against 
 
     expect ask(team.ann, "pay").status() == 201 and approve(team.ann, "pay").status() == 200
     team.add_build("r2 linux m1", ["pay P"])
-    expect report_fix(team.ann, "pay", "r2").json_at("probation.setups")
-      == `[{"setup":"linux","passes":0,"needed":9}]`
+    expect probation_in(report_fix(team.ann, "pay", "r2")) == "on_probation: linux 0/9"
     expect team.ann.get("/tests/pay/runs").int_at("runs.size") == 16
   })
 }

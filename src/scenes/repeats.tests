@@ -2,26 +2,20 @@
 import json
 import tasks
 import server/scenarios { kill, start }
-import ./helpers { build_json, new_team, Team, with_server }
-
-fn answer_to(team: Team, body: Str) -> Text {
-  reply = team.farm.post("/builds", body)
-  if reply.status() == 201 { "201" } else { "{reply.status()} {reply.text_at("error")}" }
-}
+import ./helpers { new_team, refusal_in, with_server }
 
 test "only the same build is already uploaded, before a restart and after" with scenarios {
   with_server(() => {
     team = new_team()
-    first = build_json("job", "r1 linux m1", ["pay FP"])
-    expect answer_to(team, first) == "201"
+    expect team.upload("job", "r1 linux m1", ["pay FP"]).status() == 201
     for _ in 0..2 {
       for (outcomes, machine) in [("P", "m1"), ("PF", "m1"), ("FP", "m2")] {
         refused = team.upload("job", "r1 linux {machine}", ["pay {outcomes}"])
-        expect refused.status() == 409 and refused.text_at("error") == "name_in_use"
+        expect refusal_in(refused) == "409 name_in_use"
         expect refused.text_at("message").contains("under a new name")
       }
 
-      expect answer_to(team, first) == "409 already_uploaded"
+      expect refusal_in(team.upload("job", "r1 linux m1", ["pay FP"])) == "409 already_uploaded"
       expect team.ann.get("/tests/pay/runs").int_at("runs.size") == 2
       kill()
       start([])
@@ -32,25 +26,23 @@ test "only the same build is already uploaded, before a restart and after" with 
 test "a build is the same however its JSON is spaced, ordered and escaped" with scenarios {
   with_server(() => {
     team = new_team()
-    expect answer_to(team, build_json("job", "r1 linux m1", ["pay P"])) == "201"
+    expect team.upload("job", "r1 linux m1", ["pay P"]).status() == 201
     respelled = `{ "results": [ { "outcome": "passed", "test": "p\u0061y" } ], `
       + `"machine": "m1", "setup": "linux", "revision": "r1", "name": "job" }`
-    expect answer_to(team, respelled) == "409 already_uploaded"
+    expect refusal_in(team.farm.post("/builds", respelled)) == "409 already_uploaded"
   })
 }
 
 test "of two builds that are sent under one name at once, the loser is told so" with scenarios {
   with_server(() => {
     team = new_team()
-    answers = simulate(only: [], () => {
-      tasks.map_index(2, i => answer_to(team, build_json("job", "r1 linux m1", [
-        "pay {"P".repeat(i + 1)}",
-      ])))
+    replies = simulate(only: [], () => {
+      tasks.map_index(2, i => team.upload("job", "r1 linux m1", ["pay {"P".repeat(i + 1)}"]))
     })
 
-    expect answers.sorted() == ["201", "409 name_in_use"]
-    expect team.ann.get("/tests/pay/runs").int_at("runs.size")
-      == if answers[0] == "201" { 1 } else { 2 }
+    winner = if replies[0].status() == 201 { 0 } else { 1 }
+    expect replies[winner].status() == 201 and refusal_in(replies[1 - winner]) == "409 name_in_use"
+    expect team.ann.get("/tests/pay/runs").int_at("runs.size") == winner + 1
   })
 }
 
@@ -136,13 +128,13 @@ test "the farm is told that a build is stored just when it is, exactly and once"
     for base in Word.all { team.add_build("{base.name} linux m1", []) }
     var accepted = List<Sent>()
     for sent in [drawn] + drawn.near_misses() + [drawn] {
-      answer = answer_to(team, json.encode(sent))
+      reply = team.farm.post("/builds", json.encode(sent))
       if accepted.has(sent) {
-        expect answer == "409 already_uploaded"
+        expect refusal_in(reply) == "409 already_uploaded"
       } else if accepted.any(earlier => earlier.name == sent.name) {
-        expect answer == "409 name_in_use"
+        expect refusal_in(reply) == "409 name_in_use"
       } else {
-        expect answer == "201"
+        expect reply.status() == 201
         accepted.push(sent)
       }
     }

@@ -1,6 +1,6 @@
 import tasks
 import server/scenarios { day, move_clock }
-import ./helpers { approve, ask, build_json, log_in, new_team, with_server }
+import ./helpers { approve, ask, build_json, log_in, new_team, refusal_in, with_server }
 
 test "only a live farm key can upload results, and it can't act as a person" with scenarios {
   with_server(() => {
@@ -97,7 +97,7 @@ test "a verdict rests on just the latest 10,000 runs" with scenarios {
     // The only failure is now the 10,001st.
     team.add_build("r1 linux m1", ["pay P"])
     expect team.ann.get("/tests/pay/diagnosis").text_at("verdict") == "passing"
-    expect approve(team.ann, "pay").text_at("error") == "no_evidence"
+    expect refusal_in(approve(team.ann, "pay")) == "409 no_evidence"
   })
 }
 

@@ -1,7 +1,7 @@
 import json
 import tasks
 import server/scenarios { kill, start }
-import ./helpers { approve, ask, new_team, reject, with_server }
+import ./helpers { approve, ask, new_team, refusal_in, reject, with_server }
 
 test "a flaky test stops blocking builds once its owner approves" with scenarios {
   with_server(() => {
@@ -10,7 +10,7 @@ test "a flaky test stops blocking builds once its owner approves" with scenarios
     team.add_build("r1 linux m1", ["pay PF"])
     asked = ask(team.bo, "pay")
     expect asked.status() == 201 and asked.json_at("request.waiting_for") == `["owner"]`
-    expect ask(team.ann, "pay").text_at("error") == "not_active"
+    expect refusal_in(ask(team.ann, "pay")) == "409 not_active"
 
     for other in [team.bo, team.lead, team.manager, team.admin] {
       expect approve(other, "pay").status() == 403
@@ -25,7 +25,7 @@ test "a flaky test stops blocking builds once its owner approves" with scenarios
     expect team.bo.get("/tests?status=quarantined").text_at("tests.0.request.approved_by.owner")
       == "ann"
     expect team.bo.get("/tests?status=active").int_at("tests.size") == 0
-    expect reject(team.ann, "pay").text_at("error") == "not_requested"
+    expect refusal_in(reject(team.ann, "pay")) == "409 not_requested"
 
     team.register("pay", owner: "bo")
     expect team.quarantine() == `["pay"]`
@@ -52,15 +52,15 @@ test "a request without evidence is refused, with the reason" with scenarios {
     expect ask(team.ann, "pay").status() == 404
     team.register("pay")
     team.add_build("r1 linux m1", ["payroll PF"])
-    expect ask(team.ann, "pay").text_at("error") == "no_evidence"
+    expect refusal_in(ask(team.ann, "pay")) == "409 no_evidence"
     team.add_build("r1 linux m1", ["pay P"])
-    expect ask(team.ann, "pay").text_at("error") == "no_evidence"
+    expect refusal_in(ask(team.ann, "pay")) == "409 no_evidence"
     team.add_build("r2 linux m1", ["pay F"])
-    expect ask(team.ann, "pay").text_at("error") == "needs_rerun"
+    expect refusal_in(ask(team.ann, "pay")) == "409 needs_rerun"
     team.add_build("r2 linux m1", ["pay F"])
-    expect ask(team.ann, "pay").text_at("error") == "broken"
+    expect refusal_in(ask(team.ann, "pay")) == "409 broken"
     team.add_build("r2 linux m2", ["pay P"])
-    expect ask(team.ann, "pay").text_at("error") == "bad_machine"
+    expect refusal_in(ask(team.ann, "pay")) == "409 bad_machine"
   })
 }
 
@@ -86,7 +86,7 @@ test "a test that breaks while its request waits can't be approved" with scenari
     team = new_team()
     team.add_request("pay")
     team.add_build("r2 linux m1", ["pay FF"])
-    expect approve(team.ann, "pay").text_at("error") == "broken"
+    expect refusal_in(approve(team.ann, "pay")) == "409 broken"
     team.add_build("r3 linux m1", ["pay PP"])
     expect approve(team.ann, "pay").int_at("request.evidence.rates.0.runs") == 4
   })
@@ -99,7 +99,7 @@ test "a request can be rejected by an approver or its maker, but not by a bystan
     team.add_request("pay")
     for person in [team.bo, team.ann, team.lead, team.manager] {
       expect reject(person, "pay").text_at("status") == "active"
-      expect approve(team.ann, "pay").text_at("error") == "not_requested"
+      expect refusal_in(approve(team.ann, "pay")) == "409 not_requested"
       expect ask(team.bo, "pay").status() == 201
     }
 
