@@ -1,3 +1,4 @@
+import ./made_up_runs { new_run, runs_in }
 import ./runs { Outcome }
 
 type Number = Int where 0 <= it <= 3
@@ -7,31 +8,7 @@ data Seen { number: Number, setup: Setup, machine: Machine, outcome: Outcome }
 
 fn revision(number: Number) -> Revision { Revision { name: "r{number}", number } }
 
-fn Seen.run(self) -> Run {
-  Run {
-    build: "b",
-    revision: revision(@number),
-    setup: @setup.name,
-    machine: @machine.name,
-    outcome: @outcome,
-    uploaded_at: Moment.epoch(),
-  }
-}
-
-// Each build is a revision's number, a setup, a machine, and a P or an F for each attempt.
-fn runs_in(builds: [Str]) -> List<Run> {
-  builds.flat_map(line => {
-    [number, setup, machine, outcomes] = line.words().list() else panic("four words")
-    outcomes.bytes.map(
-      letter => Seen {
-        number: number.to_int() else panic("a number"),
-        setup: Setup.from_name(setup) else panic("a setup"),
-        machine: Machine.from_name(machine) else panic("a machine"),
-        outcome: if letter == 'P' { :passed } else { :failed },
-      }.run()
-    )
-  })
-}
+fn Seen.run(self) -> Run { new_run(0, @number, @setup.name, @machine.name, @outcome) }
 
 const shared_build = Summary {
   revision: "c1",

@@ -1,15 +1,4 @@
-import ./runs { Outcome, Revision }
-
-fn new_run(build: Int, revision: Size, setup: Str, machine: Str, outcome: Outcome) -> Run {
-  Run {
-    build: "{machine} {build}",
-    revision: Revision { name: "r{revision}", number: revision },
-    setup,
-    machine,
-    outcome,
-    uploaded_at: Moment.epoch(),
-  }
-}
+import ./made_up_runs { new_run, runs_in }
 
 fn describe(diagnosis: Diagnosis) -> Text {
   match diagnosis {
@@ -25,21 +14,7 @@ fn describe(diagnosis: Diagnosis) -> Text {
   }
 }
 
-// Each build is a revision's number, a setup, a machine, and a P or an F for each attempt.
-fn verdict(builds: [Str]) -> Text {
-  var history = List<Run>()
-  for build, line in builds {
-    [revision, setup, machine, outcomes] = line.words().list() else panic("four words")
-    number = revision.to_int() else panic("a number")
-    for letter in outcomes.bytes {
-      history.push(
-        new_run(build, number, setup, machine, if letter == 'P' { :passed } else { :failed })
-      )
-    }
-  }
-
-  describe(diagnose(history))
-}
+fn verdict(builds: [Str]) -> Text { describe(diagnose(runs_in(builds))) }
 
 test "flaky takes a pass and a failure on the same revision and setup" {
   expect verdict([]) == "no results"
@@ -201,7 +176,7 @@ fn has_pass_like(history: [Run], run: Run) -> Bool {
   history.any(it => it.outcome is :passed and it.revision == run.revision and it.setup == run.setup)
 }
 
-fn failures_in(history: [Run]) -> Int { history.count(it => it.outcome is :failed) }
+fn failure_count(history: [Run]) -> Int { history.count(it => it.outcome is :failed) }
 
 // Returns a machine's runs on a setup and the others', where the test has passed.
 fn split_peers(history: [Run], setup: Str, machine: Str) -> (List<Run>, List<Run>) {
@@ -215,7 +190,7 @@ fn is_on_outlier(history: [Run], run: Run) -> Bool {
   var all_mine = 0, all_theirs = 0
   for setup in ["linux", "mac"] {
     (own, others) = split_peers(history, setup, run.machine)
-    (mine, theirs) = (failures_in(own), failures_in(others))
+    (mine, theirs) = (failure_count(own), failure_count(others))
     is_suspect =
       mine > 0 and (mine == own.size or mine * others.size >= 3 * (theirs + 1) * own.size)
     if setup == run.setup {
@@ -283,7 +258,7 @@ fn model(history: [Run]) -> Text {
     for setup in ["linux", "mac"] {
       counted = counted_in_rates(history)
         .filter(run => run.setup == setup and not faults.has(run) and has_pass_like(rest, run))
-      (failures, total) = (failures_in(counted), counted.size)
+      (failures, total) = (failure_count(counted), counted.size)
       if failures > 0 { text.add(" {setup} {failures}/{total}") }
     }
 

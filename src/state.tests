@@ -1,5 +1,5 @@
-// These tests break each rule in `State.rules` on purpose. The routes never do, so nothing else
-// would notice if a rule were weakened or removed.
+// These tests break each rule in rules.stet and rules/ on purpose. The routes never do, so
+// nothing else would notice if a rule were weakened or removed.
 
 import ./diagnosis { Rate }
 import ./probation { Probation }
@@ -411,7 +411,7 @@ test "a probation can't be shortened by changing its rates" {
   }
 }
 
-test "a setup where a test fails in quarantine can't be overlooked, or dropped later" {
+test "a setup where a test fails in quarantine can't be overlooked, or forgotten at a fix" {
   overlooked = "a test has to pass wherever it failed in quarantine"
   granted = case(Approvals { owner_id: "ann" })
   with_mac = Case { ..granted, added_setups: ["mac"] }
