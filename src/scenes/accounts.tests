@@ -33,3 +33,20 @@ test "someone who joined under an email address can get a role and own a test" w
     expect approve(dana, "pay").text_at("status") == "quarantined"
   })
 }
+
+test "logging out ends a session" with scenarios {
+  with_server(() => {
+    team = new_team()
+    expect team.ann.post("/logout", "").status() == 204
+    expect team.ann.get("/tests").status() == 401
+  })
+}
+
+test "a restart with a new ADMIN_PASSWORD doesn't change the admin's password" with scenarios {
+  with_server(() => {
+    start(["ADMIN_NAME=root", "ADMIN_PASSWORD=another password"])
+    for (password, status) in [("another+password", 401), ("root+password", 200)] {
+      expect anonymous().post("/login", "name=root&password={password}", :form).status() == status
+    }
+  })
+}

@@ -287,3 +287,29 @@ test "a failure that races a drop keeps its setup just if it's stored second" wi
       }
   })
 }
+
+test "a probation with added and dropped setups is as it was after a restart" with scenarios {
+  with_server(() => {
+    team = new_team()
+    team.register("pay")
+    expect team.upload("b1", "r1 linux m1", ["pay FPPP"]).status() == 201
+    team.add_build("r1 win m2", ["pay FPP"])
+    expect ask(team.ann, "pay").status() == 201 and approve(team.ann, "pay").status() == 200
+    team.add_build("r1 mac m3", ["pay F"])
+    team.add_build("r2 linux m1", ["pay P"])
+    expect report_fix(team.ann, "pay", "r2").status() == 200
+    team.add_build("r2 linux m1", ["pay PPPPP"])
+    expect drop_setup(team.lead, "pay", "win").status() == 200
+
+    paths = [
+      "/tests/pay", "/tests/pay/history", "/tests/pay/runs", "/tests/pay/diagnosis", "/builds/b1",
+    ]
+    before = paths.map(path => team.ann.get(path).body)
+    start([])
+    expect paths.map(path => team.ann.get(path).body) == before
+    expect team.probation_of("pay") == "on_probation: linux 5/20, mac 0/10"
+    expect refusal_in(team.upload("b1", "r1 linux m1", ["pay FPPP"])) == "409 already_uploaded"
+    team.add_build("r1 win m2", ["pay F"])
+    expect team.probation_of("pay") == "on_probation: linux 5/20, win 0/15, mac 0/10"
+  })
+}

@@ -1,4 +1,4 @@
-import server/scenarios
+import server/scenarios { Reply }
 import ./helpers { approve, ask, new_team, reinstate, reject, report_fix, with_server }
 
 test "a test's history has each step, and who took it" with scenarios {
@@ -30,5 +30,32 @@ test "a test's history has each step, and who took it" with scenarios {
       recommended by the service: nightly r3
       reinstated by lead: -
       """
+  })
+}
+
+fn actions_in(page: Reply) -> List<Text> {
+  List.filled_by(page.int_at("events.size"), i => page.text_at("events.{i}.action"))
+}
+
+test "a test can come back during a freeze, and its history comes in pages" with scenarios {
+  with_server(() => {
+    team = new_team()
+    team.add_request("pay", outcomes: "FP")
+    expect approve(team.ann, "pay").status() == 200
+    team.freeze()
+    expect team.status_of("pay") == "quarantined"
+    team.add_build("r2 linux m1", ["pay P"])
+    expect report_fix(team.ann, "pay", "r2").status() == 200
+    team.add_build("r2 linux m1", ["pay {"P".repeat(10)}"])
+    expect reinstate(team.ann, "pay").text_at("status") == "active"
+    expect team.ann.get("/freeze").json_at("frozen") == "true"
+
+    path = "/tests/pay/history?limit=3"
+    first = team.ann.get(path)
+    second = team.ann.get("{path}&from={first.text_at("next")}")
+    third = team.ann.get("{path}&from={second.text_at("next")}")
+    expect actions_in(first) == ["cataloged", "requested", "approved"]
+    expect actions_in(second) == ["quarantined", "fix_reported", "recommended"]
+    expect actions_in(third) == ["reinstated"] and not third.body.contains("next")
   })
 }

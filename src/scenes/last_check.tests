@@ -1,6 +1,6 @@
 import tasks
 import server/scenarios
-import ./helpers { approve, hire, new_team, with_server }
+import ./helpers { approve, ask, give_role, hire, new_team, with_server }
 
 test "a feature's last check needs the owner and a quality lead, in either order" with scenarios {
   with_server(() => {
@@ -100,5 +100,22 @@ test "a second lead can't displace an approval that still counts" with scenarios
     expect approve(hire(team.admin, "cy", "quality_lead"), "pay").status() == 403
     team.dismiss("cy")
     expect approve(team.ann, "pay").text_at("status") == "quarantined"
+  })
+}
+
+test "an approval counts again when its giver gets their role back" with scenarios {
+  with_server(() => {
+    team = new_team()
+    team.register("pay", ["checkout"])
+    team.add_build("r1 linux m1", ["pay FP"])
+    expect ask(team.ann, "pay").status() == 201 and approve(team.ann, "pay").status() == 200
+    team.dismiss("ann")
+    lapsed = team.bo.get("/tests/pay")
+    expect lapsed.json_at("request.waiting_for") == `["owner","quality_lead"]`
+    expect lapsed.text_at("request.approved_by.owner") == "ann"
+
+    expect give_role(team.admin, "ann", "developer").status() == 200
+    expect team.bo.get("/tests/pay").json_at("request.waiting_for") == `["quality_lead"]`
+    expect approve(team.lead, "pay").text_at("status") == "quarantined"
   })
 }

@@ -260,3 +260,34 @@ test "a build's failures in a row count once in a rate, but each counts against 
     expect team.ann.get("/tests/pay/runs").int_at("runs.size") == 16
   })
 }
+
+test "reporting an older fix starts again from 0, and newer passes count too" with scenarios {
+  with_server(() => {
+    team = new_team()
+    team.add_request("pay", outcomes: "FP")
+    expect approve(team.ann, "pay").status() == 200
+    for revision in ["r2", "r3"] { team.add_build("{revision} linux m1", ["pay P"]) }
+    expect report_fix(team.ann, "pay", "r3").status() == 200
+    team.add_build("r3 linux m1", ["pay {"P".repeat(10)}"])
+    expect team.status_of("pay") == "recommended"
+
+    refixed = report_fix(team.ann, "pay", "r2")
+    expect refixed.status() == 200 and probation_in(refixed) == "on_probation: linux 0/10"
+    team.add_build("r2 linux m1", ["pay PP"])
+    team.add_build("r3 linux m1", ["pay P"])
+    expect team.probation_of("pay") == "on_probation: linux 3/10"
+  })
+}
+
+test "a test that has only just turned flaky gets a long probation" with scenarios {
+  set_time_limit(120s)
+  with_server(() => {
+    team = new_team()
+    team.register("pay")
+    team.add_build("r1 linux m1", ["pay {"P".repeat(3_000)}"])
+    team.add_build("r2 linux m1", ["pay FPFP"])
+    expect ask(team.ann, "pay").status() == 201 and approve(team.ann, "pay").status() == 200
+    team.add_build("r3 linux m1", ["pay P"])
+    expect probation_in(report_fix(team.ann, "pay", "r3")) == "on_probation: linux 0/7510"
+  })
+}

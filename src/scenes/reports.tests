@@ -196,3 +196,18 @@ test "the farm and anyone with a role can read the report of a stored build" wit
     }
   })
 }
+
+test "a branch is blamed for a bad machine until the shared build is rerun" with scenarios {
+  with_server(() => {
+    team = new_team()
+    team.register("pay")
+    team.add_build("r1 linux m1", ["pay P"])
+    team.add_build("r2 linux m9", ["pay FFF"])
+    expect team.upload("job", "c1 on r1 linux m9", ["pay F"]).status() == 201
+    expect failures_in(team.ann.get("/builds/job")) == ["pay blocks this_change"]
+
+    team.add_build("r2 linux m1", ["pay P"])
+    report = team.ann.get("/builds/job")
+    expect failures_in(report) == ["pay blocks bad_machine"] and ruling_in(report) == ("fail", 1, 0)
+  })
+}

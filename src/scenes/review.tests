@@ -120,3 +120,20 @@ test "of an approval and a rejection at the same time, just one takes effect" wi
     expect team.quarantine() == if approval == 200 { `["pay"]` } else { `[]` }
   })
 }
+
+test "a failure on a mistyped setup blocks a request until the test passes there" with scenarios {
+  with_server(() => {
+    team = new_team()
+    team.register("pay")
+    team.add_build("r1 linux m1", ["pay FP"])
+    team.add_build("r1 lnux m1", ["pay F"])
+    expect refusal_in(ask(team.ann, "pay")) == "409 needs_rerun"
+    team.add_build("r2 linux m1", ["pay P"])
+    expect refusal_in(ask(team.ann, "pay")) == "409 needs_rerun"
+
+    team.add_build("r2 lnux m1", ["pay P"])
+    asked = ask(team.ann, "pay")
+    expect asked.status() == 201
+    expect asked.json_at("request.evidence.rates") == `[{"setup":"linux","failures":1,"runs":3}]`
+  })
+}
