@@ -15,9 +15,9 @@ The rules about evidence, probation and fixes mean the runs of shared builds alo
    and whatever is dropped, one setup needs as many passes as one of the flaky setups called for.
 6. **Results.** Only the build farm supplies results, and none, shared or branch, is changed, lost or
    counted twice. A build that's sent again gets `already_uploaded`, whichever release saved it, and
-   that answer means that exactly what was sent is stored, once. The exception is a build that was saved
-   with no fingerprint: its name gets `already_uploaded` for any shared build, and `name_in_use` for a
-   branch build.
+   that answer means that exactly what was sent is stored, once. The exception is a build that an early
+   release saved with no fingerprint of its contents. Its name gets `already_uploaded` for any shared
+   build, and `name_in_use` for a branch build.
 7. **Branches.** Nothing uploaded for a branch changes my test's verdict, status or probation, or which
    fixes can be reported.
 8. **Rulings.** A build gets `pass` exactly when every test that failed it was excused at its upload,
@@ -29,8 +29,8 @@ The rules about evidence, probation and fixes mean the runs of shared builds alo
 ## Other rules
 
 ### People and the catalog
-- Anyone who can reach the service can join, with no role. No route changes a password, or removes an
-  account or an admin. An admin can give themselves any role.
+- Anyone who can reach the service can join, with no role. No route removes an account or an admin. An
+  admin can give themselves any role.
 - A person's name may be an email address. Nobody confirms it, so an admin should check who joined
   under it before giving them a role.
 - The farm's key gets 401 on the routes for people.

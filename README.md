@@ -1,24 +1,33 @@
 # Flaky Test Quarantine Board
 
-An HTTP service that reviews requests to stop unreliable tests from blocking builds. The build farm
-uploads each build's results, and is told whether it passes. It should go on running the tests in
-quarantine, whose failures are excused, since their passes are their only way back.
+Developers who share a build farm are tempted to silence any test that gets in their way. This HTTP
+service lets them do that only for a test that's flaky, which means that it fails at random, and only
+until it's fixed.
+
+The farm uploads each build's results, and is told whether the build passes. From those results the
+service gives each test a *verdict*, which tells a flaky test from one that's broken by a change or by a
+bad machine. If a test is flaky, its owner can approve a *quarantine*, in which it still runs but its
+failures no longer block builds. Once a fix is reported, the test is on *probation*, and has to pass
+many times in a row. The service then recommends it, and its owner or a quality lead reinstates it.
 
     active -> requested -> quarantined -> on_probation -> recommended -> active
 
-A build of an unmerged change has to give a `base` (see Branch builds). Any other is a shared build.
-Revisions are ordered by their first shared build. So the farm should send a shared build with no
-results for each revision as it lands on the shared branch, to keep them in order. If an older one
-arrives late, as in a bisect, its passes can get a broken test quarantined, or complete a probation
-without the fix. Each upload needs its own name, including every setup, shard and rerun of a job.
+A build runs one *revision* of the code on one *machine*, with one *setup*. A setup is the farm's name
+for an environment, such as `linux` or `mac`, and a *run* is one try of one test. A *branch build* is of
+a change that hasn't been merged. Any other is a *shared build*, and only those count as evidence.
 
 ## Running it
+
+Build the server and start it:
 
     stet build
     ADMIN_NAME=root ADMIN_PASSWORD='a long password' tmp/main
 
 It listens on `HOST` (127.0.0.1) and `PORT` (8080), and keeps its data in `DATA` (data/). When you
-deploy it, set `HOSTS` to its host names. This takes one test through quarantine and back:
+deploy it, set `HOSTS` to its host names.
+
+With the server running on fresh data, paste this into another terminal. It needs curl 7.82 or later. It
+gives two people roles, makes a key for the farm, and takes the test `pay` through quarantine and back.
 
 ```sh
 field() { sed -E "s/.*\"$1\":\"([^\"]*)\".*/\1/"; }
@@ -59,12 +68,27 @@ call $ann GET /builds/pr-7
 #  "blocking":1,"excused":0,"failures":[{"test":"pay","blocks":true,"cause":"this_change"}]}
 ```
 
+## What the farm has to do
+
+- Give every upload its own name, including each setup, shard and rerun of a job.
+- Give each branch build a `base`, or it will be taken for a shared build.
+- Go on running the tests that are in quarantine, since their passes are their only way back.
+- Send a shared build, even with no results, for each revision as it lands on the shared branch. The
+  service orders revisions by their first shared build. If an older one arrives late, as in a bisect,
+  its passes can get a broken test quarantined, or complete a probation without the fix.
+- Rerun a failed shared build on another machine. A machine's failures only count against it at a
+  revision where the test has passed, so until then a branch can be blamed for a bad machine.
+
 ## Routes
 
-The roles are `developer`, `quality_lead` and `release_manager`. Anyone with a role sees the whole
-board and can own a test. Percent-encode a test's name in a path, including any slash. A path can't
-have a control character, or `.` or `..` as a segment, so any route also takes `-` there with the name
-in the query, as in `/tests/-/diagnosis?name=./spec/pay_spec.rb`.
+Anyone can join, and an admin then gives them the role `developer`, `quality_lead` or `release_manager`.
+Anyone with a role sees the whole board and can own a test. Quality leads keep the *catalog*, which gives
+each test's owner and the features that it checks. A lead has to join the approval if a quarantine would
+take a feature's last check, and so does a release manager during a release freeze.
+
+Percent-encode a test's name in a path, including any slash. A path can't have a control character, or
+`.` or `..` as a segment, so any route also takes `-` there with the name in the query, as in
+`/tests/-/diagnosis?name=./spec/pay_spec.rb`.
 
 | Route | Who | What |
 |-|-|-|
@@ -97,14 +121,14 @@ nothing, so its name stays free.
 
 ## Verdicts
 
-A verdict rests on the test's latest 10,000 shared runs of the last 30 days. A bad machine's failures
-are set aside first. Machines are compared within a setup, on the revisions where the test has passed.
-One is suspect there if it never passed, or if it fails at three times the others' rate. A suspect is
-bad if it has three times their failures, there or over all the setups where it's suspect, or if it
-failed three times there and never passed. The others are always given one more failure than they
-had. But if three or more bad machines have each failed in just one build, among all of the verdict's
-runs, then those are cleared, and their failures count. Any others stay bad. So three machines that go
-bad together look like flakiness until one fails another build.
+A verdict rests on the test's *evidence*, which is its latest 10,000 shared runs of the last 30 days.
+
+A bad machine's failures are set aside first. Machines are compared within a setup, on the revisions
+where the test has passed. One is suspect there if it never passed, or if it fails at three times the
+others' rate. A suspect is bad if it has three times their failures, there or over all the setups where
+it's suspect, or if it failed three times there and never passed. The others are always given one more
+failure than they had. But if three or more bad machines have each failed in just one build, among all
+of the verdict's runs, then those are cleared, and their failures count. Any others stay bad.
 
 Then the first of these applies:
 
@@ -116,13 +140,9 @@ Then the first of these applies:
 | `bad_machine` | A machine was set aside, or only one machine failed where others passed |
 | `passing` | Otherwise |
 
-Blame ignores the order of runs, so a machine that passes once and then fails 200 times at that
-revision leaves the test `flaky` until others have passed four times. A breakage doesn't outlast the
-30 days and 10,000 runs, so a test that's broken on a setup that's seldom run can become `flaky`.
-
 ## Probation
 
-On each setup where the test was flaky, it needs 5 × runs ÷ failures passes, rounded up: 10 if it
+On each setup where a test was flaky, it needs 5 × runs ÷ failures passes, rounded up: 10 if it
 failed one run in two, and 500 if one in a hundred. In that rate, its failures in a row within one
 build count as one failure and one run, though the verdict and the bad machines go by every try. If
 the fix did nothing and the rate was right, it has under a 1% chance, as long as those failures are
@@ -133,19 +153,16 @@ began, at any revision and on any machine. A failure at a revision older than th
 probation, but it adds its setup, which can take `recommended` back to `on_probation`.
 `probation.setups` shows the flaky setups, and then the added ones.
 
-If a setup is retired or was mistyped, a quality lead can drop it, before or after a fix is reported:
-
-    call $lee POST /tests/pay/drop-setup '{"setup":"win","reason":"Retired."}'
-
+If a setup is retired or was mistyped, a quality lead can drop it, before or after a fix is reported.
 Probation and `probation.setups` then leave it out, through later fixes too, and the history gets
 `setup_dropped`. The evidence and the verdict don't change. If a shared failure there is uploaded
 afterwards, at any revision, the setup comes back in its old place. It needs as many passes as before,
-and those that it had meanwhile count. A later quarantine starts with none dropped.
+and those that it had meanwhile count. A later quarantine starts with none added or dropped.
 
 While all of a test's flaky setups are dropped, each setup left needs as many passes as the longest of
 those did, and at least 10. They need 10 again if a flaky setup comes back. The status follows the
 counts either way, so a drop can take `recommended` back to `on_probation`. The last setup can't be
-dropped, so a test stays in quarantine if the only setup that it has to pass on is retired.
+dropped.
 
 | A drop gets 409 | When |
 |-|-|
@@ -181,90 +198,150 @@ setup, and judge the rest as a verdict does. The first of these applies:
 | `this_change` | There's a baseline |
 | `no_baseline` | Otherwise |
 
-So a change that breaks a flaky test still gets `flaky`, and is excused if that test is in quarantine.
+## Limits
 
-A page of 100 tests with 10,000 runs each and the longest names takes about 10 seconds.
+These follow from the rules above, and may surprise you.
 
-## How it's checked
+- A failure on a mistyped or retired setup blocks a request for quarantine until the test passes there,
+  or that failure leaves the evidence. A setup can only be dropped once the test is in quarantine.
+- A machine that's bad on one setup can make a test `flaky` on another that has few runs, since the
+  other machines there haven't passed often enough to show it up.
+- Blame ignores the order of runs. A machine that passes once and then fails 200 times at that revision
+  leaves the test `flaky` until others have passed four times.
+- Three machines that go bad together look like flakiness until one of them fails another build.
+- A breakage doesn't outlast the 30 days and 10,000 runs, so a test that's broken on a setup that's
+  seldom run can become `flaky`.
+- A test that has only just turned flaky gets a long probation, since its earlier passes count in its
+  rate. After 3,000 passes, and then two failures in four runs, it needs 7,510 passes.
+- A test stays in quarantine if the only setup that it has to pass on is retired.
+- A change that breaks a flaky test still gets the cause `flaky`, and is excused if that test is in
+  quarantine.
+- The largest page of a report, which has 100 tests with 10,000 runs each and the longest names, takes
+  about 10 seconds.
+- No route changes a password, and restarting with a new `ADMIN_PASSWORD` doesn't change the admin's.
 
-Here a run, a pass or a failure is a shared build's, unless the line is about branches or rulings.
+## What's proved, and what's only tested
 
-The proofs take it that sign-in and the store work, and don't look back at data that's already saved.
-They say nothing of replies, including the list in `GET /quarantine`, or that a good call succeeds.
+NOTES.md lists ten rules that must always hold, and this section takes them in turn. `stet prove` checks
+the proofs, and `stet test --scripts` runs the tests. A run, a pass or a failure here is a shared build's,
+except under rules 6 to 8.
 
-Proved of what any route can save:
-- A request opens, and a quarantine starts, only on a `flaky` verdict at that moment, with the
-  evidence and rates that it gave. That verdict is of exactly the test's own runs that Verdicts
-  describes, less those from before the fix that last brought it back.
-- A quarantine starts only with the owner's approval, and nobody approves in another's name.
-- Apart from the owner, only a lead or a manager who's needed at that moment approves or starts one.
-- If a quarantine leaves a feature with no cataloged test that blocks builds, a quality lead other than
-  the owner has agreed to that feature. Owners and features are as the catalog has them then, and a
-  lead can edit it first (NOTES.md).
-- In a freeze, only a release manager starts a quarantine. Only they start or end a freeze.
-- Only a quality lead changes a test's owner or features, and nobody makes themselves the owner of
-  someone else's test.
-- A quarantine keeps the rates that it started with.
-- A probation's fix is an uploaded revision. Its count on each setup starts at 0, and grows by exactly
-  the test's passes that are then stored there, at the fix or a newer revision.
-- A test returns only from a complete probation, with no failure at its fix or a newer revision.
-- If a test fails on a setup in quarantine, it returns only if it has passed there since its fix, or
-  that setup was dropped after its last failure there. For a failure at a revision older than the fix,
-  the passes may have come before it was uploaded.
-- Only a quality lead drops a setup, and never a test's last, though that needn't be a flaky one. A new
-  request for quarantine starts with none dropped.
-- Results of either kind, and history, are never changed or removed. No run is added to a build after
-  its upload.
-- A build's runs, and its revision if that's new, come after those of earlier builds.
-- Storing a branch build alters no test, shared run, revision or record of shared failures. Those are
-  all that verdicts, statuses, probations and fixes go by.
-- Each new build is stored with a ruling. Neither that nor its list of failures changes afterwards.
+Some proofs cover whatever any route can save. Others cover one function, and then it's only tested that
+the routes pass it what was sent or stored. They all take it that sign-in and the store work, and don't
+look back at data that's already saved. They say nothing of replies, including the list in
+`GET /quarantine`, or that a good call succeeds.
 
-These parts of those rules are only tested:
-- An approval or a drop happens only by its own route, and not as a side effect of another call by
-  the same person.
-- The setup that's dropped is the one that the lead named, and it stays dropped until a failure there.
+### 1. Evidence
+
+It's proved of every route that a request opens, and a quarantine starts, only on a `flaky` verdict at
+that moment, with the evidence and rates that it gave. That verdict is of exactly the test's own runs that
+Verdicts describes, less those from before the fix that last brought it back.
+
+It's proved of a `flaky` verdict that the test passed and failed on the same revision and setup. Either
+one machine did both, or such failures came from two machines. Among the runs that the verdict rests on,
+the test hasn't failed on any setup at a revision newer than all that passed there.
+
+A slow model tests that a flaky test is called `flaky`, which of the other verdicts applies, and which
+machines are bad. So telling that a machine is bad although it passes some retries is only tested.
+
+### 2. Ownership
+
+It's proved of every route that a quarantine starts only with the owner's approval, and that nobody
+approves in another's name. Apart from the owner, only a lead or a manager who's needed at that moment
+approves or starts one. Only a quality lead changes a test's owner or features, and nobody makes
+themselves the owner of someone else's test.
+
+That only an admin gives out roles is checked before anything is saved, but isn't proved. It's only tested
+that an approval happens by its own route, and not as a side effect of another call by the same person.
+
+### 3. Last checks
+
+It's proved of every route that if a quarantine leaves a feature with no cataloged test that blocks
+builds, a quality lead other than the owner has agreed to that feature. Owners and features are as the
+catalog has them then, and a lead can edit it first.
+
+### 4. Freezes
+
+It's proved of every route that only a release manager starts a quarantine during a freeze, and that only
+they start or end a freeze.
+
+### 5. Probation
+
+It's proved of every route that a test returns only from a complete probation, with no failure at its fix
+or a newer revision. The fix is an uploaded revision. The count on each setup starts at 0, and grows by
+exactly the test's passes that are then stored there, at the fix or a newer revision. A quarantine keeps
+the rates that it started with.
+
+It's also proved of every route that a test which fails on a setup in quarantine returns only if it has
+passed there since its fix, or that setup was dropped after its last failure there. For a failure at a
+revision older than the fix, the passes may have come before it was uploaded. Only a quality lead drops a
+setup, and never a test's last, though that needn't be a flaky one. A new request starts with none dropped.
+
+It's proved that a probation is complete just when each setup that isn't dropped has the passes that
+Probation gives, so on a flaky setup it's never shorter for a rarer failure. Whatever is dropped, a test
+isn't recommended until one setup has as many passes as one of its flaky setups called for.
+
+It's proved that a `flaky` verdict has a rate for each setup where the test passed and failed at one
+revision, unless those failures were set aside. Each rate counts every pass on its setup. It has no more
+failures than there were at revisions where the test also passed, and no more than there were on that
+setup with a build's failures in a row taken as one.
+
+That only the farm adds passes to a probation is checked before anything is saved, but isn't proved. The
+1% chance is an estimate. These parts are only tested:
+- A rate has the exact number of failures, which leaves out a bad machine's.
+- A drop happens only by its own route, and drops the setup that the lead named. That setup stays dropped
+  until a shared failure there.
 - Only a failure adds a setup, and a later quarantine starts with none added.
-- A build's runs keep the order that they were sent in.
 
-Proved of single functions. That the routes pass them what was sent or stored is only tested, except
-as above:
-- A `flaky` verdict has a pass and a failure on the same revision and setup. Either one machine did
-  both, or such failures came from two machines. Telling that a machine is bad although it passes
-  some of its retries is only tested.
-- The verdict is never `flaky` if the test has failed on some setup at a revision newer than any that
-  passed there. That covers just the runs that the verdict rests on, so an older breakage is missed.
-- A `flaky` verdict has a rate for each setup where the test passed and failed at one revision, unless
-  those failures were set aside. Each rate counts every pass on its setup, and no more failures than
-  there were at revisions where it also passed. Nor has it more than there were on that setup with a
-  build's failures in a row taken as one. The exact number of failures, which leaves out a bad
-  machine's, is only tested.
-- Probation takes the numbers of passes above on each setup that isn't dropped, so on a flaky setup
-  it's never shorter for a rarer failure. Whatever is dropped, a test isn't recommended until one setup
-  has as many passes as one of its flaky setups called for. The 1% chance is an estimate, and isn't
-  proved.
-- Recording a build stores each of its results once, as it was sent, and no other run. They're branch
-  runs just if it has a base. That step refuses only a repeated name or an unknown base.
-- The ruling that it stores is `pass` exactly when every test whose last attempt failed was in
-  quarantine then. The two counts, and which failures a report lists, in what order, are only tested.
-- The cause is `this_change` only if the test passed at the baseline, and never if the verdict's runs
-  show it failing on the build's machine and setup, at a revision where it also passed on that setup.
-  It's `needs_rebase` exactly when the base is older than the fix that last reinstated the test.
+### 6. Results
 
-Checked before anything is saved, but not proved: only an admin gives out roles, and only the farm
-supplies results or adds passes to a probation.
+It's proved of every route that results of either kind are never changed or removed, and nor is a test's
+history. No run is added to a build after its upload. A shared build's runs, and its revision if that's
+new, come after those of earlier builds.
 
-Only tested:
-- Against a slow model of the verdicts: that a flaky test is called `flaky`, which machines are bad,
-  and which of the other verdicts applies.
-- On drawn runs: that a branch's cause is the first in the table that applies.
-- Against a model of the whole server: that good requests succeed, who may reject, report a fix and
-  reinstate, and the statuses, counts, quarantine list, rulings and reports that callers are shown.
-  That includes which drops are refused, and that only a shared failure brings a setup back.
-- On drawn builds: that a used name gets `already_uploaded` for just the same build, and otherwise
-  `name_in_use`. Builds are compared by a SHA-256 fingerprint.
-- On drawn queries: that an upload with one stores nothing.
-- On drawn names: that every test or build that the farm can upload can be named in each route, and
-  that anyone who can join can be given a role and own a test.
-- By example: who may read, the other replies, the history, the last release's data, and what happens
-  in races and crashes. slow/full_report.stet, which the gate doesn't run, asks for the largest report.
+It's proved of the function that records a build that it stores each result once, as it was sent, and no
+other run. They're branch runs just if the build has a base. It refuses only a repeated name or an unknown
+base.
+
+That only the farm supplies results is checked before anything is saved, but isn't proved. It's only
+tested that a build's runs keep the order that they were sent in. Generated builds test that a used name
+gets `already_uploaded` for just the same build, going by a SHA-256 fingerprint, and otherwise
+`name_in_use`. Generated queries test that an upload with one stores nothing.
+
+### 7. Branches
+
+It's proved of every route that storing a branch build alters no test, shared run, revision or record of
+shared failures. Those are all that verdicts, statuses, probations and fixes go by.
+
+### 8. Rulings
+
+It's proved of every route that each new build is stored with a ruling, and that neither the ruling nor
+its list of failures changes afterwards. It's proved of the function that records a build that the ruling
+is `pass` exactly when every test whose last attempt failed was in quarantine then.
+
+The two counts, and which failures a report lists, in what order, are only tested.
+
+### 9. Blame
+
+It's proved of the function that finds a cause that it gives `this_change` only if the test passed at the
+baseline. It never does if the verdict's runs show the test failing on the build's machine and setup, at
+a revision where it also passed on that setup. It gives `needs_rebase` exactly when the base is older than
+the fix that last reinstated the test.
+
+That a branch's cause is the first in the table that applies is only tested, on generated runs.
+
+### 10. Joining
+
+Nothing is proved of this rule. Generated names test that anyone who can join can be given a role and own
+a test.
+
+### Everything else
+
+The rest is only tested. A model of the whole server tests that good requests succeed, and who may reject,
+report a fix and reinstate. It also tests which drops are refused, and the statuses, counts, quarantine
+list, rulings and reports that callers are shown. Generated names test that every test or build that the
+farm can upload can be named in each route.
+
+Examples test who may read, the other replies, the history, data that was saved before there were branch
+builds, and what happens in races and crashes. slow/full_report.stet asks for the largest report, and has
+to be run by hand.
