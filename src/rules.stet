@@ -49,7 +49,7 @@ pub State is saved_state.Stored {
     keep_pass_rules(before, after, edit tx)
     keep_return_rules(before, after, edit tx)
 
-    // rules/setups.stet
+    // rules/setups.stet, where `one_setup_left_takes_passes` proves what these are for
     keep_setup_rules(before, after, edit tx)
 
     history_is_final = history.all_old_rows(before.history, _ => false)

@@ -92,8 +92,7 @@ fn remember_failure(edit state: State, name: Str, revision: Revision) {
   }
 }
 
-// Saves a test after a run or a drop. If that completed or ended its probation, the history says
-// so.
+// Saves a test after a run or a drop, with an event if that completed or ended its probation.
 fn save_progress(
   edit state: State,
   name: Str,
